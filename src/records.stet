@@ -1,0 +1,44 @@
+// All that one site has been asked, in any call. This is where its rest is protected.
+import json { Json }
+import ./requests { Period, Request }
+import ./roster { Minutes }
+
+pub type Record { pub readonly requests: List<Request> }
+  // Any two reductions that the site may make are apart by the rest that it was owed when it was
+  // asked for the second. So it's never booked twice for the same time either.
+  // allow(slow-guard): A site gets one request in a call, and calls are rare.
+  claim every second, later in @requests {
+    every first in 0..second {
+      if @requests[first].status.holds and later.status.holds {
+        are_apart(@requests[first].period, later.period, later.rest_minutes)
+      }
+    }
+  }
+
+pub Record is Json { is_saved = true }
+
+// The rest is owed on both sides, since calls needn't be made in the order of their reductions.
+fn are_apart(a: Period, b: Period, rest_minutes: Minutes) -> Bool {
+  claim result
+    == (b.start.micros() - a.end.micros() >= rest_minutes * 60_000_000
+      or a.start.micros() - b.end.micros() >= rest_minutes * 60_000_000)
+
+  gap = max(b.start - a.end, a.start - b.end)
+  gap >= 0s and gap / 1m >= rest_minutes
+}
+
+pub fn Record.new() -> Record { Record { requests: [] } }
+
+// Says whether the site could make a reduction in this period, and still get all of its rest.
+pub fn Record.is_free(self, period: Period, rest_minutes: Minutes) -> Bool {
+  @requests.all(other => not other.status.holds or are_apart(other.period, period, rest_minutes))
+}
+
+// Adds a request, and returns its position.
+pub fn Record.add(edit self, take request: Request) -> Size {
+  require @is_free(request.period, request.rest_minutes)
+  claim @requests == old @requests + [request] and result == old @requests.size
+
+  @requests.push(request)
+  @requests.size - 1
+}

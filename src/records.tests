@@ -1,0 +1,44 @@
+import ./requests { Status }
+import ./samples { at, noon_request, period }
+
+fn record_with(status: Status) -> Record { Record { requests: [noon_request(status)] } }
+
+expect Record.new().is_free(period("12:00", "13:00"), 120)
+
+test "a site is free from the moment that its rest ends" {
+  record = record_with(:committed)
+  expect record.is_free(period("15:00", "16:00"), 120)
+  expect not record.is_free(Period { start: at("15:00") - 1us, end: at("16:00") }, 120)
+}
+
+test "a site gets its rest before a reduction that's already booked, too" {
+  record = record_with(:committed)
+  expect record.is_free(period("09:00", "10:00"), 120)
+  expect not record.is_free(Period { start: at("09:00"), end: at("10:00") + 1us }, 120)
+}
+
+test "reductions never overlap, even if no rest is owed" {
+  record = record_with(:committed)
+  expect record.is_free(period("13:00", "14:00"), 0)
+
+  (start, end) =
+    each(("12:00", "13:00"), ("12:10", "12:20"), ("11:00", "14:00"), ("12:59", "14:00"))
+  expect not record.is_free(period(start, end), 0)
+}
+
+test "a huge rest doesn't wrap around" {
+  far_off = Period { start: at("12:00") + 24h * 2_000_000, end: at("13:00") + 24h * 2_000_000 }
+  expect not record_with(:committed).is_free(far_off, Int.max_value())
+}
+
+test "a site rests if it may have cut its use, and only then" {
+  status = each(Status.all)
+  may_have_cut = status is :asked | :committed | :declining | :declined_after_start
+  expect record_with(status).is_free(period("14:00", "15:00"), 120) == not may_have_cut
+}
+
+test "a saved record that breaks the rest isn't read" {
+  request = json.encode(noon_request(:committed))
+  expect json.decode_saved<Record>("\{\"requests\":[{request}]\}") == record_with(:committed)
+  expect json.decode_saved<Record>("\{\"requests\":[{request},{request}]\}") fails json.Error { .. }
+}
