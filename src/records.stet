@@ -1,6 +1,6 @@
 // All that one site has been asked, in any call. This is where its rest is protected.
 import json { Json }
-import ./requests { Period, Request }
+import ./requests { Period, Reply, Request }
 import ./roster { Minutes }
 
 pub type Record { pub readonly requests: List<Request> }
@@ -41,4 +41,16 @@ pub fn Record.add(edit self, take request: Request) -> Size {
 
   @requests.push(request)
   @requests.size - 1
+}
+
+pub fn Record.hear(edit self, at: Size, reply: Reply, now: Moment, is_call_open: Bool) {
+  require at < @requests.size
+
+  @requests[at].status = @requests[at].status_after(reply, now, is_call_open)
+}
+
+pub fn Record.mark_unsent(edit self, at: Size) {
+  require at < @requests.size and @requests[at].status is :asked
+
+  @requests[at].status = :unsent
 }

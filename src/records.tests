@@ -42,3 +42,12 @@ test "a saved record that breaks the rest isn't read" {
   expect json.decode_saved<Record>("\{\"requests\":[{request}]\}") == record_with(:committed)
   expect json.decode_saved<Record>("\{\"requests\":[{request},{request}]\}") fails json.Error { .. }
 }
+
+test "a site that refuses is free again" {
+  var record = Record.new()
+  position = record.add(noon_request(:asked))
+  expect not record.is_free(period("12:00", "13:00"), 120)
+
+  record.hear(position, Reply { answer: :refused, withdrawn: false }, at("11:00"), true)
+  expect record.is_free(period("12:00", "13:00"), 120)
+}

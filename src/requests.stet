@@ -29,3 +29,41 @@ pub data Request is Json {
   rest_minutes: Minutes,
   status: Status,
 }
+
+// A site answers once, and can't change its answer.
+pub type Answer = pending | accepted | refused
+
+// What the service says of a request. One that's `withdrawn` stays so, and the service has then
+// told the site that it isn't booked, whatever it answered.
+pub data Reply is Json { answer: Answer, withdrawn: Bool }
+
+// Returns where this request stands after a reply that arrives at `now`.
+pub fn Request.status_after(self, reply: Reply, now: Moment, is_call_open: Bool) -> Status {
+  claim if @status.is_settled { result == @status }
+  claim if result is :committed and @status is not :committed {
+    is_call_open and reply.answer is :accepted and not reply.withdrawn
+  }
+
+  claim if @status is :asked
+      and is_call_open
+      and reply.answer is :accepted
+      and not reply.withdrawn {
+    result is :committed
+  }
+
+  // A site is only let go on the service's word, and never if it may have begun to cut.
+  claim if @status.holds and not result.holds { reply.withdrawn or reply.answer is :refused }
+  claim if @status.holds and reply.answer is :accepted and now >= @period.start { result.holds }
+
+  if @status.is_settled { return @status }
+
+  if reply.answer is :accepted or @status is :declining {
+    if reply.withdrawn {
+      return if now < @period.start { :declined } else { :declined_after_start }
+    }
+
+    return if is_call_open and @status is :asked { :committed } else { :declining }
+  }
+
+  if reply.answer is :refused { :refused } else if reply.withdrawn { :withdrawn } else { :asked }
+}
