@@ -1,6 +1,9 @@
 // Values that several modules' tests share.
+import clock
 import time
-import ./requests { Period, Request, Status }
+import ./requests { Answer, Period, Reply, Request, Status }
+import ./roster { Kilowatts, Site, SiteId }
+import ./seats { Now }
 
 // Returns a time such as "14:30" on the day that scenario tests begin.
 pub fn at(time_of_day: Str) -> Moment {
@@ -20,3 +23,14 @@ pub fn noon_request(status: Status) -> Request {
     status,
   }
 }
+
+// Returns both clocks' readings, this long after 09:00.
+pub fn after(elapsed: Duration) -> Now {
+  Now { date: at("09:00") + elapsed, tick: clock.any_tick(0) + elapsed }
+}
+
+pub fn regular(id: SiteId, capacity_kw: Kilowatts) -> Site {
+  Site { id, capacity_kw, rest_minutes: 120 }
+}
+
+pub fn answered(answer: Answer) -> Reply { Reply { answer, withdrawn: false } }
