@@ -2,7 +2,9 @@
 import clock
 import time
 import ./requests { Answer, Period, Reply, Request, Status }
-import ./roster { Kilowatts, Site, SiteId }
+import ./calls { Call, Terms }
+import ./records { Record }
+import ./roster { Kilowatts, Roster, Site, SiteId }
 import ./seats { Now }
 
 // Returns a time such as "14:30" on the day that scenario tests begin.
@@ -34,3 +36,47 @@ pub fn regular(id: SiteId, capacity_kw: Kilowatts) -> Site {
 }
 
 pub fn answered(answer: Answer) -> Reply { Reply { answer, withdrawn: false } }
+
+pub fn reserve(id: SiteId, capacity_kw: Kilowatts) -> Site {
+  Site { ..regular(id, capacity_kw), reserve: true }
+}
+
+pub fn record_of(request: Request) -> Record {
+  var record = Record.new()
+  _ = record.add(request)
+  record
+}
+
+// Returns the call "afternoon", which begins at 09:00 and has until 09:10 to fill 14:00 to 15:00.
+pub fn afternoon_call(
+  target_kw: Kilowatts,
+  take sites: List<Site>,
+  take history: Map<SiteId, Record> = Map(),
+) -> Call {
+  terms = Terms {
+    name: "afternoon",
+    target_kw,
+    deadline: at("09:10"),
+    period: period("14:00", "15:00"),
+    patience: 1m,
+  }
+
+  Call.new(terms, "run", Roster.new(sites), history)
+}
+
+// Takes every step that's due this long after 09:00, and describes each, as in "ask mill".
+pub fn take_steps(edit call: Call, elapsed: Duration) -> List<Text> {
+  var steps = List<Text>()
+  loop {
+    match call.next_step(after(elapsed)) {
+      :ask(errand) => steps.push("ask {errand.site}")
+      :ask_again(errand) => steps.push("ask {errand.site} again")
+      :wait | :done => return steps
+    }
+  }
+}
+
+pub fn hear_from(edit call: Call, site: Str, reply: Reply?, elapsed: Duration) {
+  seat = call.seats.find_where(seat => seat.site.id == site) else panic("it's on the roster")
+  call.hear(seat, reply, after(elapsed))
+}

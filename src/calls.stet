@@ -1,0 +1,110 @@
+// The rules of one call: whom to ask next, what counts, and when it's over. It uses no ports.
+import ./records { Record }
+import ./requests { Period, Reply, Request }
+import ./roster { Kilowatts, Roster, SiteId }
+import ./seats { Now, Seat }
+
+pub data Terms {
+  name: Text,
+  target_kw: Kilowatts,
+  deadline: Moment,
+  period: Period,
+  // How long a site may stay silent before another is asked in its place.
+  patience: Duration,
+}
+
+// Why a call closed. From then on nobody is asked, and no acceptance counts.
+pub type Ending = target_met | deadline_passed | nobody_left | stopped
+
+// A contact that a worker has to make, and then report with `Call.hear`.
+pub data Errand { seat: Size, site: SiteId, request: Request }
+
+pub type Step = ask(Errand) | ask_again(Errand) | wait | done
+
+pub type Call {
+  pub readonly terms: Terms,
+  // All of this run's requests have this id.
+  run_id: Text,
+  pub readonly seats: List<Seat>,
+  pub readonly ending: Ending? = none,
+}
+
+pub fn Call.new(
+  take terms: Terms,
+  take run_id: Text,
+  roster: Roster,
+  take history: Map<SiteId, Record>,
+) -> Call {
+  var seats = List<Seat>()
+  for site in roster.sites {
+    seats.push(Seat.new(site, history.swap_remove(site.id) else Record.new()))
+  }
+
+  Call { terms, run_id, seats }
+}
+
+pub fn Call.committed_kw(self) -> i128 { @seats.sum(seat => i128(seat.committed_kw())) }
+
+fn Call.expected_kw(self) -> i128 { @seats.sum(seat => i128(seat.expected_kw())) }
+
+pub fn Call.shortfall_kw(self) -> i128 { max(i128(@terms.target_kw) - @committed_kw(), 0) }
+
+// Returns the site to ask now, if one is needed. Regular sites go first, each kind in the roster's
+// order.
+fn Call.next_to_ask(self) -> Size? {
+  if @expected_kw() >= @terms.target_kw { return none }
+
+  @seats.find_where(seat => not seat.site.reserve and seat.can_be_asked(@terms.period))
+    else @seats.find_where(seat => seat.can_be_asked(@terms.period))
+}
+
+// Returns the site whose contact has been due the longest.
+fn Call.next_to_contact(self, now: Now) -> Size? {
+  at = try @seats.find_min_by(seat => seat.due() else MonotonicTime.distant_future())
+  if try @seats[at].due() <= now.tick { at } else { none }
+}
+
+// Returns the reason to close the call, if there is one.
+fn Call.reason_to_close(self, now: Now) -> Ending? {
+  if @shortfall_kw() == 0 { return :target_met }
+  if now.date > @terms.deadline { return :deadline_passed }
+  if @seats.any(seat => seat.is_unsettled() or seat.can_be_asked(@terms.period)) { return none }
+  :nobody_left
+}
+
+// Closes the call, unless it's closed already.
+pub fn Call.close(edit self, ending: Ending) {
+  if @ending is none { @ending = ending }
+}
+
+fn Call.close_if_over(edit self, now: Now) {
+  if @ending is none and @reason_to_close(now) is some(ending) { @close(ending) }
+}
+
+fn Call.errand(self, at: Size) -> Errand {
+  request = @seats[at].request() else panic("only a site that has a request is contacted")
+  Errand { seat: at, site: @seats[at].site.id, request }
+}
+
+// Gives a worker its next step.
+pub fn Call.next_step(edit self, now: Now) -> Step {
+  @close_if_over(now)
+  if @ending is not none { return :done }
+
+  if @next_to_ask() is some(at) {
+    @seats[at].ask(@run_id, @terms.name, @terms.period, now.tick + @terms.patience)
+    return :ask(@errand(at))
+  }
+
+  at = @next_to_contact(now) else return :wait
+  @seats[at].begin_contact()
+  :ask_again(@errand(at))
+}
+
+// Takes in how an errand ended. `reply` is none if the contact failed.
+pub fn Call.hear(edit self, seat: Size, reply: Reply?, now: Now) {
+  require seat < @seats.size
+
+  @close_if_over(now)
+  @seats[seat].end_contact(reply, now, is_call_open: @ending is none)
+}

@@ -1,0 +1,90 @@
+import ./samples {
+  after, afternoon_call, answered, hear_from, noon_request, record_of, regular, reserve, take_steps,
+}
+
+test "just enough sites are asked, all at once, and regular ones first" {
+  var call =
+    afternoon_call(150, [reserve("r", 500), regular("a", 100), regular("b", 50), regular("c", 9)])
+  expect take_steps(edit call, 0s) == ["ask a", "ask b"]
+
+  hear_from(edit call, "a", answered(:accepted), 1s)
+  hear_from(edit call, "b", answered(:accepted), 1s)
+  expect call.next_step(after(1s)) is :done
+  expect call.ending == :target_met and call.committed_kw() == 150 and call.shortfall_kw() == 0
+}
+
+test "a refusal is filled from the regular sites, and then from the reserves in order" {
+  var call = afternoon_call(100, [
+    regular("a", 100),
+    reserve("r", 60),
+    regular("b", 50),
+    reserve("s", 900),
+    reserve("t", 9),
+  ])
+  expect take_steps(edit call, 0s) == ["ask a"]
+
+  hear_from(edit call, "a", answered(:refused), 1s)
+  expect take_steps(edit call, 1s) == ["ask b", "ask r"]
+
+  hear_from(edit call, "r", answered(:refused), 2s)
+  expect take_steps(edit call, 2s) == ["ask s"]
+}
+
+test "a reserve is asked in place of a silent site, which is still polled" {
+  var call = afternoon_call(100, [regular("a", 100), reserve("r", 100)])
+  expect take_steps(edit call, 0s) == ["ask a"]
+
+  hear_from(edit call, "a", answered(:pending), 59s)
+  expect take_steps(edit call, 60s) == ["ask a again"]
+
+  hear_from(edit call, "a", none, 60s)
+  expect take_steps(edit call, 61s) == ["ask r", "ask a again"]
+}
+
+test "a resting site isn't asked, even though the target is missed" {
+  history = Map<SiteId, Record>.of_pairs([("a", record_of(noon_request(:committed)))])
+  var call = afternoon_call(100, [regular("a", 100), reserve("r", 30)], history)
+  expect take_steps(edit call, 0s) == ["ask r"]
+
+  hear_from(edit call, "r", answered(:accepted), 1s)
+  expect take_steps(edit call, 1s).is_empty()
+  expect call.ending == :nobody_left and call.shortfall_kw() == 70
+}
+
+test "an acceptance counts at the deadline, and not after it" {
+  (elapsed, committed_kw) = each((10m, 100), (10m + 1us, 0))
+  var call = afternoon_call(100, [regular("a", 100)])
+  _ = take_steps(edit call, 0s)
+  hear_from(edit call, "a", answered(:accepted), elapsed)
+  expect call.committed_kw() == committed_kw
+}
+
+test "a call stays closed if the clock is set back" {
+  var call = afternoon_call(100, [regular("a", 100)])
+  _ = take_steps(edit call, 0s)
+  _ = take_steps(edit call, 11m)
+  hear_from(edit call, "a", answered(:accepted), 5m)
+  expect call.ending == :deadline_passed and call.committed_kw() == 0
+}
+
+test "nobody is booked once the target is met" {
+  var call = afternoon_call(100, [regular("a", 30), regular("b", 100)])
+  _ = take_steps(edit call, 0s)
+  hear_from(edit call, "b", answered(:accepted), 1s)
+  hear_from(edit call, "a", answered(:accepted), 1s)
+  expect call.seats[0].status() == :declining and call.committed_kw() == 100
+}
+
+test "an empty roster leaves the whole target short" {
+  var call = afternoon_call(100, [])
+  expect call.next_step(after(0s)) is :done and call.shortfall_kw() == 100
+}
+
+test "huge capacities add up" {
+  most = Int.max_value()
+  var call = afternoon_call(most, [regular("a", most - 1), regular("b", most)])
+  _ = take_steps(edit call, 0s)
+  hear_from(edit call, "a", answered(:accepted), 1s)
+  hear_from(edit call, "b", answered(:accepted), 1s)
+  expect call.committed_kw() == i128(most) * 2 - 1
+}
