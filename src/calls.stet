@@ -11,6 +11,8 @@ pub data Terms {
   period: Period,
   // How long a site may stay silent before another is asked in its place.
   patience: Duration,
+  // How long to keep trying to tell sites that they aren't booked, once the call has closed.
+  grace: Duration,
 }
 
 // Why a call closed. From then on nobody is asked, and no acceptance counts.
@@ -19,7 +21,7 @@ pub type Ending = target_met | deadline_passed | nobody_left | stopped
 // A contact that a worker has to make, and then report with `Call.hear`.
 pub data Errand { seat: Size, site: SiteId, request: Request }
 
-pub type Step = ask(Errand) | ask_again(Errand) | wait | done
+pub type Step = ask(Errand) | ask_again(Errand) | withdraw(Errand) | wait | done
 
 pub type Call {
   pub readonly terms: Terms,
@@ -27,6 +29,7 @@ pub type Call {
   run_id: Text,
   pub readonly seats: List<Seat>,
   pub readonly ending: Ending? = none,
+  grace_ends: MonotonicTime = MonotonicTime.distant_future(),
 }
 
 pub fn Call.new(
@@ -72,13 +75,17 @@ fn Call.reason_to_close(self, now: Now) -> Ending? {
   :nobody_left
 }
 
-// Closes the call, unless it's closed already.
-pub fn Call.close(edit self, ending: Ending) {
-  if @ending is none { @ending = ending }
+// Closes the call, unless it's closed already. What's left is to withdraw the open requests.
+pub fn Call.close(edit self, ending: Ending, now: Now) {
+  if @ending is not none { return }
+
+  @ending = ending
+  @grace_ends = now.tick + @terms.grace
+  for edit seat in @seats { seat.hurry() }
 }
 
 fn Call.close_if_over(edit self, now: Now) {
-  if @ending is none and @reason_to_close(now) is some(ending) { @close(ending) }
+  if @ending is none and @reason_to_close(now) is some(ending) { @close(ending, now) }
 }
 
 fn Call.errand(self, at: Size) -> Errand {
@@ -89,16 +96,16 @@ fn Call.errand(self, at: Size) -> Errand {
 // Gives a worker its next step.
 pub fn Call.next_step(edit self, now: Now) -> Step {
   @close_if_over(now)
-  if @ending is not none { return :done }
-
-  if @next_to_ask() is some(at) {
+  if @ending is not none {
+    if now.tick >= @grace_ends or not @seats.any(seat => seat.is_unsettled()) { return :done }
+  } else if @next_to_ask() is some(at) {
     @seats[at].ask(@run_id, @terms.name, @terms.period, now.tick + @terms.patience)
     return :ask(@errand(at))
   }
 
   at = @next_to_contact(now) else return :wait
   @seats[at].begin_contact()
-  :ask_again(@errand(at))
+  if @ending is none { :ask_again(@errand(at)) } else { :withdraw(@errand(at)) }
 }
 
 // Takes in how an errand ended. `reply` is none if the contact failed.

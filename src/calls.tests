@@ -1,5 +1,6 @@
 import ./samples {
   after, afternoon_call, answered, hear_from, noon_request, record_of, regular, reserve, take_steps,
+  withdrawn,
 }
 
 test "just enough sites are asked, all at once, and regular ones first" {
@@ -87,4 +88,41 @@ test "huge capacities add up" {
   hear_from(edit call, "a", answered(:accepted), 1s)
   hear_from(edit call, "b", answered(:accepted), 1s)
   expect call.committed_kw() == i128(most) * 2 - 1
+}
+
+test "at the deadline, open requests are withdrawn and bookings stand" {
+  var call = afternoon_call(300, [regular("a", 100), regular("b", 100), regular("c", 100)])
+  _ = take_steps(edit call, 0s)
+  hear_from(edit call, "a", answered(:accepted), 1s)
+  hear_from(edit call, "b", answered(:pending), 1s)
+  hear_from(edit call, "c", none, 10m)
+  expect take_steps(edit call, 10m + 1ms) == ["withdraw b", "withdraw c"]
+  expect call.next_step(after(10m + 1s)) is :wait
+
+  hear_from(edit call, "b", withdrawn(:accepted), 10m + 1s)
+  hear_from(edit call, "c", withdrawn(:pending), 10m + 1s)
+  expect call.next_step(after(10m + 1s)) is :done
+  expect call.seats.filter_map(seat => seat.status()) == [:committed, :declined, :withdrawn]
+}
+
+test "a stopped call asks nobody else, and declines an acceptance that was on its way" {
+  var call = afternoon_call(100, [regular("a", 100), reserve("r", 100)])
+  _ = take_steps(edit call, 0s)
+  call.close(:stopped, after(1s))
+  expect take_steps(edit call, 1s).is_empty()
+
+  hear_from(edit call, "a", answered(:accepted), 21s)
+  expect take_steps(edit call, 21s) == ["withdraw a"]
+  expect call.ending == :stopped and call.committed_kw() == 0
+}
+
+test "a withdrawal is tried again until the grace period ends" {
+  var call = afternoon_call(100, [regular("a", 100)])
+  _ = take_steps(edit call, 0s)
+  call.close(:stopped, after(0s))
+  hear_from(edit call, "a", none, 0s)
+  expect take_steps(edit call, 29s) == ["withdraw a"]
+
+  hear_from(edit call, "a", none, 29s)
+  expect call.next_step(after(30s)) is :done and call.seats[0].is_unsettled()
 }

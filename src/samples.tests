@@ -37,6 +37,8 @@ pub fn regular(id: SiteId, capacity_kw: Kilowatts) -> Site {
 
 pub fn answered(answer: Answer) -> Reply { Reply { answer, withdrawn: false } }
 
+pub fn withdrawn(answer: Answer) -> Reply { Reply { answer, withdrawn: true } }
+
 pub fn reserve(id: SiteId, capacity_kw: Kilowatts) -> Site {
   Site { ..regular(id, capacity_kw), reserve: true }
 }
@@ -59,6 +61,7 @@ pub fn afternoon_call(
     deadline: at("09:10"),
     period: period("14:00", "15:00"),
     patience: 1m,
+    grace: 30s,
   }
 
   Call.new(terms, "run", Roster.new(sites), history)
@@ -71,6 +74,7 @@ pub fn take_steps(edit call: Call, elapsed: Duration) -> List<Text> {
     match call.next_step(after(elapsed)) {
       :ask(errand) => steps.push("ask {errand.site}")
       :ask_again(errand) => steps.push("ask {errand.site} again")
+      :withdraw(errand) => steps.push("withdraw {errand.site}")
       :wait | :done => return steps
     }
   }
