@@ -46,6 +46,10 @@ pub fn Call.new(
   Call { terms, run_id, seats }
 }
 
+// These give copies to workers, which share the call and so can't borrow from it.
+pub fn Call.seat(self, at: Size) -> Seat { @seats[at] }
+pub fn Call.snapshot(self) -> Call { self }
+
 pub fn Call.committed_kw(self) -> i128 { @seats.sum(seat => i128(seat.committed_kw())) }
 
 fn Call.expected_kw(self) -> i128 { @seats.sum(seat => i128(seat.expected_kw())) }

@@ -1,0 +1,77 @@
+// Carries a call out. Each worker takes a step from the call, does it, and says how it went.
+import tasks
+import ./calls { Call, Errand }
+import ./dispatch { Service }
+import ./history { History }
+import ./requests { Reply }
+import ./seats { Now }
+
+const idle_time = 100ms
+
+shared port Board = Call { next_step, hear, seat, snapshot }
+
+data Worker { service: read Service, history: read History, deadline: Moment }
+
+fn now() -> Now { Now { date: Clock.now(), tick: Clock.monotonic() } }
+
+// Returns the call once it has closed and wound down.
+pub fn carry_out(take call: Call, service: Service, history: History, worker_count: Size) -> Call {
+  worker = Worker { service, history, deadline: call.terms.deadline }
+  task_count = max(min(worker_count, call.seats.size), 1)
+  with Board = take call {
+    tasks.each_index(task_count, _ => worker.run())
+    Board.snapshot()
+  }
+}
+
+fn Worker.run(self) {
+  while not tasks.is_canceled() {
+    match Board.next_step(now()) {
+      :ask(errand) => @save_and_ask(errand)
+      :ask_again(errand) => @ask(errand)
+      :withdraw(errand) => @withdraw(errand)
+      :wait => _ = tasks.sleep(idle_time)
+      :done => return
+    }
+  }
+}
+
+// The request is saved first, so the site's rest is protected even if this run is killed.
+fn Worker.save_and_ask(self, errand: Errand) {
+  @history.save(errand.site, Board.seat(errand.seat).record)
+  Log.line("{errand.site}: asking for {errand.request.kw} kW")
+  @ask(errand)
+}
+
+fn Worker.ask(self, errand: Errand) {
+  reply = @service.ask(errand.site, errand.request, @deadline) catch e {
+    return note_failure(errand, "can't ask: {e}")
+  }
+
+  @note_reply(errand, reply)
+}
+
+fn Worker.withdraw(self, errand: Errand) {
+  reply = @service.withdraw(errand.site, errand.request) catch e {
+    return note_failure(errand, "can't withdraw: {e}")
+  }
+
+  @note_reply(errand, reply)
+}
+
+// Only the first failure in a row is logged, since an outage would otherwise flood the log.
+fn note_failure(errand: Errand, problem: LogLine) {
+  Board.hear(errand.seat, none, now())
+  if Board.seat(errand.seat).failures == 1 { Log.line("{errand.site}: {problem}") }
+}
+
+// A request is only saved again once it's settled. No other worker is given it from then on, so two
+// saves of one file never cross.
+fn Worker.note_reply(self, errand: Errand, reply: Reply) {
+  Board.hear(errand.seat, reply, now())
+  seat = Board.seat(errand.seat)
+  if seat.status() is some(status) and status.is_settled {
+    @history.save(errand.site, seat.record)
+    Log.line("{errand.site}: {status}")
+  }
+}

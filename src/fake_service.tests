@@ -1,0 +1,95 @@
+// The dispatch service as README.md describes it, with the sites behind it. It fails the test if a
+// site is ever asked to cut twice at once, or during its rest.
+import time
+import server/scenarios { FakeResponse, PeerRequest, Peers }
+
+// Every site in these tests is owed this much.
+const rest = 2h
+
+// How a site answers each request, and how long it takes to.
+pub type Habit = accepts(Duration) | refuses(Duration) | ignores
+
+data Order { site: Text, body: Text, start: Moment, end: Moment, habit: Habit, received: Moment }
+
+pub shared type FakeService {
+  // A site that isn't listed accepts at once.
+  habits: Map<Text, Habit> = Map(),
+  // These go by site and request id. A withdrawal may come before its order.
+  orders: Map<(Text, Text), Order> = Map(),
+  withdrawals: Map<(Text, Text), Moment> = Map(),
+}
+
+pub fn FakeService.new() -> FakeService { FakeService {} }
+
+pub FakeService is Peers {
+  fn respond(edit self, request: PeerRequest) -> FakeResponse {
+    expect request.header("authorization") == "Bearer placeholder-token"
+    [method, "sites", site, "requests", id] = request.route else return FakeResponse { status: 404 }
+    key = (copy site, copy id)
+    match method {
+      "PUT" => @receive(key, request)
+      "DELETE" => _ = @withdrawals.get_or_insert(key, request.at)
+      else => return FakeResponse { status: 405 }
+    }
+
+    answer = @answer(key, request.at)
+    FakeResponse { body: "\{\"answer\": \"{answer}\", \"withdrawn\": {@withdrawals.has(key)}\}" }
+  }
+}
+
+fn FakeService.receive(edit self, key: (Text, Text), request: PeerRequest) {
+  if @withdrawals.has(key) { return }
+  if @orders.get(key) is some(known) {
+    expect known.body == request.body
+    return
+  }
+
+  site = key.0
+  start = time.parse(request.text_at("start")) else panic("start is a time")
+  end = time.parse(request.text_at("end")) else panic("end is a time")
+  for other_key, other in @orders {
+    if other.site == site and @may_cut(other_key, other, request.at) {
+      expect start >= other.end + rest or other.start >= end + rest
+    }
+  }
+
+  habit = @habits.get(site) else :accepts(0s)
+  @orders[key] = Order { site, body: request.body, start, end, habit, received: request.at }
+}
+
+// A site can't answer a request that has been withdrawn.
+fn FakeService.answer(self, key: (Text, Text), now: Moment) -> Text {
+  order = @orders.get(key) else return "pending"
+  waited = (@withdrawals.get(key) else now) - order.received
+  match order.habit {
+    :accepts(delay) if waited >= delay => "accepted"
+    :refuses(delay) if waited >= delay => "refused"
+    else => "pending"
+  }
+}
+
+fn FakeService.may_cut(self, key: (Text, Text), order: Order, now: Moment) -> Bool {
+  answer = @answer(key, now)
+  withdrawn_at = @withdrawals.get(key) else return answer != "refused"
+  answer == "accepted" and withdrawn_at >= order.start
+}
+
+fn FakeService.sites_where(self, test: fn((Text, Text)) -> Bool) -> List<Text> {
+  @orders.keys().filter(key => test(key)).map(key => copy key.0).sorted()
+}
+
+pub fn FakeService.set_habit(edit self, site: Str, habit: Habit) { @habits[site] = habit }
+
+// Each of these lists a site once for each such request, in order of id.
+pub fn FakeService.asked(self) -> List<Text> { @sites_where(_ => true) }
+
+pub fn FakeService.told(self) -> List<Text> { @sites_where(key => @withdrawals.has(key)) }
+
+// These are the sites that have accepted or still could, and haven't been told otherwise.
+pub fn FakeService.standing(self) -> List<Text> {
+  @sites_where(key => not @withdrawals.has(key) and @answer(key, Clock.now()) != "refused")
+}
+
+pub fn FakeService.booked(self) -> List<Text> {
+  @sites_where(key => not @withdrawals.has(key) and @answer(key, Clock.now()) == "accepted")
+}

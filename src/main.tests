@@ -1,0 +1,165 @@
+// These tests run the real main against a fake service, on a simulated network, disk and clock.
+// Each begins on 2027-03-01 at 09:00 UTC.
+import tasks
+import server/scenarios {
+  CommandResult, PeerResponse, Peers, peer_address, run_command, set_peer, wait, write_file,
+}
+import ./fake_service { FakeService, Habit }
+import ./samples { at }
+
+with scenarios, Peers = FakeService.new()
+
+const roster_file = `
+  [
+    {"id": "mill", "capacity_kw": 300, "rest_minutes": 120},
+    {"id": "dairy", "capacity_kw": 200, "rest_minutes": 120},
+    {"id": "quarry", "capacity_kw": 250, "rest_minutes": 120, "reserve": true},
+    {"id": "rink", "capacity_kw": 100, "rest_minutes": 120, "reserve": true}
+  ]
+  `
+
+fn with_service(scene: fn()) {
+  variables: [Str] = ["DISPATCH_URL={peer_address("dispatch")}", "DISPATCH_TOKEN=placeholder-token"]
+  scenarios.run(
+    main,
+    autostart: false,
+    settings: variables,
+    files: [("roster.json", roster_file), ("history/README", "")],
+    scene,
+  )
+}
+
+// Returns the command line for a call. The regular sites can just meet the default target.
+fn command(
+  name: Str = "noon",
+  target: Int = 500,
+  deadline: Str = "09:01",
+  start: Str = "12:00",
+  end: Str = "13:00",
+) -> Text {
+  "roster.json --history history --name {name} --target {target}"
+    + " --deadline 2027-03-01T{deadline}:00Z --start 2027-03-01T{start}:00Z"
+    + " --end 2027-03-01T{end}:00Z"
+}
+
+// Returns the sites whose line in the report has these words.
+fn reported(report: Str, words: Str) -> List<Text> {
+  lines = report.lines().filter(line => line.contains(" kW  ") and line.contains(words))
+  lines.map(line => Text(line.cut(' ').0)).sorted()
+}
+
+// ## A call
+
+test "the regular sites are asked at once, and no reserve is if they accept" {
+  with_service(() => {
+    Peers.set_habit("mill", :accepts(10s))
+    Peers.set_habit("dairy", :accepts(10s))
+    began = Clock.now()
+    run = run_command(command())
+    expect Clock.now() - began < 13s
+    expect run.exit_code == 0 and Peers.asked() == ["dairy", "mill"]
+    expect run.stdout == """
+      Call noon closed because the target was met.
+      Target: 500 kW
+      Committed: 500 kW
+      Unanswered: 0 kW
+      Shortfall: 0 kW
+
+      mill    300 kW  committed
+      dairy   200 kW  committed
+      quarry  250 kW  not asked
+      rink    100 kW  not asked
+
+      """
+    expect not run.stderr.contains("placeholder-token")
+  })
+}
+
+test "a reserve fills in for a site that refuses or stays silent" {
+  with_service(() => {
+    (habit, outcome) = each((Habit.refuses(3s), "refused"), (Habit.ignores, "unanswered, and told"))
+    Peers.set_habit("dairy", habit)
+    run = run_command(command())
+    expect run.exit_code == 0 and reported(run.stdout, outcome) == ["dairy"]
+    expect Peers.asked() == ["dairy", "mill", "quarry"] and Peers.standing() == ["mill", "quarry"]
+  })
+}
+
+test "at the deadline, it reports what's committed, what's unanswered and the shortfall" {
+  with_service(() => {
+    Peers.set_habit("mill", :ignores)
+    Peers.set_habit("quarry", :refuses(1s))
+    run = run_command(command())
+    expect at("09:01") < Clock.now() < at("09:01") + 2s
+    expect run.exit_code == 1 and Peers.told() == ["mill"]
+    expect run.stdout == """
+      Call noon closed because the deadline passed.
+      Target: 500 kW
+      Committed: 300 kW
+      Unanswered: 300 kW
+      Shortfall: 200 kW
+
+      dairy   200 kW  committed
+      rink    100 kW  committed
+      mill    300 kW  unanswered, and told that the call is over
+      quarry  250 kW  refused
+
+      """
+  })
+}
+
+test "an acceptance that arrives after the deadline is declined, and the site is told" {
+  with_service(() => {
+    wait(at("09:01") - 2s - Clock.now())
+    set_peer("dispatch", :slow(3s))
+    run = run_command(command(target: 300))
+    expect run.exit_code == 1 and run.stdout.contains("Committed: 0 kW")
+    expect reported(run.stdout, "told that it's declined") == ["mill"]
+    expect Peers.told() == ["mill"] and Peers.booked().is_empty()
+  })
+}
+
+test "calls that fail or lose their replies are retried, and book each site once" {
+  with_service(() => {
+    set_peer("dispatch", each(PeerResponse.down, :status(503), :drop, :stall, :slow(6s), :late(2s)))
+    (run, _) = tasks.all(
+      () => run_command(command()),
+      () => {
+        wait(7s)
+        set_peer("dispatch", :ok)
+      },
+    )
+    expect run.exit_code == 0 and Peers.asked() == ["dairy", "mill"]
+    expect run.stderr.count(`"mill": can't ask`) == 1
+  })
+}
+
+test "a later call leaves resting sites alone, and misses its target" {
+  with_service(() => {
+    expect run_command(command()).exit_code == 0
+
+    early = run_command(command(name: "early", start: "14:59", end: "16:00"))
+    expect early.exit_code == 1 and early.stdout.contains("Shortfall: 150 kW")
+    expect reported(early.stdout, "resting") == ["dairy", "mill"]
+
+    rested = run_command(command(name: "rested", start: "15:00", end: "16:00"))
+    expect reported(rested.stdout, "committed") == ["dairy", "mill"]
+  })
+}
+
+test "nobody is asked if the command line, the roster or the history is unusable" {
+  with_service(() => {
+    write_file("bad.json", `[{"id": "mill"}]`)
+    write_file("damaged/rink.json", "[")
+    (arguments, message) = each(
+      (command(target: 0), "--target"),
+      (command(deadline: "12:01"), "--deadline is after --start"),
+      (command(end: "12:00"), "--end isn't after --start"),
+      (command().replace("roster.json", "bad.json"), "can't use the roster"),
+      (command().replace("history history", "history histroy"), "doesn't exist"),
+      (command().replace("history history", "history damaged"), "rink.json is damaged"),
+    )
+    run = run_command(arguments)
+    expect run.exit_code == 2 and run.stderr.contains(message) and Peers.asked().is_empty()
+  })
+}
