@@ -8,24 +8,33 @@ import ./seats { Now }
 
 const idle_time = 100ms
 
-shared port Board = Call { next_step, hear, seat, snapshot }
+shared port Board = Call { next_step, hear, close, seat, snapshot }
 
 data Worker { service: read Service, history: read History, deadline: Moment }
 
 fn now() -> Now { Now { date: Clock.now(), tick: Clock.monotonic() } }
 
-// Returns the call once it has closed and wound down.
+// Returns the call once it has closed and wound down. Canceling this closes the call, and doesn't
+// cut the winding down short.
 pub fn carry_out(take call: Call, service: Service, history: History, worker_count: Size) -> Call {
   worker = Worker { service, history, deadline: call.terms.deadline }
   task_count = max(min(worker_count, call.seats.size), 1)
   with Board = take call {
-    tasks.each_index(task_count, _ => worker.run())
+    tasks.cancel_when(
+      () => tasks.uncanceled(forever, () => tasks.each_index(task_count, _ => worker.run())),
+      close_when_canceled,
+    )
     Board.snapshot()
   }
 }
 
+fn close_when_canceled() {
+  _ = tasks.sleep(forever)
+  Board.close(:stopped, now())
+}
+
 fn Worker.run(self) {
-  while not tasks.is_canceled() {
+  loop {
     match Board.next_step(now()) {
       :ask(errand) => @save_and_ask(errand)
       :ask_again(errand) => @ask(errand)

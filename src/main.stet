@@ -2,6 +2,8 @@
 import cli
 import client
 import io
+import sockets
+import tasks
 import time { Timestamp }
 import uuid
 import ./calls { Call, Terms }
@@ -65,6 +67,15 @@ fn read_roster(path: Path) -> Roster {
   roster.parse(io.read(path)) catch e { fail CannotStart { reason: "can't use the roster: {e}" } }
 }
 
+// Returns the exit code.
+fn print_report(call: Call) -> u8 {
+  io.write_stdout(report.text(call)) catch e {
+    return io.report(3, "drcall: the report was lost: {e}")
+  }
+
+  report.exit_code(call)
+}
+
 fn run(options: Options) -> u8 {
   service = Service.from_env()
   sites = read_roster(options.roster.path())
@@ -72,12 +83,13 @@ fn run(options: Options) -> u8 {
   run_id = "{uuid.v4(Random.bytes(16))}"
   call = Call.new(options.terms(Clock.now()), run_id, sites, history.load())
 
-  closed = coordinator.carry_out(call, service, history, options.parallel)
-  io.write_stdout(report.text(closed)) catch e {
-    return io.report(3, "drcall: the report was lost: {e}")
-  }
+  // Winding down has its own time limit, so a signal needs none.
+  (exit_code, _) = sockets.until_signal([:int, :term, :hup], forever, () => {
+    closed = coordinator.carry_out(call, service, history, options.parallel)
+    tasks.uncanceled(forever, () => print_report(closed))
+  })
 
-  report.exit_code(closed)
+  exit_code
 }
 
 CannotStart is Shown {

@@ -1,8 +1,10 @@
 // These tests run the real main against a fake service, on a simulated network, disk and clock.
 // Each begins on 2027-03-01 at 09:00 UTC.
 import tasks
+import unix
 import server/scenarios {
-  CommandResult, PeerResponse, Peers, peer_address, run_command, set_peer, wait, write_file,
+  CommandResult, PeerResponse, Peers, peer_address, run_command, set_peer, start_command, wait,
+  write_file,
 }
 import ./fake_service { FakeService, Habit }
 import ./samples { at }
@@ -161,5 +163,39 @@ test "nobody is asked if the command line, the roster or the history is unusable
     )
     run = run_command(arguments)
     expect run.exit_code == 2 and run.stderr.contains(message) and Peers.asked().is_empty()
+  })
+}
+
+// ## Stopping
+
+test "a signal winds the call down, and keeps what's committed" {
+  with_service(() => {
+    Peers.set_habit("dairy", :accepts(20s))
+    process = start_command(command())
+    wait(5s)
+    process.signal(each(unix.SignalKind.int, :term, :hup))
+
+    expect process.wait_for_exit(1s) == 1
+    expect process.stdout().starts_with("Call noon closed because it was stopped.")
+    expect reported(process.stdout(), "committed") == ["mill"]
+    expect reported(process.stdout(), "unanswered, and told") == ["dairy"]
+    expect Peers.asked() == ["dairy", "mill"] and Peers.standing() == ["mill"]
+
+    // What the wind-down learned was saved, so only the mill rests.
+    next = run_command(command(name: "next", deadline: "09:10"))
+    expect reported(next.stdout, "resting") == ["mill"]
+  })
+}
+
+test "if the service is down, winding down gives up in time and says who wasn't told" {
+  with_service(() => {
+    Peers.set_habit("dairy", :ignores)
+    process = start_command(command() + " --grace 10s")
+    wait(5s)
+    set_peer("dispatch", each(PeerResponse.down, :stall))
+    process.signal(:term)
+
+    expect process.wait_for_exit(16s) == 3
+    expect reported(process.stdout(), "NOT TOLD") == ["dairy"]
   })
 }
