@@ -16,7 +16,7 @@ pub data Terms {
 }
 
 // Why a call closed. From then on nobody is asked, and no acceptance counts.
-pub type Ending = target_met | deadline_passed | nobody_left | stopped
+pub type Ending = target_met | deadline_passed | nobody_left | stopped | history_failed
 
 // A contact that a worker has to make, and then report with `Call.hear`.
 pub data Errand { seat: Size, site: SiteId, request: Request }
@@ -29,6 +29,8 @@ pub type Call {
   run_id: Text,
   pub readonly seats: List<Seat>,
   pub readonly ending: Ending? = none,
+  // The sites whose files couldn't be brought up to date.
+  pub readonly unsaved: List<SiteId> = [],
   grace_ends: MonotonicTime = MonotonicTime.distant_future(),
 }
 
@@ -118,4 +120,14 @@ pub fn Call.hear(edit self, seat: Size, reply: Reply?, now: Now) {
 
   @close_if_over(now)
   @seats[seat].end_contact(reply, now, is_call_open: @ending is none)
+}
+
+// Takes in that a site's record couldn't be saved. If that was to come before its request was first
+// sent, the request is dropped.
+pub fn Call.note_failed_save(edit self, seat: Size, now: Now) {
+  require seat < @seats.size
+
+  if @seats[seat].status() is some(:asked) { @seats[seat].abandon() }
+  @unsaved.push(@seats[seat].site.id)
+  @close(:history_failed, now)
 }

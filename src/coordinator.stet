@@ -1,4 +1,5 @@
 // Carries a call out. Each worker takes a step from the call, does it, and says how it went.
+import io
 import tasks
 import ./calls { Call, Errand }
 import ./dispatch { Service }
@@ -8,7 +9,7 @@ import ./seats { Now }
 
 const idle_time = 100ms
 
-shared port Board = Call { next_step, hear, close, seat, snapshot }
+shared port Board = Call { next_step, hear, note_failed_save, close, seat, snapshot }
 
 data Worker { service: read Service, history: read History, deadline: Moment }
 
@@ -47,7 +48,12 @@ fn Worker.run(self) {
 
 // The request is saved first, so the site's rest is protected even if this run is killed.
 fn Worker.save_and_ask(self, errand: Errand) {
-  @history.save(errand.site, Board.seat(errand.seat).record)
+  claim before Worker.ask(_, _) { History.save returned _ }
+
+  @history.save(errand.site, Board.seat(errand.seat).record) catch e {
+    return note_failed_save(errand, e)
+  }
+
   Log.line("{errand.site}: asking for {errand.request.kw} kW")
   @ask(errand)
 }
@@ -80,7 +86,12 @@ fn Worker.note_reply(self, errand: Errand, reply: Reply) {
   Board.hear(errand.seat, reply, now())
   seat = Board.seat(errand.seat)
   if seat.status() is some(status) and status.is_settled {
-    @history.save(errand.site, seat.record)
+    @history.save(errand.site, seat.record) catch e { note_failed_save(errand, e) }
     Log.line("{errand.site}: {status}")
   }
+}
+
+fn note_failed_save(errand: Errand, problem: io.Error) {
+  Board.note_failed_save(errand.seat, now())
+  Log.line("{errand.site}: can't save the history: {problem}")
 }

@@ -3,8 +3,8 @@
 import tasks
 import unix
 import server/scenarios {
-  CommandResult, PeerResponse, Peers, peer_address, run_command, set_peer, start_command, wait,
-  write_file,
+  CommandResult, PeerResponse, Peers, peer_address, run_command, set_disk_fault, set_peer,
+  start_command, wait, write_file,
 }
 import ./fake_service { FakeService, Habit }
 import ./samples { at }
@@ -197,5 +197,34 @@ test "if the service is down, winding down gives up in time and says who wasn't 
 
     expect process.wait_for_exit(16s) == 3
     expect reported(process.stdout(), "NOT TOLD") == ["dairy"]
+  })
+}
+
+// ## A failing disk
+
+test "nobody is asked if the history can't be saved" {
+  with_service(() => {
+    set_disk_fault(:full)
+    run = run_command(command())
+    expect run.exit_code == 3 and Peers.asked().is_empty() and Peers.told().is_empty()
+    expect run.stdout.starts_with("Call noon closed because the history couldn't be saved.")
+    expect reported(run.stdout, "not asked").size == 4
+  })
+}
+
+test "if the disk fills during a call, sites are still told, and a booked one still rests" {
+  with_service(() => {
+    Peers.set_habit("mill", :accepts(5s))
+    Peers.set_habit("dairy", :ignores)
+    process = start_command(command())
+    wait(2s)
+    set_disk_fault(:full)
+
+    expect process.wait_for_exit(10s) == 3
+    expect reported(process.stdout(), "committed") == ["mill"] and Peers.standing() == ["mill"]
+    expect process.stdout().ends_with("The history is out of date for: dairy, mill.\n")
+
+    set_disk_fault(:ok)
+    expect reported(run_command(command(name: "next")).stdout, "resting").has("mill")
   })
 }

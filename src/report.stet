@@ -22,6 +22,7 @@ table describe(ending: Ending) -> Str {
   :deadline_passed => "the deadline passed"
   :nobody_left     => "there was nobody left to ask"
   :stopped         => "it was stopped"
+  :history_failed  => "the history couldn't be saved"
 }
 
 fn outcome_of(seat: Seat, period: Period) -> Outcome {
@@ -72,9 +73,14 @@ pub fn text(call: Call) -> Text {
     report += "\n{untold_count(call).with_noun("site", "sites")} couldn't be told, and may still cut.\n"
   }
 
+  if not call.unsaved.is_empty() {
+    report += "\nThe history is out of date for: {call.unsaved.sorted().join(", ")}.\n"
+  }
+
   report
 }
 
 pub fn exit_code(call: Call) -> u8 {
-  if untold_count(call) > 0 { 3 } else if call.shortfall_kw() > 0 { 1 } else { 0 }
+  if untold_count(call) > 0 or not call.unsaved.is_empty() { return 3 }
+  if call.shortfall_kw() > 0 { 1 } else { 0 }
 }
