@@ -18,7 +18,7 @@ pub data Terms {
 // Why a call closed. From then on nobody is asked, and no acceptance counts.
 pub type Ending = target_met | deadline_passed | nobody_left | stopped | history_failed
 
-// A contact that a worker has to make, and then report with `Call.hear`.
+// A contact that a worker has to make, report with `Call.hear`, and end with `Call.finish`.
 pub data Errand { seat: Size, site: SiteId, request: Request }
 
 pub type Step = ask(Errand) | ask_again(Errand) | withdraw(Errand) | wait | done
@@ -34,15 +34,42 @@ pub type Call {
   grace_ends: MonotonicTime = MonotonicTime.distant_future(),
 }
 
+// Why a call can't take up from an earlier run that had its name.
+pub type Conflict = other_period(Period) | not_on_roster(SiteId)
+
+Conflict is Shown {
+  fn text(self) -> LogLine {
+    match self {
+      :other_period(period) => "that name was used for a call from {period.start} to {period.end}"
+      :not_on_roster(site) => "site {site} may be booked for this call, and isn't on the roster"
+    }
+  }
+}
+
+fn check_history(terms: Terms, roster: Roster, history: Map<SiteId, Record>) {
+  listed = Set.of(roster.sites.map(site => site.id))
+  for site, record in history {
+    for request in record.requests {
+      if request.call != terms.name { continue }
+      if request.period != terms.period { fail Conflict.other_period(request.period) }
+      if request.status.holds and not listed.has(site) { fail Conflict.not_on_roster(site) }
+    }
+  }
+}
+
 pub fn Call.new(
   take terms: Terms,
   take run_id: Text,
   roster: Roster,
   take history: Map<SiteId, Record>,
+  now: Now,
 ) -> Call {
+  check_history(terms, roster, history)
+
   var seats = List<Seat>()
   for site in roster.sites {
-    seats.push(Seat.new(site, history.swap_remove(site.id) else Record.new()))
+    record = history.swap_remove(site.id) else Record.new()
+    seats.push(Seat.new(site, record, terms.name, now.tick + terms.patience))
   }
 
   Call { terms, run_id, seats }
@@ -63,8 +90,11 @@ pub fn Call.shortfall_kw(self) -> i128 { max(i128(@terms.target_kw) - @committed
 fn Call.next_to_ask(self) -> Size? {
   if @expected_kw() >= @terms.target_kw { return none }
 
-  @seats.find_where(seat => not seat.site.reserve and seat.can_be_asked(@terms.period))
-    else @seats.find_where(seat => seat.can_be_asked(@terms.period))
+  regular = @seats.find_where(seat => not seat.site.reserve and seat.can_be_asked(@terms.period))
+  at = try (regular else @seats.find_where(seat => seat.can_be_asked(@terms.period)))
+
+  // If its last request is still being saved, it waits, so that two saves of one file never cross.
+  if @seats[at].is_busy { none } else { at }
 }
 
 // Returns the site whose contact has been due the longest.
@@ -111,7 +141,10 @@ pub fn Call.next_step(edit self, now: Now) -> Step {
 
   at = @next_to_contact(now) else return :wait
   @seats[at].begin_contact()
-  if @ending is none { :ask_again(@errand(at)) } else { :withdraw(@errand(at)) }
+
+  // An earlier run's withdrawal may still be on its way, so its open requests can never count.
+  is_wanted = @ending is none and not @seats[at].is_inherited
+  if is_wanted { :ask_again(@errand(at)) } else { :withdraw(@errand(at)) }
 }
 
 // Takes in how an errand ended. `reply` is none if the contact failed.
@@ -119,7 +152,7 @@ pub fn Call.hear(edit self, seat: Size, reply: Reply?, now: Now) {
   require seat < @seats.size
 
   @close_if_over(now)
-  @seats[seat].end_contact(reply, now, is_call_open: @ending is none)
+  @seats[seat].hear(reply, now, is_call_open: @ending is none)
 }
 
 // Takes in that a site's record couldn't be saved. If that was to come before its request was first
@@ -130,4 +163,10 @@ pub fn Call.note_failed_save(edit self, seat: Size, now: Now) {
   if @seats[seat].status() is some(:asked) { @seats[seat].abandon() }
   @unsaved.push(@seats[seat].site.id)
   @close(:history_failed, now)
+}
+
+pub fn Call.finish(edit self, seat: Size) {
+  require seat < @seats.size
+
+  @seats[seat].end_contact()
 }

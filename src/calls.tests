@@ -1,6 +1,7 @@
+import ./requests { Status }
 import ./samples {
-  after, afternoon_call, answered, hear_from, noon_request, record_of, regular, reserve, take_steps,
-  withdrawn,
+  period, after, afternoon_call, answered, hear_from, noon_request, record_of, regular, reserve,
+  take_steps, withdrawn,
 }
 
 test "just enough sites are asked, all at once, and regular ones first" {
@@ -125,4 +126,49 @@ test "a withdrawal is tried again until the grace period ends" {
 
   hear_from(edit call, "a", none, 29s)
   expect call.next_step(after(30s)) is :done and call.seats[0].is_unsettled()
+}
+
+// ## Running a call again
+
+// Returns the history that an earlier run of the afternoon call left for site "a".
+fn earlier_run(status: Status) -> Map<SiteId, Record> {
+  request = Request { ..noon_request(status), call: "afternoon", period: period("14:00", "15:00") }
+  Map<SiteId, Record>.of_pairs([("a", record_of(request))])
+}
+
+test "an earlier run's booking counts as it was made, and its refusal stands" {
+  (status, committed_kw) = each((Status.committed, 100), (Status.refused, 0))
+  var call = afternoon_call(150, [regular("a", 999), reserve("r", 50)], earlier_run(status))
+  expect take_steps(edit call, 0s) == ["ask r"] and call.committed_kw() == committed_kw
+}
+
+test "an earlier run's open request is withdrawn and saved before the site is asked again" {
+  var call = afternoon_call(100, [regular("a", 100), reserve("r", 100)], earlier_run(:asked))
+  expect take_steps(edit call, 0s) == ["withdraw a"]
+
+  hear_from(edit call, "a", answered(:accepted), 1s)
+  expect call.committed_kw() == 0 and take_steps(edit call, 1s) == ["withdraw a"]
+
+  call.hear(0, withdrawn(:accepted), after(2s))
+  expect call.next_step(after(2s)) is :wait
+
+  call.finish(0)
+  expect call.next_step(after(2s)) is :ask(errand)
+    and errand.site == "a"
+    and errand.request.id == "run"
+}
+
+test "a reserve fills in if an earlier run's request can't be withdrawn" {
+  var call = afternoon_call(100, [regular("a", 100), reserve("r", 100)], earlier_run(:asked))
+  _ = take_steps(edit call, 0s)
+  hear_from(edit call, "a", none, 1m)
+  expect take_steps(edit call, 1m) == ["ask r"]
+}
+
+test "a call isn't resumed for another period, or without a site that it holds" {
+  expect afternoon_call(100, [], earlier_run(:asked)) fails Conflict.not_on_roster("a")
+
+  request = Request { ..noon_request(:refused), call: "afternoon" }
+  history = Map<SiteId, Record>.of_pairs([("a", record_of(request))])
+  expect afternoon_call(100, [regular("a", 1)], history) fails Conflict.other_period(_)
 }

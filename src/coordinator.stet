@@ -9,11 +9,11 @@ import ./seats { Now }
 
 const idle_time = 100ms
 
-shared port Board = Call { next_step, hear, note_failed_save, close, seat, snapshot }
+shared port Board = Call { next_step, hear, note_failed_save, finish, close, seat, snapshot }
 
 data Worker { service: read Service, history: read History, deadline: Moment }
 
-fn now() -> Now { Now { date: Clock.now(), tick: Clock.monotonic() } }
+pub fn now() -> Now { Now { date: Clock.now(), tick: Clock.monotonic() } }
 
 // Returns the call once it has closed and wound down. Canceling this closes the call, and doesn't
 // cut the winding down short.
@@ -37,9 +37,18 @@ fn close_when_canceled() {
 fn Worker.run(self) {
   loop {
     match Board.next_step(now()) {
-      :ask(errand) => @save_and_ask(errand)
-      :ask_again(errand) => @ask(errand)
-      :withdraw(errand) => @withdraw(errand)
+      :ask(errand) => {
+        @save_and_ask(errand)
+        Board.finish(errand.seat)
+      }
+      :ask_again(errand) => {
+        @ask(errand)
+        Board.finish(errand.seat)
+      }
+      :withdraw(errand) => {
+        @withdraw(errand)
+        Board.finish(errand.seat)
+      }
       :wait => _ = tasks.sleep(idle_time)
       :done => return
     }
@@ -80,8 +89,7 @@ fn note_failure(errand: Errand, problem: LogLine) {
   if Board.seat(errand.seat).failures == 1 { Log.line("{errand.site}: {problem}") }
 }
 
-// A request is only saved again once it's settled. No other worker is given it from then on, so two
-// saves of one file never cross.
+// A request is only saved again once it's settled. Until then, its first save holds the site.
 fn Worker.note_reply(self, errand: Errand, reply: Reply) {
   Board.hear(errand.seat, reply, now())
   seat = Board.seat(errand.seat)

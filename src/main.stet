@@ -20,7 +20,7 @@ const longest_default_patience = 2m
 // whose token is in DISPATCH_TOKEN. Times are written as in 2027-03-01T14:00:00Z.
 data Options {
   roster: cli.File,  // a JSON list of sites
-  name: Name,  // what this call is known by
+  name: Name,  // the call's name: run it again with the same one to resume it
   target: Kilowatts,  // the reduction that's needed
   deadline: Timestamp,  // the last moment at which an acceptance counts
   start: Timestamp,  // when the reduction starts
@@ -81,7 +81,9 @@ fn run(options: Options) -> u8 {
   sites = read_roster(options.roster.path())
   history = History.open(options.history.path())
   run_id = "{uuid.v4(Random.bytes(16))}"
-  call = Call.new(options.terms(Clock.now()), run_id, sites, history.load())
+  records = history.load()
+  now = coordinator.now()
+  call = Call.new(options.terms(now.date), run_id, sites, records, now)
 
   // Winding down has its own time limit, so a signal needs none.
   (exit_code, _) = sockets.until_signal([:int, :term, :hup], forever, () => {

@@ -3,8 +3,8 @@
 import tasks
 import unix
 import server/scenarios {
-  CommandResult, PeerResponse, Peers, peer_address, run_command, set_disk_fault, set_peer,
-  start_command, wait, write_file,
+  CommandResult, PeerResponse, Peers, checkpoint, move_clock, peer_address, run_command,
+  set_disk_fault, set_peer, start_command, wait, write_file,
 }
 import ./fake_service { FakeService, Habit }
 import ./samples { at }
@@ -226,5 +226,50 @@ test "if the disk fills during a call, sites are still told, and a booked one st
 
     set_disk_fault(:ok)
     expect reported(run_command(command(name: "next")).stdout, "resting").has("mill")
+  })
+}
+
+// ## Running a call again
+
+test "running a finished call again reports the same, and contacts nobody" {
+  with_service(() => {
+    Peers.set_habit("dairy", :refuses(0s))
+    first = run_command(command())
+    since = checkpoint()
+    again = run_command(command())
+    expect again.stdout == first.stdout and again.exit_code == 0
+    expect since.outgoing_calls("PUT").is_empty() and since.outgoing_calls("DELETE").is_empty()
+  })
+}
+
+// Leaves the mill booked. The dairy accepts once nobody is listening.
+fn start_and_kill() {
+  Peers.set_habit("dairy", :accepts(10s))
+  process = start_command(command())
+  wait(5s)
+  process.signal(:kill)
+  wait(10s)
+}
+
+test "a call that was killed is resumed, and books each site once" {
+  with_service(() => {
+    start_and_kill()
+    run = run_command(command())
+    expect run.exit_code == 0 and reported(run.stdout, "committed") == ["dairy", "mill"]
+    expect Peers.booked() == ["dairy", "mill"] and Peers.asked() == ["dairy", "dairy", "mill"]
+  })
+}
+
+test "after the deadline, running it again tells the sites, which only rest if they may have cut" {
+  with_service(() => {
+    (now, resting) = each(("11:59", "mill"), ("12:01", "dairy mill"))
+    start_and_kill()
+    move_clock(at(now) - Clock.now())
+    run = run_command(command())
+    expect run.exit_code == 1 and run.stdout.contains("Committed: 300 kW")
+    expect Peers.told() == ["dairy"] and Peers.asked() == ["dairy", "mill"]
+
+    next = run_command(command(name: "next", deadline: "13:00", start: "13:00", end: "14:00"))
+    expect reported(next.stdout, "resting").join(" ") == resting
   })
 }

@@ -71,6 +71,7 @@ pub fn text(call: Call) -> Text {
 
   if untold_count(call) > 0 {
     report += "\n{untold_count(call).with_noun("site", "sites")} couldn't be told, and may still cut.\n"
+    report += "Run this call again to tell them.\n"
   }
 
   if not call.unsaved.is_empty() {

@@ -64,7 +64,7 @@ pub fn afternoon_call(
     grace: 30s,
   }
 
-  Call.new(terms, "run", Roster.new(sites), history)
+  Call.new(terms, "run", Roster.new(sites), history, after(0s))
 }
 
 // Takes every step that's due this long after 09:00, and describes each, as in "ask mill".
@@ -83,4 +83,5 @@ pub fn take_steps(edit call: Call, elapsed: Duration) -> List<Text> {
 pub fn hear_from(edit call: Call, site: Str, reply: Reply?, elapsed: Duration) {
   seat = call.seats.find_where(seat => seat.site.id == site) else panic("it's on the roster")
   call.hear(seat, reply, after(elapsed))
+  call.finish(seat)
 }

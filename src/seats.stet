@@ -15,17 +15,29 @@ pub type Seat {
   pub readonly record: Record,
   // Where this call's request is in the record, once there is one.
   pub readonly position: Size? = none,
+  // The request was made by an earlier run of this call.
+  pub readonly is_inherited: Bool = false,
   // A silent site may still accept, but others are asked in its place.
   pub readonly is_silent: Bool = false,
   // How many contacts in a row have failed.
   pub readonly failures: Int = 0,
-  patience_ends: MonotonicTime = MonotonicTime.distant_future(),
+  patience_ends: MonotonicTime,
   next_contact: MonotonicTime = MonotonicTime.distant_past(),
-  is_in_contact: Bool = false,
+  // A worker has the site, from the start of a contact until its outcome has been saved.
+  pub readonly is_busy: Bool = false,
 }
   claim if @position is some(position) { position < @record.requests.size }
 
-pub fn Seat.new(take site: Site, take record: Record) -> Seat { Seat { site, record } }
+// Takes up from the site's latest request in this call, if an earlier run made one.
+pub fn Seat.new(
+  take site: Site,
+  take record: Record,
+  call: Str,
+  patience_ends: MonotonicTime,
+) -> Seat {
+  position = record.requests.find_last_where(request => request.call == call)
+  Seat { site, record, position, is_inherited: position is not none, patience_ends }
+}
 
 pub fn Seat.request(self) -> read Request? { @record.requests[try @position] }
 
@@ -44,8 +56,10 @@ pub fn Seat.expected_kw(self) -> Int {
   if is_awaited or request.status is :committed { request.kw } else { 0 }
 }
 
+// A site is asked once in a run, and never again in a call that it has refused.
 pub fn Seat.can_be_asked(self, period: Period) -> Bool {
-  @position is none and @record.is_free(period, @site.rest_minutes)
+  is_due_a_request = @position is none or (@is_inherited and @status() != :refused)
+  is_due_a_request and @record.is_free(period, @site.rest_minutes)
 }
 
 // Adds the site's request to its record, and begins the first contact.
@@ -61,28 +75,30 @@ pub fn Seat.ask(edit self, id: Str, call: Str, period: Period, patience_ends: Mo
     status: :asked,
   })
 
+  @is_inherited = false
+  @is_silent = false
   @patience_ends = patience_ends
-  @is_in_contact = true
+  @is_busy = true
 }
 
 // Returns when the site should next be contacted, or none if there's nothing to wait for.
 pub fn Seat.due(self) -> MonotonicTime? {
-  if @is_unsettled() and not @is_in_contact { @next_contact } else { none }
+  if @is_unsettled() and not @is_busy { @next_contact } else { none }
 }
 
-pub fn Seat.begin_contact(edit self) { @is_in_contact = true }
+pub fn Seat.begin_contact(edit self) { @is_busy = true }
+pub fn Seat.end_contact(edit self) { @is_busy = false }
 
-// Ends a contact. `reply` is none if it failed.
-pub fn Seat.end_contact(edit self, reply: Reply?, now: Now, is_call_open: Bool) {
+// Takes in how a contact went. `reply` is none if it failed.
+pub fn Seat.hear(edit self, reply: Reply?, now: Now, is_call_open: Bool) {
   position = @position else panic("only a site that has a request is contacted")
-  @is_in_contact = false
 
   // Silence is judged here, so that a site isn't blamed for waiting its turn to be polled.
   @is_silent = now.tick >= @patience_ends
 
   if reply is some(heard) {
     before = @status()
-    @record.hear(position, heard, now.date, is_call_open)
+    @record.hear(position, heard, now.date, is_call_open and not @is_inherited)
     @failures = 0
     @next_contact = if @status() == before { now.tick + poll_interval } else { now.tick }
   } else {
@@ -91,10 +107,9 @@ pub fn Seat.end_contact(edit self, reply: Reply?, now: Now, is_call_open: Bool) 
   }
 }
 
-// Ends the first contact before anything was sent.
+// Drops a request before anything was sent.
 pub fn Seat.abandon(edit self) {
   @record.mark_unsent(@position else panic("only a site that has a request is contacted"))
-  @is_in_contact = false
 }
 
 // Makes the next contact due at once, however the last ones went.
