@@ -2,6 +2,7 @@
 // site is ever asked to cut twice at once, or during its rest.
 import time
 import server/scenarios { FakeResponse, PeerRequest, Peers }
+import ./seats { Now }
 
 // Every site in these tests is owed this much.
 const rest = 2h
@@ -9,14 +10,21 @@ const rest = 2h
 // How a site answers each request, and how long it takes to.
 pub type Habit = accepts(Duration) | refuses(Duration) | ignores
 
-data Order { site: Text, body: Text, start: Moment, end: Moment, habit: Habit, received: Moment }
+data Order {
+  site: Text,
+  body: Text,
+  start: Moment,
+  end: Moment,
+  habit: Habit,
+  received: MonotonicTime,
+}
 
 pub shared type FakeService {
   // A site that isn't listed accepts at once.
   habits: Map<Text, Habit> = Map(),
   // These go by site and request id. A withdrawal may come before its order.
   orders: Map<(Text, Text), Order> = Map(),
-  withdrawals: Map<(Text, Text), Moment> = Map(),
+  withdrawals: Map<(Text, Text), Now> = Map(),
 }
 
 pub fn FakeService.new() -> FakeService { FakeService {} }
@@ -26,13 +34,14 @@ pub FakeService is Peers {
     expect request.header("authorization") == "Bearer placeholder-token"
     [method, "sites", site, "requests", id] = request.route else return FakeResponse { status: 404 }
     key = (copy site, copy id)
+    now = Now { date: request.at, tick: Clock.monotonic() }
     match method {
       "PUT" => @receive(key, request)
-      "DELETE" => _ = @withdrawals.get_or_insert(key, request.at)
+      "DELETE" => _ = @withdrawals.get_or_insert(key, now)
       else => return FakeResponse { status: 405 }
     }
 
-    answer = @answer(key, request.at)
+    answer = @answer(key, now.tick)
     FakeResponse { body: "\{\"answer\": \"{answer}\", \"withdrawn\": {@withdrawals.has(key)}\}" }
   }
 }
@@ -48,19 +57,20 @@ fn FakeService.receive(edit self, key: (Text, Text), request: PeerRequest) {
   start = time.parse(request.text_at("start")) else panic("start is a time")
   end = time.parse(request.text_at("end")) else panic("end is a time")
   for other_key, other in @orders {
-    if other.site == site and @may_cut(other_key, other, request.at) {
+    if other.site == site and @may_cut(other_key, other) {
       expect start >= other.end + rest or other.start >= end + rest
     }
   }
 
   habit = @habits.get(site) else :accepts(0s)
-  @orders[key] = Order { site, body: request.body, start, end, habit, received: request.at }
+  @orders[key] = Order { site, body: request.body, start, end, habit, received: Clock.monotonic() }
 }
 
-// A site can't answer a request that has been withdrawn.
-fn FakeService.answer(self, key: (Text, Text), now: Moment) -> Text {
+// A site can't answer a request that has been withdrawn. This goes by the steady clock, so that a
+// change of date can't undo an answer.
+fn FakeService.answer(self, key: (Text, Text), now: MonotonicTime) -> Text {
   order = @orders.get(key) else return "pending"
-  waited = (@withdrawals.get(key) else now) - order.received
+  waited = (@withdrawals.get(key)?.tick else now) - order.received
   match order.habit {
     :accepts(delay) if waited >= delay => "accepted"
     :refuses(delay) if waited >= delay => "refused"
@@ -68,10 +78,10 @@ fn FakeService.answer(self, key: (Text, Text), now: Moment) -> Text {
   }
 }
 
-fn FakeService.may_cut(self, key: (Text, Text), order: Order, now: Moment) -> Bool {
-  answer = @answer(key, now)
+fn FakeService.may_cut(self, key: (Text, Text), order: Order) -> Bool {
+  answer = @answer(key, Clock.monotonic())
   withdrawn_at = @withdrawals.get(key) else return answer != "refused"
-  answer == "accepted" and withdrawn_at >= order.start
+  answer == "accepted" and withdrawn_at.date >= order.start
 }
 
 fn FakeService.sites_where(self, test: fn((Text, Text)) -> Bool) -> List<Text> {
@@ -87,9 +97,13 @@ pub fn FakeService.told(self) -> List<Text> { @sites_where(key => @withdrawals.h
 
 // These are the sites that have accepted or still could, and haven't been told otherwise.
 pub fn FakeService.standing(self) -> List<Text> {
-  @sites_where(key => not @withdrawals.has(key) and @answer(key, Clock.now()) != "refused")
+  @sites_where(key => not @withdrawals.has(key) and @answer(key, Clock.monotonic()) != "refused")
 }
 
 pub fn FakeService.booked(self) -> List<Text> {
-  @sites_where(key => not @withdrawals.has(key) and @answer(key, Clock.now()) == "accepted")
+  @sites_where(key => not @withdrawals.has(key) and @answer(key, Clock.monotonic()) == "accepted")
+}
+
+pub fn FakeService.accepted_by(self, moment: MonotonicTime) -> List<Text> {
+  @sites_where(key => @answer(key, moment) == "accepted")
 }

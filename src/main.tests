@@ -3,7 +3,7 @@
 import tasks
 import unix
 import server/scenarios {
-  CommandResult, PeerResponse, Peers, checkpoint, move_clock, peer_address, run_command,
+  CommandResult, PeerResponse, Peers, checkpoint, move_clock, peer_address, power_loss, run_command,
   set_disk_fault, set_peer, start_command, wait, write_file,
 }
 import ./fake_service { FakeService, Habit }
@@ -271,5 +271,112 @@ test "after the deadline, running it again tells the sites, which only rest if t
 
     next = run_command(command(name: "next", deadline: "13:00", start: "13:00", end: "14:00"))
     expect reported(next.stdout, "resting").join(" ") == resting
+  })
+}
+
+// ## Whatever fails
+// The fake service checks at each request that no site is asked twice at once, or during its rest.
+
+// A run that was killed, or couldn't start, has no report to check.
+fn expect_truthful(run: CommandResult) {
+  if run.stdout.is_empty() { return }
+
+  committed = reported(run.stdout, "committed")
+  expect committed.all(site => Peers.booked().has(site))
+  if run.exit_code != 3 { expect Peers.standing() == committed }
+}
+
+// Runs the call again once the faults are over, after which nothing may be left open.
+fn expect_settled_by(arguments: Str) {
+  run = run_command(arguments)
+  expect run.exit_code == if run.stdout.contains("Shortfall: 0 kW") { 0 } else { 1 }
+  expect Peers.booked() == reported(run.stdout, "committed") and Peers.standing() == Peers.booked()
+}
+
+test "whatever fails, the report is true, and running the call again settles it" {
+  set_time_limit(120s)
+  with_service(() => {
+    Peers.set_habit("dairy", :refuses(1s))
+    Peers.set_habit("quarry", :ignores)
+    wait(at("09:01") - 4s - Clock.now())
+    expect_truthful(simulate(() => run_command(command())))
+    expect_settled_by(command())
+  })
+}
+
+test "whatever fails, a later call honors the rest" {
+  set_time_limit(120s)
+  with_service(() => {
+    _ = simulate(() => run_command(command(target: 300)))
+    power_loss()
+    standing = Peers.standing()
+
+    // This call wants more than all the sites have, so it books each one that isn't resting.
+    later = run_command(command("later", 1000, deadline: "13:00", start: "14:00", end: "15:00"))
+    resting = reported(later.stdout, "resting")
+    expect standing.all(site => resting.has(site))
+    expect later.exit_code == 1 and resting.size + reported(later.stdout, "committed").size == 4
+  })
+}
+
+test "whatever fails as a call is stopped and resumed, no site is booked twice" {
+  set_time_limit(120s)
+  with_service(() => {
+    Peers.set_habit("mill", :accepts(2s))
+    arguments = command(target: 300, deadline: "11:00")
+    run = simulate(() => {
+      process = start_command(arguments + " --grace 1s")
+      wait(1500ms)
+      process.signal(:term)
+      _ = process.wait_for_exit(10s)
+      run_command(arguments)
+    })
+
+    expect_truthful(run)
+    expect_settled_by(arguments)
+  })
+}
+
+test "two calls at once don't both book a site" {
+  with_service(() => {
+    runs = simulate(only: [], () => tasks.map(["one", "two"], name => run_command(command(name))))
+    expect Peers.booked() == ["dairy", "mill"]
+      or Peers.booked() == ["dairy", "mill", "quarry", "rink"]
+    expect runs.count(run => run.exit_code == 0) == 1
+  })
+}
+
+type Seconds = Int where 0 <= it <= 70
+type Conduct = accepts(Seconds) | refuses(Seconds) | ignores
+type Target = Int where 1 <= it <= 900
+
+test "however sites answer through a flaky service, only timely acceptances count" (
+  conducts: [Conduct; 4],
+  target: Target,
+) {
+  set_time_limit(120s)
+  with_service(() => {
+    sites = [("mill", 300), ("dairy", 200), ("quarry", 250), ("rink", 100)]
+    for index, (site, _) in sites {
+      Peers.set_habit(site, match conducts[index] {
+        :accepts(seconds) => :accepts(1s * seconds)
+        :refuses(seconds) => :refuses(1s * seconds)
+        :ignores => :ignores
+      })
+    }
+
+    set_peer("dispatch", :flaky(20))
+    deadline = Clock.monotonic() + (at("09:01") - Clock.now())
+    run = run_command(command(target: target))
+    expect_truthful(run)
+
+    committed = reported(run.stdout, "committed")
+    committed_kw = sites.filter(site => committed.has(site.0)).sum(site => site.1)
+    expect run.stdout.contains("Committed: {committed_kw} kW\n")
+    expect run.stdout.contains("Shortfall: {max(target - committed_kw, 0)} kW\n")
+    expect committed.all(site => Peers.accepted_by(deadline).has(site))
+
+    set_peer("dispatch", :ok)
+    expect_settled_by(command(target: target))
   })
 }
