@@ -33,6 +33,14 @@ pub type Call {
   pub readonly unsaved: List<SiteId> = [],
   grace_ends: MonotonicTime = MonotonicTime.distant_future(),
 }
+  // A call never reopens, and once it has closed, no booking is made or lost.
+  claim every method {
+    if old @ending is not none { @ending == old @ending and same_bookings(@seats, old @seats) }
+  }
+
+spec fn same_bookings(a: [Seat], b: [Seat]) -> Bool {
+  a.size == b.size and every at in 0..a.size { a[at].committed_kw() == b[at].committed_kw() }
+}
 
 // Why a call can't take up from an earlier run that had its name.
 pub type Conflict = other_period(Period) | not_on_roster(SiteId)
@@ -131,6 +139,24 @@ fn Call.errand(self, at: Size) -> Errand {
 
 // Gives a worker its next step.
 pub fn Call.next_step(edit self, now: Now) -> Step {
+  claim same_bookings(@seats, old @seats)
+  claim if result is :ask(_) | :ask_again(_) { @ending is none and now.date <= @terms.deadline }
+
+  // A site is only asked if it's rested and needed, and a reserve only if no regular site is left.
+  claim if result is :ask(errand) {
+    errand.seat < @seats.size
+      and errand.site == (old @seats)[errand.seat].site.id
+      and (old @seats)[errand.seat].record.is_free(
+        errand.request.period,
+        (old @seats)[errand.seat].site.rest_minutes,
+      )
+  }
+
+  claim if result is :ask(_) { (old self).expected_kw() < @terms.target_kw }
+  claim if result is :ask(errand) and @seats[errand.seat].site.reserve {
+    every seat in old @seats { seat.site.reserve or not seat.can_be_asked(@terms.period) }
+  }
+
   @close_if_over(now)
   if @ending is not none {
     if now.tick >= @grace_ends or not @seats.any(seat => seat.is_unsettled()) { return :done }
@@ -150,6 +176,16 @@ pub fn Call.next_step(edit self, now: Now) -> Step {
 // Takes in how an errand ended. `reply` is none if the contact failed.
 pub fn Call.hear(edit self, seat: Size, reply: Reply?, now: Now) {
   require seat < @seats.size
+  claim if now.date > @terms.deadline { same_bookings(@seats, old @seats) }
+
+  // A timely acceptance counts, if it's still needed.
+  claim if old @ending is none and now.date <= @terms.deadline and (old self).shortfall_kw() > 0 {
+    if (old @seats)[seat].status() is some(:asked) and not (old @seats)[seat].is_inherited {
+      if reply is some(Reply { answer: :accepted, withdrawn: false }) {
+        @seats[seat].status() is some(:committed)
+      }
+    }
+  }
 
   @close_if_over(now)
   @seats[seat].hear(reply, now, is_call_open: @ending is none)

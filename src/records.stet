@@ -31,6 +31,15 @@ pub fn Record.new() -> Record { Record { requests: [] } }
 
 // Says whether the site could make a reduction in this period, and still get all of its rest.
 pub fn Record.is_free(self, period: Period, rest_minutes: Minutes) -> Bool {
+  // Whatever the rest, a free site has no booking that shares a moment with this period.
+  claim if result {
+    every other in @requests {
+      if other.status is :committed {
+        other.period.end <= period.start or period.end <= other.period.start
+      }
+    }
+  }
+
   @requests.all(other => not other.status.holds or are_apart(other.period, period, rest_minutes))
 }
 

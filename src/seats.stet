@@ -58,8 +58,8 @@ pub fn Seat.expected_kw(self) -> Int {
 
 // A site is asked once in a run, and never again in a call that it has refused.
 pub fn Seat.can_be_asked(self, period: Period) -> Bool {
-  is_due_a_request = @position is none or (@is_inherited and @status() != :refused)
-  is_due_a_request and @record.is_free(period, @site.rest_minutes)
+  was_let_go = @is_inherited and @status() is some(:withdrawn | :declined | :unsent)
+  (@position is none or was_let_go) and @record.is_free(period, @site.rest_minutes)
 }
 
 // Adds the site's request to its record, and begins the first contact.
