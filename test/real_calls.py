@@ -1,0 +1,95 @@
+#!/usr/bin/env python3
+# Runs the built program against the demo's service, with real sockets, files and signals.
+import datetime
+import json
+import os
+import pathlib
+import signal
+import subprocess
+import sys
+import time
+
+demo = pathlib.Path(__file__).resolve().parent.parent / "demo"
+sys.path.insert(0, str(demo))
+sys.dont_write_bytecode = True
+from service import Service
+
+service = Service(int(os.environ["PORT"]))
+environment = {**os.environ, "DISPATCH_URL": os.environ["URL"], "DISPATCH_TOKEN": "placeholder"}
+began = datetime.datetime.now(datetime.timezone.utc)
+
+
+def start(roster, name, history, target, *options, stderr=subprocess.DEVNULL):
+    os.makedirs(history, exist_ok=True)
+    arguments = [roster, "--name", name, "--history", history, "--target", str(target), *options]
+    for option, minutes in [("--deadline", 10), ("--start", 60), ("--end", 120)]:
+        arguments += [option, (began + datetime.timedelta(minutes=minutes)).isoformat()]
+    return subprocess.Popen(
+        [os.environ["PROGRAM"], *arguments],
+        env=environment, stdout=subprocess.PIPE, stderr=stderr, text=True,
+    )
+
+
+def finish(process, exit_code):
+    try:
+        report = process.communicate(timeout=300)[0]
+    finally:
+        process.kill()
+    assert process.returncode == exit_code, (process.returncode, report[:1000])
+    return report
+
+
+def reported(report, words):
+    return sorted(line.split()[0] for line in report.splitlines() if f" kW  {words}" in line)
+
+
+def booked():
+    standing = [key for key in service.asked if key not in service.withdrawn]
+    return sorted(key[0] for key in standing if service.answer(key) == "accepted")
+
+
+def reserves_fill_in_and_then_rest():
+    report = finish(start(demo / "roster.json", "first", "a", 650, "--patience", "2s"), 0)
+    assert reported(report, "committed") == booked() == ["cold-store", "mill", "quarry"], report
+
+    sites = [site for site in json.loads((demo / "roster.json").read_text()) if site["id"] != "foundry"]
+    pathlib.Path("answering.json").write_text(json.dumps(sites))
+    report = finish(start("answering.json", "second", "a", 100), 1)
+    assert reported(report, "resting") == booked() == ["cold-store", "mill", "quarry"], report
+
+
+def a_signal_winds_down_even_if_nobody_reads_the_log():
+    process = start(demo / "roster.json", "stopped", "b", 650, stderr=subprocess.PIPE)
+    while '"quarry": committed' not in (line := process.stderr.readline()):
+        assert line, "it ended early"
+
+    # Ctrl-C also ends the `tee` in `drcall … 2>&1 | tee log`.
+    process.stderr.close()
+    process.stderr = None
+    process.send_signal(signal.SIGINT)
+    report = finish(process, 1)
+    assert report.startswith("Call stopped closed because it was stopped."), report
+    assert [site for site, _ in service.withdrawn].count("foundry") == 1
+
+
+def a_large_roster_is_filled(size=int(os.environ.get("SITES", 2000))):
+    kinds = ["mill"] * 8 + ["dairy", "foundry"]
+    sites = [
+        {"id": f"{kinds[n % 10]}-{n}", "capacity_kw": 10, "rest_minutes": 60, "reserve": n >= size / 2}
+        for n in range(size)
+    ]
+    pathlib.Path("large.json").write_text(json.dumps(sites))
+    report = finish(start("large.json", "large", "c", size * 5, "--patience", "3s"), 0)
+    assert reported(report, "committed") == booked() and len(booked()) == size / 2
+
+
+for case in [
+    reserves_fill_in_and_then_rest,
+    a_signal_winds_down_even_if_nobody_reads_the_log,
+    a_large_roster_is_filled,
+]:
+    service.asked.clear()
+    service.withdrawn.clear()
+    case_began = time.monotonic()
+    case()
+    print(f"{case.__name__}: {time.monotonic() - case_began:.1f} s")
