@@ -17,7 +17,7 @@ pub fn now() -> Now { Now { date: Clock.now(), tick: Clock.monotonic() } }
 
 // Returns the call once it has closed and wound down. Canceling this closes the call, and doesn't
 // cut the winding down short.
-pub fn carry_out(take call: Call, service: Service, history: History, worker_count: Size) -> Call {
+pub fn carry_out(take call: Call, service: Service, history: History, worker_count: Int) -> Call {
   worker = Worker { service, history, deadline: call.terms.deadline }
   task_count = max(min(worker_count, call.seats.size), 1)
   with Board = take call {

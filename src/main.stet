@@ -37,7 +37,7 @@ type Name = Text
   where not it.is_blank() and not it.chars.any(c => c.is_unsafe_to_print()), "must be printable"
 
 type Wait = Duration where it > 0s, "must be more than 0s"
-type Count = Size where it >= 1, "must be at least 1"
+type Count = Int where it >= 1, "must be at least 1"
 
 Options is cli.Cli {
   roster as "ROSTER"
@@ -46,9 +46,15 @@ Options is cli.Cli {
   start as "--start TIME"
   end as "--end TIME"
   history as "--history FOLDER"
+  patience as "--patience WAIT"
+  grace as "--grace WAIT"
 }
 
-data CannotStart { reason: LogLine }
+data BadRoster { problem: LogLine }
+
+BadRoster is Shown {
+  fn text(self) -> LogLine { "can't use the roster: {@problem}" }
+}
 
 fn Options.terms(self, now: Moment) -> Terms {
   deadline = @deadline.moment()
@@ -64,7 +70,7 @@ fn Options.terms(self, now: Moment) -> Terms {
 }
 
 fn read_roster(path: Path) -> Roster {
-  roster.parse(io.read(path)) catch e { fail CannotStart { reason: "can't use the roster: {e}" } }
+  roster.parse(io.read(path)) catch e { fail BadRoster { problem: "{e}" } }
 }
 
 // Returns the exit code.
@@ -92,10 +98,6 @@ fn run(options: Options) -> u8 {
   })
 
   exit_code
-}
-
-CannotStart is Shown {
-  fn text(self) -> LogLine { @reason }
 }
 
 fn main() -> u8 {

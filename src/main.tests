@@ -87,6 +87,18 @@ test "a reserve fills in for a site that refuses or stays silent" {
   })
 }
 
+test "a silent site gets two minutes or a quarter of the time left, unless --patience is given" {
+  with_service(() => {
+    (deadline, option, patience) =
+      each(("11:00", "", 2m), ("09:02", "", 30s), ("09:02", " --patience 90s", 90s))
+    Peers.set_habit("dairy", :ignores)
+    process = start_command(command(deadline: deadline) + option)
+    wait(patience - 1s)
+    expect not Peers.asked().has("quarry")
+    expect process.wait_for_exit(4s) == 0 and Peers.booked() == ["mill", "quarry"]
+  })
+}
+
 test "at the deadline, it reports what's committed, what's unanswered and the shortfall" {
   with_service(() => {
     Peers.set_habit("mill", :ignores)
@@ -155,6 +167,8 @@ test "nobody is asked if the command line, the roster or the history is unusable
     write_file("damaged/rink.json", "[")
     (arguments, message) = each(
       (command(target: 0), "--target"),
+      (command(name: "' '"), "--name"),
+      (command() + " --parallel 0", "--parallel"),
       (command(deadline: "12:01"), "--deadline is after --start"),
       (command(end: "12:00"), "--end isn't after --start"),
       (command().replace("roster.json", "bad.json"), "can't use the roster"),
@@ -222,7 +236,7 @@ test "if the disk fills during a call, sites are still told, and a booked one st
 
     expect process.wait_for_exit(10s) == 3
     expect reported(process.stdout(), "committed") == ["mill"] and Peers.standing() == ["mill"]
-    expect process.stdout().ends_with("The history is out of date for: dairy, mill.\n")
+    expect process.stdout().contains("for: dairy, mill.\nRunning this call again would withdraw")
 
     set_disk_fault(:ok)
     expect reported(run_command(command(name: "next")).stdout, "resting").has("mill")

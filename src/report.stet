@@ -76,6 +76,7 @@ pub fn text(call: Call) -> Text {
 
   if not call.unsaved.is_empty() {
     report += "\nThe history is out of date for: {call.unsaved.sorted().join(", ")}.\n"
+    report += "Running this call again would withdraw any booking among them.\n"
   }
 
   report

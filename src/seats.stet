@@ -64,7 +64,7 @@ pub fn Seat.can_be_asked(self, period: Period) -> Bool {
 
 // Adds the site's request to its record, and begins the first contact.
 pub fn Seat.ask(edit self, id: Str, call: Str, period: Period, patience_ends: MonotonicTime) {
-  require @can_be_asked(period)
+  proved require @can_be_asked(period)
 
   @position = @record.add(Request {
     id,
