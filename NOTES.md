@@ -15,3 +15,23 @@
 4. A site that was asked and doesn't count is told so, or else the report says that it wasn't.
 5. The report never counts on a site that isn't booked, and never hides a shortfall.
 6. A reserve is asked only when the other sites can't be counted on to meet the target.
+
+## Other rules
+- An acceptance at exactly the deadline counts, and a reduction may start exactly as a rest ends.
+- The rest is owed before a reduction that's already booked for later, as well as after one.
+- A site's rest is what today's roster says, even after a reduction booked under an older roster.
+- A site is asked for its whole capacity, so a call may commit more than its target.
+- Reserves are asked from the start if the rested regular sites can't cover the target.
+- A site that accepted, and was only told after the start that it's declined, is owed its rest.
+- A request that was never withdrawn keeps its site resting. Only its own call, run again, frees it.
+- An open request is polled every second. A contact fails after 5 s, and is retried after 1, 2, 4
+  and then every 8 s. That includes a 401, so a wrong token shows in the log and as silence.
+- A contact that's under way may outlast the deadline or the grace period by those 5 s.
+- After a signal, the exit code is still the report's. A second Ctrl-C ends the program at once.
+- The history folder has to exist, and only one run at a time can use it. A damaged file in it
+  stops any call from starting. Nothing is ever removed from it.
+- A failed save closes the call. A booking that wasn't saved is withdrawn if the call is run again.
+- A call that's run again may have another target, deadline or roster, but the roster has to list
+  each site that the call may have booked.
+- The deadline can't be after the start. If it has already passed, nobody is asked.
+- A site's id is 1 to 200 lower-case letters, digits, `-` or `_`, since it names a file.
