@@ -45,7 +45,7 @@ pub fn Record.is_free(self, period: Period, rest_minutes: Minutes) -> Bool {
 
 // Adds a request, and returns its position.
 pub fn Record.add(edit self, take request: Request) -> Size {
-  require @is_free(request.period, request.rest_minutes)
+  proved require @is_free(request.period, request.rest_minutes)
   claim @requests == old @requests + [request] and result == old @requests.size
 
   @requests.push(request)
