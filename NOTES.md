@@ -7,6 +7,10 @@
   clock. One that the service got just before the deadline, and passed on just after, is declined.
 - **Should the command wait for the deadline once the target is met?** Here it ends at once, and
   declines further acceptances, so that those sites don't spend a rest for nothing.
+- **May a reserve go ahead of regular sites that are queued behind hanging contacts?** Here it
+  can't, so a close deadline can pass with a willing reserve unasked (README.md has the figures).
+  Going ahead would book reserves before some regular sites were tried, and reserves that hang
+  would then hold up regular sites that are willing.
 
 ## Rules that must always hold
 1. A site is never booked during its rest, even if the target is missed or a run is killed.
@@ -21,11 +25,14 @@
 - The rest is owed before a reduction that's already booked for later, as well as after one.
 - A site's rest is what today's roster says, even after a reduction booked under an older roster.
 - A site is asked for its whole capacity, so a call may commit more than its target.
-- Reserves are asked from the start if the rested regular sites can't cover the target.
+- If the rested regular sites can't cover the target, reserves are asked straight after them,
+  without waiting for their answers.
 - A site that accepted, and was only told after the start that it's declined, is owed its rest.
 - A request that was never withdrawn keeps its site resting. Only its own call, run again, frees it.
 - An open request is polled every second. A contact fails after 5 s, and is retried after 1, 2, 4
   and then every 8 s. That includes a 401, so a wrong token shows in the log and as silence.
+- When every `--parallel` place is taken, the next goes to a new request, or else to the poll, retry
+  or withdrawal that has been due the longest.
 - A contact that's under way may outlast the deadline or the grace period by those 5 s.
 - After a signal, the exit code is still the report's. A second Ctrl-C ends the program at once.
 - The history folder has to exist, and only one run at a time can use it. A damaged file in it

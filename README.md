@@ -56,6 +56,21 @@ The roster is a JSON list of sites, each with an `id`, a `capacity_kw`, a `rest_
 | 2 | The call couldn't start, and nobody was contacted. |
 | 3 | Whatever the shortfall, a site wasn't told, the history wasn't saved or the report was lost. |
 
+### When contacts are slow
+
+A site that's slow to *answer* holds nobody up. But a *contact* that hangs takes up one of the
+`--parallel` places for 5 s, and no reserve is asked until every rested regular site has been. So
+each 16 sites whose contacts hang delay the reserves by 5 s, and polls and withdrawals queue in the
+same way. An acceptance that isn't fetched by the deadline doesn't count.
+
+For example, take 64 regular sites of 10 kW whose contacts all time out, a willing reserve of
+640 kW, and a target of 640 kW. With the deadline 20 s away, the reserve is never asked, and the
+report shows the whole shortfall. It's booked if there are 30 s, or with `--parallel 65`. **If the
+deadline is close, set `--parallel` above the number of sites whose contacts might hang.**
+
+A site is only found silent when a contact with it ends. If its contacts are failing, that can be
+13 s after its patience has run out, even with places to spare.
+
 ## The service
 
 `DISPATCH_URL` is an https address, or one on this machine, and `DISPATCH_TOKEN` is sent to it as a

@@ -25,6 +25,11 @@ pub shared type FakeService {
   // These go by site and request id. A withdrawal may come before its order.
   orders: Map<(Text, Text), Order> = Map(),
   withdrawals: Map<(Text, Text), Now> = Map(),
+  // How long each contact with a site takes. One that isn't listed takes no time.
+  lags: Map<Text, Duration> = Map(),
+  // When each reply that's still owed will be sent, and the most that were ever owed together.
+  replies_due: List<MonotonicTime> = [],
+  most_replies_due: Int = 0,
 }
 
 pub fn FakeService.new() -> FakeService { FakeService {} }
@@ -41,8 +46,14 @@ pub FakeService is Peers {
       else => return FakeResponse { status: 405 }
     }
 
+    lag = @lags.get(site) else 0s
+    @replies_due.retain(due => due > now.tick)
+    @replies_due.push(now.tick + lag)
+    @most_replies_due = max(@most_replies_due, @replies_due.size)
+
     answer = @answer(key, now.tick)
-    FakeResponse { body: "\{\"answer\": \"{answer}\", \"withdrawn\": {@withdrawals.has(key)}\}" }
+    body = "\{\"answer\": \"{answer}\", \"withdrawn\": {@withdrawals.has(key)}\}"
+    FakeResponse { body, delay_ms: lag.ms() }
   }
 }
 
@@ -89,6 +100,11 @@ fn FakeService.sites_where(self, test: fn((Text, Text)) -> Bool) -> List<Text> {
 }
 
 pub fn FakeService.set_habit(edit self, site: Str, habit: Habit) { @habits[site] = habit }
+
+pub fn FakeService.set_lag(edit self, site: Str, lag: Duration) { @lags[site] = lag }
+
+// A contact counts until its reply is sent, even if the program has given up on it.
+pub fn FakeService.most_contacts_at_once(self) -> Int { @most_replies_due }
 
 // Each of these lists a site once for each such request, in order of id.
 pub fn FakeService.asked(self) -> List<Text> { @sites_where(_ => true) }

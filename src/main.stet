@@ -63,7 +63,7 @@ fn Options.terms(self, now: Moment) -> Terms {
     target_kw: @target,
     deadline,
     period: Period { start: @start.moment(), end: @end.moment() },
-    // The default leaves the reserves time to answer, however close the deadline is.
+    // The default shrinks when the deadline is close, to leave the reserves time to answer.
     patience: @patience else min(longest_default_patience, (deadline - now) / 4),
     grace: @grace,
   }

@@ -1,5 +1,6 @@
 // These tests run the real main against a fake service, on a simulated network, disk and clock.
 // Each begins on 2027-03-01 at 09:00 UTC.
+import json
 import tasks
 import unix
 import server/scenarios {
@@ -7,7 +8,8 @@ import server/scenarios {
   set_disk_fault, set_peer, start_command, wait, write_file,
 }
 import ./fake_service { FakeService, Habit }
-import ./samples { at }
+import ./roster { Site }
+import ./samples { at, regular, reserve }
 
 with scenarios, Peers = FakeService.new()
 
@@ -177,6 +179,89 @@ test "nobody is asked if the command line, the roster or the history is unusable
     )
     run = run_command(arguments)
     expect run.exit_code == 2 and run.stderr.contains(message) and Peers.asked().is_empty()
+  })
+}
+
+// ## Slow contacts and --parallel
+
+// Writes a roster of regular sites of 10 kW, whose contacts each take `lag`, and then the others.
+fn write_slow_roster(slow_count: Size, lag: Duration, others: [Site] = []) {
+  var sites = List.filled_by(slow_count, number => regular("slow-{number}", 10))
+  for site in sites { Peers.set_lag(site.id, lag) }
+  sites.extend(others)
+  write_file("roster.json", json.encode(sites))
+}
+
+test "asks, polls and withdrawals together use --parallel contacts at once, and no more" {
+  with_service(() => {
+    (option, most) =
+      each((" --parallel 1", 1), (" --parallel 3", 3), ("", 16), (" --parallel 99", 20))
+    write_slow_roster(20, 500ms)
+    for number in 0..20 { Peers.set_habit("slow-{number}", :ignores) }
+    wait(at("09:01") - 12s - Clock.now())
+
+    expect run_command(command(target: 200) + option).exit_code == 1
+    expect Peers.asked().size == 20 and Peers.told() == Peers.asked()
+    expect Peers.most_contacts_at_once() == most
+  })
+}
+
+test "a site that's slow to answer, or whose contacts time out, doesn't keep the only worker" {
+  with_service(() => {
+    Peers.set_habit("mill", :ignores)
+    Peers.set_lag("mill", each(0s, 6s))
+    Peers.set_habit("quarry", :accepts(2s))
+    _ = run_command(command(target: 450) + " --parallel 1")
+    expect Peers.booked() == ["dairy", "quarry"] and Peers.told() == ["mill"]
+  })
+}
+
+test "a site is found silent when a contact ends, which is at most 13 s after its patience does" {
+  with_service(() => {
+    // Its contacts time out after 5, 11, 18, 27 and 40 s.
+    (patience, found) = each((1s, 5s), (6s, 11s), (28s, 40s))
+    write_slow_roster(1, 6s, [reserve("quarry", 10)])
+    process = start_command(command(target: 10) + " --patience {patience} --grace 1s")
+    wait(found - 500ms)
+    expect not Peers.asked().has("quarry")
+
+    wait(1s)
+    expect Peers.booked().has("quarry") and process.wait_for_exit(6s) == 3
+  })
+}
+
+// README.md gives this limit, and these figures.
+test "a reserve waits for a worker behind every regular site, so it needs time or more workers" {
+  set_time_limit(120s)
+  with_service(() => {
+    (time_left, option, committed_kw) =
+      each((20s, "", 0), (30s, "", 640), (20s, " --parallel 65", 640))
+    write_slow_roster(64, 6s, [reserve("quarry", 640)])
+    wait(at("09:01") - time_left - Clock.now())
+
+    run = run_command(command(target: 640) + " --grace 1s" + option)
+    expect run.stdout.contains("Committed: {committed_kw} kW\n")
+    expect run.stdout.contains("Shortfall: {640 - committed_kw} kW\n")
+    expect reported(run.stdout, if committed_kw == 0 { "not asked" } else { "committed" })
+      == ["quarry"]
+    expect run.exit_code == 3 and reported(run.stdout, "NOT TOLD").size == 64
+  })
+}
+
+test "a withdrawal gets its turn behind slow ones, or else the report says that it didn't" {
+  with_service(() => {
+    (grace, is_told) = each(("10s", false), ("30s", true))
+    write_slow_roster(4, 0s, [regular("mill", 300)])
+    sites: List<Text> = ["slow-0", "slow-1", "slow-2", "slow-3", "mill"]
+    for site in sites { Peers.set_habit(site, :ignores) }
+    process = start_command(command() + " --parallel 1 --grace {grace}")
+    wait(500ms)
+    for site in sites[..4] { Peers.set_lag(site, 6s) }
+    process.signal(:term)
+
+    expect process.wait_for_exit(36s) == 3
+    expect Peers.told().has("mill") == is_told
+    expect reported(process.stdout(), "NOT TOLD").has("mill") == not is_told
   })
 }
 
