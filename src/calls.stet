@@ -33,6 +33,16 @@ pub type Call {
   pub readonly unsaved: List<SiteId> = [],
   grace_ends: MonotonicTime = MonotonicTime.distant_future(),
 }
+  // No site has two seats.
+  claim every second, seat in @seats {
+    every first in 0..second { @seats[first].site.id != seat.site.id }
+  }
+  // Nothing changes the terms or the sites, or makes a site's record forget a request.
+  claim every method {
+    @terms == old @terms
+      and @seats.size == old @seats.size
+      and every at, seat in @seats { seat.continues((old @seats)[at]) }
+  }
   // A call never reopens, and once it has closed, no booking is made or lost.
   claim every method {
     if old @ending is not none { @ending == old @ending and same_bookings(@seats, old @seats) }
@@ -65,6 +75,13 @@ fn check_history(terms: Terms, roster: Roster, history: Map<SiteId, Record>) {
   }
 }
 
+spec fn has_saved_record(seat: Seat, history: Map<SiteId, Record>) -> Bool {
+  match history.get(seat.site.id) {
+    some(saved) => seat.record == saved
+    none => seat.record.requests.is_empty()
+  }
+}
+
 pub fn Call.new(
   take terms: Terms,
   take run_id: Text,
@@ -72,10 +89,28 @@ pub fn Call.new(
   take history: Map<SiteId, Record>,
   now: Now,
 ) -> Call {
+  // Each site on the roster gets a seat, with all that's been saved of that site.
+  claim if succeeds {
+    result.terms == terms
+      and result.seats.size == roster.sites.size
+      and every at, seat in result.seats {
+        seat.site == roster.sites[at] and has_saved_record(seat, history)
+      }
+  }
+
   check_history(terms, roster, history)
 
   var seats = List<Seat>()
-  for site in roster.sites {
+  for next, site in roster.sites {
+    invariant seats.size == next
+    invariant every at, seat in seats {
+      seat.site == roster.sites[at] and has_saved_record(seat, old history)
+    }
+
+    invariant every at in next..roster.sites.size {
+      history.get(roster.sites[at].id) == (old history).get(roster.sites[at].id)
+    }
+
     record = history.swap_remove(site.id) else Record.new()
     seats.push(Seat.new(site, record, terms.name, now.tick + terms.patience))
   }

@@ -14,8 +14,21 @@ pub type Record { pub readonly requests: List<Request> }
       }
     }
   }
+  claim every method { @remembers(old self) }
 
 pub Record is Json { is_saved = true }
+
+// Says that every request in `earlier` is still in its place here.
+pub spec fn Record.remembers(self, earlier: Record) -> Bool {
+  earlier.requests.size <= @requests.size
+    and every at, request in earlier.requests { @requests[at].continues(request) }
+}
+
+// Says that at most the request in this position differs from those in `earlier`.
+pub spec fn Record.only_differs_at(self, position: Int, earlier: Record) -> Bool {
+  earlier.requests.size == @requests.size
+    and every at, request in earlier.requests { at == position or @requests[at] == request }
+}
 
 // The rest is owed on both sides, since calls needn't be made in the order of their reductions.
 fn are_apart(a: Period, b: Period, rest_minutes: Minutes) -> Bool {
@@ -31,6 +44,10 @@ pub fn Record.new() -> Record { Record { requests: [] } }
 
 // Says whether the site could make a reduction in this period, and still get all of its rest.
 pub fn Record.is_free(self, period: Period, rest_minutes: Minutes) -> Bool {
+  claim result == every other in @requests {
+    if other.status.holds { are_apart(other.period, period, rest_minutes) }
+  }
+
   // Whatever the rest, a free site has no booking that shares a moment with this period.
   claim if result {
     every other in @requests {
@@ -54,12 +71,15 @@ pub fn Record.add(edit self, take request: Request) -> Size {
 
 pub fn Record.hear(edit self, at: Size, reply: Reply, now: Moment, is_call_open: Bool) {
   require at < @requests.size
+  claim @only_differs_at(at, old self)
+  claim @requests[at].status == (old @requests)[at].status_after(reply, now, is_call_open)
 
   @requests[at].status = @requests[at].status_after(reply, now, is_call_open)
 }
 
 pub fn Record.mark_unsent(edit self, at: Size) {
   require at < @requests.size and @requests[at].status is :asked
+  claim @only_differs_at(at, old self) and @requests[at].status is :unsent
 
   @requests[at].status = :unsent
 }

@@ -20,6 +20,12 @@ pub table Status       | holds: Bool | is_settled: Bool {
 
 pub Status is Json
 
+// Many claims are worded through those columns, so a slip in one mustn't go unnoticed.
+claim every status: Status {
+  status.holds == (status is not :refused | :withdrawn | :declined | :unsent)
+    and status.is_settled == (status is not :asked | :declining)
+}
+
 pub data Request is Json {
   // The service keeps one request for each site and id, however often it's sent.
   id: Text,
@@ -28,6 +34,13 @@ pub data Request is Json {
   kw: Kilowatts,
   rest_minutes: Minutes,
   status: Status,
+}
+
+// Says that this is the same request as `earlier`. Only its status may have moved on, and only if
+// it was still open.
+pub spec fn Request.continues(self, earlier: Request) -> Bool {
+  self == Request { ..earlier, status: @status }
+    and (@status == earlier.status or not earlier.status.is_settled)
 }
 
 // A site answers once, and can't change its answer.

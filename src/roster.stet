@@ -16,6 +16,10 @@ pub data Site is Json {
 }
 
 pub type Roster { pub readonly sites: List<Site> }
+  // A site that was listed twice would get two records, each blind to the other's bookings.
+  claim every second, site in @sites {
+    every first in 0..second { @sites[first].id != site.id }
+  }
 
 pub data RepeatedSite { id: SiteId }
 

@@ -27,6 +27,17 @@ pub type Seat {
   pub readonly is_busy: Bool = false,
 }
   claim if @position is some(position) { position < @record.requests.size }
+  claim every method { @continues(old self) }
+
+// Says that this is the same site as `earlier`, and that its record has forgotten nothing. Only the
+// request that the seat was dealing with can have changed at all.
+pub spec fn Seat.continues(self, earlier: Seat) -> Bool {
+  @site == earlier.site
+    and @record.remembers(earlier.record)
+    and every at, request in earlier.record.requests {
+      earlier.position == at or @record.requests[at] == request
+    }
+}
 
 // Takes up from the site's latest request in this call, if an earlier run made one.
 pub fn Seat.new(
