@@ -37,11 +37,21 @@ pub type Call {
   claim every second, seat in @seats {
     every first in 0..second { @seats[first].site.id != seat.site.id }
   }
+  // A seat never deals with another call's request, or overlooks one that an earlier run made.
+  claim every seat in @seats { seat.belongs_to(@terms.name, @terms.period) }
   // Nothing changes the terms or the sites, or makes a site's record forget a request.
   claim every method {
     @terms == old @terms
       and @seats.size == old @seats.size
       and every at, seat in @seats { seat.continues((old @seats)[at]) }
+  }
+  // Only `next_step` makes a request.
+  claim every method except [next_step] {
+    every at, seat in @seats { seat.has_same_request((old @seats)[at]) }
+  }
+  // A worker keeps its site until it has finished.
+  claim every method except [next_step, finish] {
+    every at, seat in @seats { seat.is_busy == (old @seats)[at].is_busy }
   }
   // A call never reopens, and once it has closed, no booking is made or lost.
   claim every method {
@@ -50,6 +60,19 @@ pub type Call {
 
 spec fn same_bookings(a: [Seat], b: [Seat]) -> Bool {
   a.size == b.size and every at in 0..a.size { a[at].committed_kw() == b[at].committed_kw() }
+}
+
+// However many runs a call takes, a site never has two of its requests that it might act on.
+pub proof fn no_site_is_booked_twice(call: Call) {
+  claim every seat in call.seats {
+    every second, later in seat.record.requests {
+      every first, earlier in seat.record.requests {
+        if first < second and earlier.call == call.terms.name and later.call == call.terms.name {
+          not (earlier.status.holds and later.status.holds)
+        }
+      }
+    }
+  }
 }
 
 // Why a call can't take up from an earlier run that had its name.
@@ -65,6 +88,15 @@ Conflict is Shown {
 }
 
 fn check_history(terms: Terms, roster: Roster, history: Map<SiteId, Record>) {
+  claim succeeds == every site, record in history {
+    every request in record.requests {
+      if request.call == terms.name {
+        request.period == terms.period
+          and (not request.status.holds or roster.sites.any(listed => listed.id == site))
+      }
+    }
+  }
+
   listed = Set.of(roster.sites.map(site => site.id))
   for site, record in history {
     for request in record.requests {
@@ -172,10 +204,52 @@ fn Call.errand(self, at: Size) -> Errand {
   Errand { seat: at, site: @seats[at].site.id, request }
 }
 
+// Says that an errand is for its seat's own site, and carries the request in that site's record.
+spec fn Errand.matches(self, seats: [Seat]) -> Bool {
+  @seat < seats.size and @site == seats[@seat].site.id and seats[@seat].request() == @request
+}
+
 // Gives a worker its next step.
 pub fn Call.next_step(edit self, now: Now) -> Step {
   claim same_bookings(@seats, old @seats)
   claim if result is :ask(_) | :ask_again(_) { @ending is none and now.date <= @terms.deadline }
+
+  // A retry or a withdrawal carries the request that was first sent, and only while that's open.
+  claim if result is :ask(errand) { errand.matches(@seats) }
+  claim if result is :ask_again(errand) | :withdraw(errand) {
+    errand.matches(old @seats) and errand.request.status is :asked | :declining
+  }
+
+  // A site is asked once in a run, and an earlier run's request is never sent again.
+  claim if result is :ask_again(errand) { (old @seats)[errand.seat].was_asked_in_this_run() }
+  claim every at, seat in @seats {
+    if result is :ask(errand) and errand.seat == at {
+      seat.was_asked_in_this_run() and not (old @seats)[at].was_asked_in_this_run()
+    } else {
+      seat.has_same_request((old @seats)[at]) and seat.record == (old @seats)[at].record
+    }
+  }
+
+  // A site is asked for its whole capacity, and its request records the rest that it's owed.
+  claim if result is :ask(errand) {
+    errand.request == Request {
+      id: @run_id,
+      call: @terms.name,
+      period: @terms.period,
+      kw: @seats[errand.seat].site.capacity_kw,
+      rest_minutes: @seats[errand.seat].site.rest_minutes,
+      status: :asked,
+    }
+  }
+
+  // A site is never given to a worker while another has it.
+  claim every at, seat in @seats {
+    if result is :ask(errand) | :ask_again(errand) | :withdraw(errand) and errand.seat == at {
+      seat.is_busy and not (old @seats)[at].is_busy
+    } else {
+      seat.is_busy == (old @seats)[at].is_busy
+    }
+  }
 
   // A site is only asked if it's rested and needed, and a reserve only if no regular site is left.
   claim if result is :ask(errand) {
@@ -238,6 +312,7 @@ pub fn Call.note_failed_save(edit self, seat: Size, now: Now) {
 
 pub fn Call.finish(edit self, seat: Size) {
   require seat < @seats.size
+  claim every at, other in @seats { other.is_busy == (at != seat and (old @seats)[at].is_busy) }
 
   @seats[seat].end_contact()
 }

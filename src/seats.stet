@@ -28,6 +28,7 @@ pub type Seat {
 }
   claim if @position is some(position) { position < @record.requests.size }
   claim every method { @continues(old self) }
+  claim every method except [ask] { @has_same_request(old self) }
 
 // Says that this is the same site as `earlier`, and that its record has forgotten nothing. Only the
 // request that the seat was dealing with can have changed at all.
@@ -37,6 +38,27 @@ pub spec fn Seat.continues(self, earlier: Seat) -> Bool {
     and every at, request in earlier.record.requests {
       earlier.position == at or @record.requests[at] == request
     }
+}
+
+// Says that no request has been added since `earlier`, and that the seat deals with the same one.
+pub spec fn Seat.has_same_request(self, earlier: Seat) -> Bool {
+  @position == earlier.position
+    and @is_inherited == earlier.is_inherited
+    and @record.requests.size == earlier.record.requests.size
+}
+
+pub spec fn Seat.was_asked_in_this_run(self) -> Bool { @position is not none and not @is_inherited }
+
+// Says that the seat deals with the site's latest request in this call, if it has had any, and that
+// all of those were for this period.
+pub spec fn Seat.belongs_to(self, call: Str, period: Period) -> Bool {
+  every at, request in @record.requests {
+    if request.call == call {
+      request.period == period and @position is some(latest) and at <= latest
+    } else {
+      @position != at
+    }
+  }
 }
 
 // Takes up from the site's latest request in this call, if an earlier run made one.
