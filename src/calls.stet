@@ -130,6 +130,10 @@ pub fn Call.new(
       }
   }
 
+  claim if succeeds {
+    result.ending is none and every seat in result.seats { not seat.is_silent and not seat.is_busy }
+  }
+
   check_history(terms, roster, history)
 
   var seats = List<Seat>()
@@ -156,7 +160,11 @@ pub fn Call.snapshot(self) -> Call { self }
 
 pub fn Call.committed_kw(self) -> i128 { @seats.sum(seat => i128(seat.committed_kw())) }
 
-fn Call.expected_kw(self) -> i128 { @seats.sum(seat => i128(seat.expected_kw())) }
+fn Call.expected_kw(self) -> i128 {
+  claim result == @seats.sum(seat => seat.expected_kw())
+
+  @seats.sum(seat => i128(seat.expected_kw()))
+}
 
 pub fn Call.shortfall_kw(self) -> i128 { max(i128(@terms.target_kw) - @committed_kw(), 0) }
 
@@ -207,6 +215,18 @@ fn Call.errand(self, at: Size) -> Errand {
 // Says that an errand is for its seat's own site, and carries the request in that site's record.
 spec fn Errand.matches(self, seats: [Seat]) -> Bool {
   @seat < seats.size and @site == seats[@seat].site.id and seats[@seat].request() == @request
+}
+
+// Returns what a regular site has given, is still thinking over, or has yet to be asked for. This
+// mustn't use `expected_kw` or `can_be_asked`, since it's a check on them.
+spec fn regular_offer_kw(seat: Seat, period: Period) -> Int {
+  if seat.site.reserve { return 0 }
+  match seat.request() {
+    none if seat.record.is_free(period, seat.site.rest_minutes) => seat.site.capacity_kw
+    some(Request { status: :committed, kw, .. }) => kw
+    some(Request { status: :asked, kw, .. }) if not seat.is_silent => kw
+    else => 0
+  }
 }
 
 // Gives a worker its next step.
@@ -266,6 +286,34 @@ pub fn Call.next_step(edit self, now: Now) -> Step {
     every seat in old @seats { seat.site.reserve or not seat.can_be_asked(@terms.period) }
   }
 
+  claim if result is :ask(errand) and @seats[errand.seat].site.reserve {
+    (old @seats).sum(seat => regular_offer_kw(seat, @terms.period)) < @terms.target_kw
+  }
+
+  // Each kind of site is asked in the roster's order.
+  claim if result is :ask(errand) {
+    every at in 0..errand.seat {
+      @seats[at].site.reserve != @seats[errand.seat].site.reserve
+        or not (old @seats)[at].can_be_asked(@terms.period)
+    }
+  }
+
+  // While an open call is short, a site that can be asked is, unless a worker still has one.
+  claim if @ending is none and (old self).expected_kw() < @terms.target_kw {
+    result is :ask(_)
+      or not (old @seats).any(seat => seat.can_be_asked(@terms.period))
+      or (old @seats).any(seat => seat.can_be_asked(@terms.period) and seat.is_busy)
+  }
+
+  // A site gets all of its patience, from when it's asked.
+  claim every at, seat in @seats {
+    if result is :ask(errand) and errand.seat == at {
+      not seat.is_silent and seat.patience_ends == now.tick + @terms.patience
+    } else {
+      seat.is_silent == (old @seats)[at].is_silent
+    }
+  }
+
   @close_if_over(now)
   if @ending is not none {
     if now.tick >= @grace_ends or not @seats.any(seat => seat.is_unsettled()) { return :done }
@@ -286,6 +334,12 @@ pub fn Call.next_step(edit self, now: Now) -> Step {
 pub fn Call.hear(edit self, seat: Size, reply: Reply?, now: Now) {
   require seat < @seats.size
   claim if now.date > @terms.deadline { same_bookings(@seats, old @seats) }
+
+  // Only this site can be found silent, and only once its patience has run out.
+  claim every at, other in @seats {
+    other.is_silent
+      == if at == seat { now.tick >= other.patience_ends } else { (old @seats)[at].is_silent }
+  }
 
   // A timely acceptance counts, if it's still needed.
   claim if old @ending is none and now.date <= @terms.deadline and (old self).shortfall_kw() > 0 {

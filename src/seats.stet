@@ -21,7 +21,7 @@ pub type Seat {
   pub readonly is_silent: Bool = false,
   // How many contacts in a row have failed.
   pub readonly failures: Int = 0,
-  patience_ends: MonotonicTime,
+  pub readonly patience_ends: MonotonicTime,
   next_contact: MonotonicTime = MonotonicTime.distant_past(),
   // A worker has the site, from the start of a contact until its outcome has been saved.
   pub readonly is_busy: Bool = false,
@@ -29,6 +29,7 @@ pub type Seat {
   claim if @position is some(position) { position < @record.requests.size }
   claim every method { @continues(old self) }
   claim every method except [ask] { @has_same_request(old self) }
+  claim every method except [ask, hear] { @is_silent == old @is_silent }
 
 // Says that this is the same site as `earlier`, and that its record has forgotten nothing. Only the
 // request that the seat was dealing with can have changed at all.
@@ -44,6 +45,7 @@ pub spec fn Seat.continues(self, earlier: Seat) -> Bool {
 pub spec fn Seat.has_same_request(self, earlier: Seat) -> Bool {
   @position == earlier.position
     and @is_inherited == earlier.is_inherited
+    and @patience_ends == earlier.patience_ends
     and @record.requests.size == earlier.record.requests.size
 }
 
@@ -72,7 +74,11 @@ pub fn Seat.new(
   Seat { site, record, position, is_inherited: position is not none, patience_ends }
 }
 
-pub fn Seat.request(self) -> read Request? { @record.requests[try @position] }
+pub fn Seat.request(self) -> read Request? {
+  claim if @position is some(at) { result == @record.requests[at] } else { result is none }
+
+  @record.requests[try @position]
+}
 
 pub fn Seat.status(self) -> Status? { @request()?.status }
 
@@ -84,6 +90,12 @@ pub fn Seat.committed_kw(self) -> Int {
 
 // Returns what the site has committed, or may be expected to.
 pub fn Seat.expected_kw(self) -> Int {
+  claim result == match @request() {
+    some(Request { status: :committed, kw, .. }) => kw
+    some(Request { status: :asked | :declining, kw, .. }) if not @is_silent => kw
+    else => 0
+  }
+
   request = @request() else return 0
   is_awaited = not request.status.is_settled and not @is_silent
   if is_awaited or request.status is :committed { request.kw } else { 0 }
@@ -91,6 +103,13 @@ pub fn Seat.expected_kw(self) -> Int {
 
 // A site is asked once in a run, and never again in a call that it has refused.
 pub fn Seat.can_be_asked(self, period: Period) -> Bool {
+  claim result
+    == (@record.is_free(period, @site.rest_minutes) and match @request()?.status {
+      none => true
+      some(:withdrawn | :declined | :unsent) => not @was_asked_in_this_run()
+      some(:asked | :committed | :refused | :declining | :declined_after_start) => false
+    })
+
   was_let_go = @is_inherited and @status() is some(:withdrawn | :declined | :unsent)
   (@position is none or was_let_go) and @record.is_free(period, @site.rest_minutes)
 }
