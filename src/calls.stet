@@ -49,6 +49,12 @@ pub type Call {
   claim every method except [next_step] {
     every at, seat in @seats { seat.has_same_request((old @seats)[at]) }
   }
+  // Closing the call or finishing a contact settles nothing.
+  claim every method except [next_step, hear, note_failed_save] {
+    every at, seat in @seats { seat.record == (old @seats)[at].record }
+  }
+  // A failed save is never forgotten.
+  claim every method except [note_failed_save] { @unsaved == old @unsaved }
   // A worker keeps its site until it has finished.
   claim every method except [next_step, finish] {
     every at, seat in @seats { seat.is_busy == (old @seats)[at].is_busy }
@@ -57,6 +63,27 @@ pub type Call {
   claim every method {
     if old @ending is not none { @ending == old @ending and same_bookings(@seats, old @seats) }
   }
+
+// Says that the grace period began now if the call has just closed, and otherwise hasn't moved.
+spec fn Call.times_grace(self, earlier: Call, now: Now) -> Bool {
+  @grace_ends
+    == if @ending == earlier.ending { earlier.grace_ends } else { now.tick + @terms.grace }
+}
+
+// Says that the call is now closed if it's over, and that if it has just closed, the reason is
+// true.
+spec fn Call.closes_when_over(self, earlier: Call, now: Now) -> Bool {
+  is_met = earlier.committed_kw() >= @terms.target_kw
+  is_late = now.date > @terms.deadline
+  has_hope = earlier.seats.any(seat => seat.is_unsettled() or seat.can_be_asked(@terms.period))
+  earlier.ending is not none or match @ending {
+    none => not is_met and not is_late and has_hope
+    some(:target_met) => is_met
+    some(:deadline_passed) => not is_met and is_late
+    some(:nobody_left) => not is_met and not has_hope
+    some(:stopped | :history_failed) => false
+  }
+}
 
 spec fn same_bookings(a: [Seat], b: [Seat]) -> Bool {
   a.size == b.size and every at in 0..a.size { a[at].committed_kw() == b[at].committed_kw() }
@@ -158,7 +185,11 @@ pub fn Call.new(
 pub fn Call.seat(self, at: Size) -> Seat { @seats[at] }
 pub fn Call.snapshot(self) -> Call { self }
 
-pub fn Call.committed_kw(self) -> i128 { @seats.sum(seat => i128(seat.committed_kw())) }
+pub fn Call.committed_kw(self) -> i128 {
+  claim result == @seats.sum(seat => seat.committed_kw())
+
+  @seats.sum(seat => i128(seat.committed_kw()))
+}
 
 fn Call.expected_kw(self) -> i128 {
   claim result == @seats.sum(seat => seat.expected_kw())
@@ -166,7 +197,15 @@ fn Call.expected_kw(self) -> i128 {
   @seats.sum(seat => i128(seat.expected_kw()))
 }
 
-pub fn Call.shortfall_kw(self) -> i128 { max(i128(@terms.target_kw) - @committed_kw(), 0) }
+pub fn Call.shortfall_kw(self) -> i128 {
+  claim if @committed_kw() >= @terms.target_kw {
+    result == 0
+  } else {
+    @committed_kw() + result == @terms.target_kw
+  }
+
+  max(i128(@terms.target_kw) - @committed_kw(), 0)
+}
 
 // Returns the site to ask now, if one is needed. Regular sites go first, each kind in the roster's
 // order.
@@ -196,6 +235,8 @@ fn Call.reason_to_close(self, now: Now) -> Ending? {
 
 // Closes the call, unless it's closed already. What's left is to withdraw the open requests.
 pub fn Call.close(edit self, ending: Ending, now: Now) {
+  claim @ending == (old @ending else ending) and @times_grace(old self, now)
+
   if @ending is not none { return }
 
   @ending = ending
@@ -314,6 +355,22 @@ pub fn Call.next_step(edit self, now: Now) -> Step {
     }
   }
 
+  // Winding down goes on until no request is open, or the whole grace period has passed.
+  claim @closes_when_over(old self, now) and @times_grace(old self, now)
+  claim (result is :done)
+    == (@ending is not none
+      and (now.tick >= @grace_ends or every seat in @seats { not seat.is_unsettled() }))
+
+  // No worker idles while a contact is due, and none withdraws a request that could still count.
+  // The steady clock's last tick stands for "never", and is 18,000 years away.
+  claim if result is :wait and now.tick < MonotonicTime.distant_future() {
+    every seat in @seats {
+      if seat.due() is some(due) { due > now.tick }
+    }
+  }
+
+  claim if result is :withdraw(errand) { @ending is not none or @seats[errand.seat].is_inherited }
+
   @close_if_over(now)
   if @ending is not none {
     if now.tick >= @grace_ends or not @seats.any(seat => seat.is_unsettled()) { return :done }
@@ -334,6 +391,18 @@ pub fn Call.next_step(edit self, now: Now) -> Step {
 pub fn Call.hear(edit self, seat: Size, reply: Reply?, now: Now) {
   require seat < @seats.size
   claim if now.date > @terms.deadline { same_bookings(@seats, old @seats) }
+
+  claim @closes_when_over(old self, now) and @times_grace(old self, now)
+
+  // A request's status only moves on a reply from its own site. An earlier run's can never count.
+  claim every at, other in @seats {
+    if at == seat and reply is some(heard) and (old @seats)[at].request() is some(request) {
+      other.status()
+        == request.status_after(heard, now.date, @ending is none and not other.is_inherited)
+    } else {
+      other.record == (old @seats)[at].record
+    }
+  }
 
   // Only this site can be found silent, and only once its patience has run out.
   claim every at, other in @seats {
@@ -358,6 +427,15 @@ pub fn Call.hear(edit self, seat: Size, reply: Reply?, now: Now) {
 // sent, the request is dropped.
 pub fn Call.note_failed_save(edit self, seat: Size, now: Now) {
   require seat < @seats.size
+  claim @unsaved == old @unsaved + [@seats[seat].site.id]
+  claim @ending == (old @ending else :history_failed) and @times_grace(old self, now)
+  claim every at, other in @seats {
+    if at == seat and (old @seats)[at].status() is some(:asked) {
+      other.status() is some(:unsent)
+    } else {
+      other.record == (old @seats)[at].record
+    }
+  }
 
   if @seats[seat].status() is some(:asked) { @seats[seat].abandon() }
   @unsaved.push(@seats[seat].site.id)

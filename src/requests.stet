@@ -68,6 +68,18 @@ pub fn Request.status_after(self, reply: Reply, now: Moment, is_call_open: Bool)
   claim if @status.holds and not result.holds { reply.withdrawn or reply.answer is :refused }
   claim if @status.holds and reply.answer is :accepted and now >= @period.start { result.holds }
 
+  // A site is only said to have been told, or to have answered, if the service says so.
+  claim result == @status or match result {
+    :committed | :declining => reply == Reply { answer: :accepted, withdrawn: false }
+    :refused => reply.answer is :refused
+    :withdrawn => reply == Reply { answer: :pending, withdrawn: true }
+    :declined | :declined_after_start =>
+      reply.withdrawn and (reply.answer is :accepted or @status is :declining)
+    :asked | :unsent => false
+  }
+
+  claim if reply.withdrawn { result.is_settled }
+
   if @status.is_settled { return @status }
 
   if reply.answer is :accepted or @status is :declining {

@@ -80,11 +80,21 @@ pub fn Seat.request(self) -> read Request? {
   @record.requests[try @position]
 }
 
-pub fn Seat.status(self) -> Status? { @request()?.status }
+pub fn Seat.status(self) -> Status? {
+  claim if @position is some(at) { result == @record.requests[at].status } else { result is none }
 
-pub fn Seat.is_unsettled(self) -> Bool { @status() is some(status) and not status.is_settled }
+  @request()?.status
+}
+
+pub fn Seat.is_unsettled(self) -> Bool {
+  claim result == (@request()?.status is some(:asked | :declining))
+
+  @status() is some(status) and not status.is_settled
+}
 
 pub fn Seat.committed_kw(self) -> Int {
+  claim result == if @request() is some(Request { status: :committed, kw, .. }) { kw } else { 0 }
+
   if @request() is some(request) and request.status is :committed { request.kw } else { 0 }
 }
 
@@ -135,6 +145,8 @@ pub fn Seat.ask(edit self, id: Str, call: Str, period: Period, patience_ends: Mo
 
 // Returns when the site should next be contacted, or none if there's nothing to wait for.
 pub fn Seat.due(self) -> MonotonicTime? {
+  claim (result is none) == (@is_busy or not @is_unsettled())
+
   if @is_unsettled() and not @is_busy { @next_contact } else { none }
 }
 
