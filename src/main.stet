@@ -75,6 +75,12 @@ fn read_roster(path: Path) -> Roster {
 
 // Returns the exit code.
 fn print_report(call: Call) -> u8 {
+  claim if io.write_stdout returned _ {
+    io.printed() == report.text(call).bytes and result == report.exit_code(call)
+  } else {
+    io.write_stdout failed _ and result == 3
+  }
+
   io.write_stdout(report.text(call)) catch e {
     return io.report(3, "drcall: the report was lost: {e}")
   }

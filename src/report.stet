@@ -1,7 +1,7 @@
 // What the operator is told at the end of a call.
 import unicode
 import ./calls { Call, Ending }
-import ./requests { Period }
+import ./requests { Period, Request }
 import ./seats { Seat }
 
 // The report lists sites in this order.
@@ -25,6 +25,23 @@ table describe(ending: Ending) -> Str {
   :history_failed  => "the history couldn't be saved"
 }
 
+// What has to be so for the report to say this of a site.
+spec fn is_true_of(outcome: Outcome, seat: Seat, period: Period) -> Bool {
+  status = seat.status()
+  is_rested = seat.record.is_free(period, seat.site.rest_minutes)
+  match outcome {
+    :committed => status is some(:committed)
+    :untold_unanswered => status is some(:asked)
+    :untold_declined => status is some(:declining)
+    :unanswered => status is some(:withdrawn)
+    :declined => status is some(:declined)
+    :declined_too_late => status is some(:declined_after_start)
+    :refused => status is some(:refused)
+    :resting => status is none and not is_rested
+    :not_asked => status is some(:unsent) or (status is none and is_rested)
+  }
+}
+
 fn outcome_of(seat: Seat, period: Period) -> Outcome {
   status = seat.status() else return if seat.can_be_asked(period) { :not_asked } else { :resting }
   match status {
@@ -41,29 +58,63 @@ fn outcome_of(seat: Seat, period: Period) -> Outcome {
 
 data Line { site: Text, kw: Int, outcome: Outcome }
 
-fn lines_of(call: Call) -> List<Line> {
-  lines = call.seats.map(seat => Line {
+fn line_of(seat: Seat, period: Period) -> Line {
+  claim result.site == seat.site.id and is_true_of(result.outcome, seat, period)
+  claim result.kw == (seat.request()?.kw else seat.site.capacity_kw)
+
+  Line {
     site: seat.site.id,
     kw: seat.request()?.kw else seat.site.capacity_kw,
-    outcome: outcome_of(seat, call.terms.period),
-  })
+    outcome: outcome_of(seat, period),
+  }
+}
 
+fn lines_of(call: Call) -> List<Line> {
+  // Each site has one line, and the committed ones add up to the total that the report gives.
+  claim is_permutation(result, call.seats.map(seat => line_of(seat, call.terms.period)))
+  claim result.sum(line => if line.outcome is :committed { line.kw } else { 0 })
+    == call.committed_kw()
+
+  lines = call.seats.map(seat => line_of(seat, call.terms.period))
   lines.sorted_by(line => Int(line.outcome))
 }
 
-fn untold_count(call: Call) -> Int { call.seats.count(seat => seat.is_unsettled()) }
+fn untold_count(call: Call) -> Int {
+  claim result
+    == lines_of(call).count(line => line.outcome is :untold_unanswered | :untold_declined)
 
-pub fn text(call: Call) -> Text {
-  ending = call.ending else panic("a call is only reported once it has closed")
-  lines = lines_of(call)
-  unanswered_kw = lines
+  call.seats.count(seat => seat.is_unsettled())
+}
+
+fn unanswered_kw(call: Call) -> i128 {
+  claim result == call.seats.sum(seat => match seat.request() {
+    some(Request { status: :asked | :withdrawn, kw, .. }) => kw
+    else => 0
+  })
+
+  call.seats
+    .map(seat => line_of(seat, call.terms.period))
     .filter(line => line.outcome is :unanswered | :untold_unanswered)
     .sum(line => i128(line.kw))
+}
+
+pub fn text(call: Call) -> Text {
+  claim call.ending is some(reason)
+    and result.starts_with(
+      "Call {call.terms.name} closed because {describe(reason)}.\n"
+        + "Target: {call.terms.target_kw} kW\n"
+        + "Committed: {call.committed_kw()} kW\n"
+        + "Unanswered: {unanswered_kw(call)} kW\n"
+        + "Shortfall: {call.shortfall_kw()} kW\n"
+    )
+
+  ending = call.ending else panic("a call is only reported once it has closed")
+  lines = lines_of(call)
 
   var report = "Call {call.terms.name} closed because {describe(ending)}.\n"
   report += "Target: {call.terms.target_kw} kW\n"
   report += "Committed: {call.committed_kw()} kW\n"
-  report += "Unanswered: {unanswered_kw} kW\n"
+  report += "Unanswered: {unanswered_kw(call)} kW\n"
   report += "Shortfall: {call.shortfall_kw()} kW\n"
 
   rows: List<List<Text>> = lines.map(line => [line.site, "{line.kw} kW", line.outcome.label])
@@ -83,6 +134,15 @@ pub fn text(call: Call) -> Text {
 }
 
 pub fn exit_code(call: Call) -> u8 {
+  spec needs_attention = not call.unsaved.is_empty()
+    or any seat in call.seats { seat.status() is some(:asked | :declining) }
+  claim match result {
+    0 => not needs_attention and call.committed_kw() >= call.terms.target_kw
+    1 => not needs_attention and call.committed_kw() < call.terms.target_kw
+    3 => needs_attention
+    else => false
+  }
+
   if untold_count(call) > 0 or not call.unsaved.is_empty() { return 3 }
   if call.shortfall_kw() > 0 { 1 } else { 0 }
 }
