@@ -35,6 +35,39 @@ fn close_when_canceled() {
 }
 
 fn Worker.run(self) {
+  // A worker sends just what the call told it to, and works until the call says that it's done.
+  claim before Service.ask(_, site, request, _) {
+    last Board.next_step returned step
+      and step is :ask(errand) | :ask_again(errand)
+      and site == errand.site
+      and request == errand.request
+  }
+
+  claim before Service.withdraw(_, site, request) {
+    last Board.next_step returned :withdraw(errand)
+      and site == errand.site
+      and request == errand.request
+  }
+
+  claim last Board.next_step returned :done
+
+  // A new request only goes out once its site's file has been saved.
+  claim before Service.ask(_, site, _, _) {
+    if last Board.next_step returned :ask(_) {
+      last History.save(_, saved_site, _) returned _ and saved_site == site
+    }
+  }
+
+  // What's saved in a site's file is the record that the call has for the errand's seat.
+  claim before History.save(_, site, record) {
+    last Board.next_step returned step
+      and step is :ask(errand) | :ask_again(errand) | :withdraw(errand)
+      and site == errand.site
+      and last Board.seat(at) returned seat
+      and at == errand.seat
+      and record == seat.record
+  }
+
   loop {
     match Board.next_step(now()) {
       :ask(errand) => {
@@ -58,6 +91,7 @@ fn Worker.run(self) {
 // The request is saved first, so the site's rest is protected even if this run is killed.
 fn Worker.save_and_ask(self, errand: Errand) {
   claim before Worker.ask(_, _) { History.save returned _ }
+  claim Service.ask called or Board.note_failed_save called
 
   @history.save(errand.site, Board.seat(errand.seat).record) catch e {
     return note_failed_save(errand, e)
@@ -68,6 +102,16 @@ fn Worker.save_and_ask(self, errand: Errand) {
 }
 
 fn Worker.ask(self, errand: Errand) {
+  claim Board.hear.calls.size == 1
+  claim before Board.hear(seat, heard, _) {
+    seat == errand.seat
+      and if heard is some(reply) {
+        last Service.ask returned got and got == reply
+      } else {
+        Service.ask failed _
+      }
+  }
+
   reply = @service.ask(errand.site, errand.request, @deadline) catch e {
     return note_failure(errand, "can't ask: {e}")
   }
@@ -76,6 +120,16 @@ fn Worker.ask(self, errand: Errand) {
 }
 
 fn Worker.withdraw(self, errand: Errand) {
+  claim Board.hear.calls.size == 1
+  claim before Board.hear(seat, heard, _) {
+    seat == errand.seat
+      and if heard is some(reply) {
+        last Service.withdraw returned got and got == reply
+      } else {
+        Service.withdraw failed _
+      }
+  }
+
   reply = @service.withdraw(errand.site, errand.request) catch e {
     return note_failure(errand, "can't withdraw: {e}")
   }
@@ -91,6 +145,15 @@ fn note_failure(errand: Errand, problem: LogLine) {
 
 // A request is only saved again once it's settled. Until then, its first save holds the site.
 fn Worker.note_reply(self, errand: Errand, reply: Reply) {
+  // A reply is dated when it arrives, and not when its contact began.
+  claim before Board.hear(_, _, heard_at) { last Clock.now returned date and heard_at.date == date }
+
+  // A settled request is saved. An open one isn't, since a failure would then mark it as unsent.
+  claim before Board.seat(_) { Board.hear called }
+  claim last Board.seat returned updated
+    and (History.save called) == (updated.status() is some(outcome) and outcome.is_settled)
+  claim after History.save(_, _, _) failed _ { Board.note_failed_save called }
+
   Board.hear(errand.seat, reply, now())
   seat = Board.seat(errand.seat)
   if seat.status() is some(status) and status.is_settled {

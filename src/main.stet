@@ -6,6 +6,7 @@ import sockets
 import tasks
 import time { Timestamp }
 import uuid
+import web
 import ./calls { Call, Terms }
 import ./coordinator
 import ./dispatch { Service }
@@ -15,6 +16,13 @@ import ./requests { Period }
 import ./roster { Kilowatts, Roster }
 
 const longest_default_patience = 2m
+
+// The workers' claims are about these functions, so nothing may go around them.
+claim never uses files except [files.read, History.open, History.save]
+claim never uses web.Client.request except [Service.ask, Service.withdraw]
+claim never uses Service.ask except [coordinator.Worker.run]
+claim never uses Service.withdraw except [coordinator.Worker.run]
+claim never uses History.save except [coordinator.Worker.run]
 
 // Asks the sites on a roster to cut their electricity use, through the service at DISPATCH_URL,
 // whose token is in DISPATCH_TOKEN. Times are written as in 2027-03-01T14:00:00Z.
@@ -89,6 +97,14 @@ fn print_report(call: Call) -> u8 {
 }
 
 fn run(options: Options) -> u8 {
+  claim before Call.new(_, _, _, records, _) {
+    last History.load returned loaded and identical(records, loaded)
+  }
+
+  claim before print_report(call) {
+    any coordinator.carry_out returned closed { identical(call, closed) }
+  }
+
   service = Service.from_env()
   sites = read_roster(options.roster.path())
   history = History.open(options.history.path())
