@@ -68,6 +68,22 @@ fn Worker.run(self) {
       and record == seat.record
   }
 
+  // Each step goes by the time at which it's taken.
+  claim before Board.next_step(time) { last now returned latest and time == latest }
+
+  // A worker gives back each site that it's given, and no other.
+  claim after Board.next_step(_) returned step {
+    if step is :ask(errand) | :ask_again(errand) | :withdraw(errand) {
+      Board.finish(errand.seat) called
+    }
+  }
+
+  claim before Board.finish(seat) {
+    last Board.next_step returned step
+      and step is :ask(errand) | :ask_again(errand) | :withdraw(errand)
+      and seat == errand.seat
+  }
+
   loop {
     match Board.next_step(now()) {
       :ask(errand) => {
@@ -92,6 +108,12 @@ fn Worker.run(self) {
 fn Worker.save_and_ask(self, errand: Errand) {
   claim before Worker.ask(_, _) { History.save returned _ }
   claim Service.ask called or Board.note_failed_save called
+
+  // A request that's noted as unsent frees its site, so it mustn't go out after all.
+  claim before Service.ask(_, _, _, _) { Board.note_failed_save never called }
+  claim before Board.note_failed_save(seat, _) {
+    seat == errand.seat and (Service.ask never called or Board.hear called)
+  }
 
   @history.save(errand.site, Board.seat(errand.seat).record) catch e {
     return note_failed_save(errand, e)
