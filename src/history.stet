@@ -27,11 +27,32 @@ pub fn History.open(take folder: Path) -> History {
   History { folder, lock }
 }
 
+// Says that every site that has a file among these has a record.
+spec fn has_each_site(records: Map<SiteId, Record>, file_names: [Text]) -> Bool {
+  every name in file_names {
+    if site_of(name) is some(site) { records.has(site) }
+  }
+}
+
+// Any other file isn't a record. A save that's killed leaves a hidden file, for example.
+fn site_of(file_name: Str) -> SiteId? { SiteId.of(try file_name.strip_suffix(".json")) }
+
 pub fn History.load(self) -> Map<SiteId, Record> {
+  // A file that can't be read is never taken for a site that has no history.
+  claim if succeeds {
+    io.list_names never failed and io.read never failed and json.decode_saved never failed
+  }
+
+  claim if succeeds {
+    any io.list_names(_) returned names { has_each_site(result, names) }
+  }
+
   var records = Map<SiteId, Record>()
-  for name in io.list_names(@folder) {
-    // Anything else isn't a record. A save that's killed leaves a hidden file, for example.
-    site = SiteId.of(name.strip_suffix(".json") else continue) else continue
+  file_names = io.list_names(@folder)
+  for at, name in file_names {
+    invariant has_each_site(records, file_names[..at])
+
+    site = site_of(name) else continue
     records[site] = json.decode_saved<Record>(io.read("{@folder}/{name}")) catch json.Error(e) {
       fail Unusable.damaged(name, e)
     }
@@ -42,5 +63,9 @@ pub fn History.load(self) -> Map<SiteId, Record> {
 
 // Once this returns, the record will outlast a power cut.
 pub fn History.save(self, site: SiteId, record: Record) {
+  // A request goes out once this has succeeded, so it mustn't hide a failure or skip the sync.
+  claim if succeeds { io.save returned _ }
+  claim before io.save(_, _, durable) { durable }
+
   io.save("{@folder}/{site}.json", json.pretty(json.encode(record)) + "\n")
 }

@@ -1,5 +1,6 @@
 import system { FakeDisk }
-import ./samples { noon_request, record_of }
+import ./requests { Period, Request }
+import ./samples { at, noon_request, record_of }
 
 with Fs, Disk, FileInfo, FileControl = FakeDisk.new()
 
@@ -15,6 +16,30 @@ test "what's saved is loaded, and other files are passed over" {
   io.save("history/.mill.json.tmp", "torn")
   io.save("history/README", "notes")
   expect history.load() == Map<SiteId, Record>.of_pairs([("mill", record)])
+}
+
+// Each id is a prefix of the next, in case a file were matched by part of its name.
+table Place | id: SiteId {
+  mill      | "mill"
+  second    | "mill-2"
+  twentieth | "mill-20"
+}
+
+test "each site gets back the last record that was saved for it, to the microsecond" (
+  saves: List<(Place, Request, u32)>,
+) {
+  history = new_history()
+  var records = Map<SiteId, Record>()
+  for (place, request, micros) in saves {
+    // Generated times could be outside the years 0 to 9999, which the command line refuses.
+    start = at("12:00") + 1us * micros
+    dated = Request { ..request, period: Period { start, end: start + 1h } }
+    edit record = records.get_or_insert(place.id, Record.new())
+    if record.is_free(dated.period, dated.rest_minutes) { _ = record.add(dated) }
+    history.save(place.id, record)
+  }
+
+  expect history.load() == records
 }
 
 test "a missing folder isn't taken for an empty history" {
