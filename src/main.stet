@@ -97,9 +97,23 @@ fn print_report(call: Call) -> u8 {
 }
 
 fn run(options: Options) -> u8 {
+  // The call is the one that the operator asked for, with all of the history.
+  claim before Call.new(terms, _, _, _, _) {
+    terms.name == options.name
+      and terms.target_kw == options.target
+      and terms.deadline == options.deadline.moment()
+      and terms.period.start == options.start.moment()
+      and terms.period.end == options.end.moment()
+      and terms.grace == options.grace
+      and if options.patience is some(patience) { terms.patience == patience }
+  }
+
   claim before Call.new(_, _, _, records, _) {
     last History.load returned loaded and identical(records, loaded)
   }
+
+  // The exit code 2 comes from a failure here, and promises that nobody was contacted.
+  claim if fails { coordinator.carry_out never called }
 
   claim before print_report(call) {
     any coordinator.carry_out returned closed { identical(call, closed) }
