@@ -166,6 +166,7 @@ test "a later call leaves resting sites alone, and misses its target" {
 test "nobody is asked if the command line, the roster or the history is unusable" {
   with_service(() => {
     write_file("bad.json", `[{"id": "mill"}]`)
+    write_file("twice.json", json.encode([regular("mill", 300), reserve("mill", 200)]))
     write_file("damaged/rink.json", "[")
     (arguments, message) = each(
       (command(target: 0), "--target"),
@@ -174,6 +175,7 @@ test "nobody is asked if the command line, the roster or the history is unusable
       (command(deadline: "12:01"), "--deadline is after --start"),
       (command(end: "12:00"), "--end isn't after --start"),
       (command().replace("roster.json", "bad.json"), "can't use the roster"),
+      (command().replace("roster.json", "twice.json"), "is listed twice"),
       (command().replace("history history", "history histroy"), "doesn't exist"),
       (command().replace("history history", "history damaged"), "rink.json is damaged"),
     )
@@ -370,6 +372,27 @@ test "after the deadline, running it again tells the sites, which only rest if t
 
     next = run_command(command(name: "next", deadline: "13:00", start: "13:00", end: "14:00"))
     expect reported(next.stdout, "resting").join(" ") == resting
+  })
+}
+
+test "nobody is contacted if a call is resumed for another period, or without a site that it holds" {
+  with_service(() => {
+    (arguments, message) = each(
+      (command(end: "14:00"), "to 2027-03-01T13:00:00"),
+      (
+        command(start: "17:00", end: "18:00"),
+        "that name was used for a call from 2027-03-01T12:00",
+      ),
+      (command().replace("roster.json", "mill.json"), "site dairy may be booked for this call"),
+    )
+    write_file("mill.json", json.encode([regular("mill", 300)]))
+    start_and_kill()
+    since = checkpoint()
+    refused = run_command(arguments)
+    expect refused.exit_code == 2 and refused.stdout.is_empty() and refused.stderr.contains(message)
+    expect since.outgoing_calls("PUT").is_empty() and since.outgoing_calls("DELETE").is_empty()
+
+    expect run_command(command()).exit_code == 0 and Peers.booked() == ["dairy", "mill"]
   })
 }
 
