@@ -166,6 +166,8 @@ pub fn Call.new(
   var seats = List<Seat>()
   for next, site in roster.sites {
     invariant seats.size == next
+
+    // The sites so far have their records, and the others' records are still in `history`.
     invariant every at, seat in seats {
       seat.site == roster.sites[at] and has_saved_record(seat, old history)
     }
