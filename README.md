@@ -87,22 +87,76 @@ A site is booked if it has accepted and its request isn't withdrawn.
 
 ## What's proved, and what's tested
 
-Proved, of the rules in src/records.stet, src/requests.stet and src/calls.stet:
+These go by the six rules in NOTES.md. All of them rely on the service doing as described above, and
+on this machine's clock. The tests run the real program against a fake service, through lost and
+late replies, kills, power cuts and a full disk.
+
+**1. A site's rest.** It's proved that:
 - In a site's record, no two reductions that it may make overlap, or are closer than the rest that
   it was owed when it was asked for the second. A file is checked for that when it's read.
 - A site is only chosen if its record leaves room for the rest that the roster gives it.
+- Each site starts a call with the record that was loaded for it. A record never loses a request,
+  and all that can change is the status of this call's open one.
 - A reply only frees a site if it says that the site refused or that the request is withdrawn.
-- No booking is made after the deadline. Once a call has closed, none is made or lost.
+- A new request only goes out after a synced save of its site's record has succeeded, and a failed
+  read is never taken for an empty history.
+
+It's only tested that a record goes to its own site's file and comes back the same, even after a
+crash, and that two runs can't use the folder at once.
+
+**2. No second booking.** It's proved that:
+- A site gets at most one new request in a run. A retry or a withdrawal carries the request that
+  was first sent, and the call never gives a site to a worker while another has it.
+- An earlier run's open request is never sent again, and never counts.
+- However many runs a call takes, a site's record never has two of its requests that it may act on.
+
+It's only tested that a request has the same HTTP address and body each time, and that each run has
+a new id.
+
+**3. The deadline.** It's proved that:
+- No booking is made by a reply that's dated after `--deadline`. Once a call has closed, none is
+  made or lost.
 - While a call is open and short of its target, a timely acceptance of this run's request counts.
-- A site is only chosen while what's committed or awaited is short of the target, and a reserve
-  only if no regular site can be asked. Which sites are awaited, and which can be asked, is tested.
+- Before each step or reply is dealt with, the call closes if the target is met, the deadline has
+  passed or nobody is left, and it only gives such a reason if it's true. A failed save closes it.
 
-It's also proved that a worker only sends a new request after a save has succeeded.
+It's only tested that a reply is dated when it arrives, and that a signal closes the call.
 
-The rest is only tested: that the right record is saved and survives a crash, that retries and
-reruns don't book a site twice, that sites are told, the order of asking, the waits, signals and the
-report. The tests run the real program against a fake service, through lost and late replies,
-kills, power cuts and a full disk. All of it relies on the service doing as described above.
+**4. Telling sites.** It's proved that:
+- Winding down is done exactly when no request is open or `--grace` has run out, and no worker
+  stops before that. Until then, a free worker is given any withdrawal that's due.
+- A request only becomes withdrawn or declined-and-told when the service's reply says so.
+
+When a poll, a retry or a withdrawal falls due, and which goes first, is only tested.
+
+**5. The report.** It's proved that:
+- The committed total is the sum of the bookings, the shortfall is what they leave of `--target`,
+  and the unanswered total is the sum of the requests that got no answer. The printed report begins
+  with those figures.
+- A site is only booked on the service's word, and a booking that the call counts isn't withdrawn.
+- The list that the table is made from has each site once, with its true outcome and kilowatts.
+- The code that's chosen after the report is 0, 1 or 3 just as the table of exit codes says. If the
+  run fails instead, it hasn't begun to contact sites.
+
+It's only tested that HTTP replies are read rightly, that the report is of the workers' final state,
+how the table and the notes below it are worded, and that the program exits with the chosen code.
+
+**6. Reserves.** It's proved that:
+- A site is only asked while what's committed or awaited is short of the target. A site is awaited
+  while its request is open and it hasn't been found silent, which takes all of its patience.
+- A reserve is only asked if no regular site can be, and the regular sites that have accepted, are
+  awaited, or are rested and unasked fall short of the target between them.
+- A site can be asked just if it's rested, and either has no request in this call, or had one in an
+  earlier run that was withdrawn in time or never sent.
+- Each kind is asked in the roster's order. While an open call is short, a free worker is given a
+  site that can be asked, unless another worker still has one of them.
+
+The default patience, the bound that `--parallel` puts on contacts, and the delays under "When
+contacts are slow" are only tested. Nothing promises that a reserve is asked before the deadline.
+
+**Checked at run time:** that only a site that has a request is contacted, that a worker names a
+seat that exists, and that a call has closed before it's reported. It isn't proved that the program
+never panics, or that it ends.
 
 Each step of a call looks through the whole roster. Against the demo service, a roster of 20,000
 sites took about 20 s, and one of 50,000 took 95 s and 60 MB.
