@@ -288,6 +288,18 @@ test "a signal winds the call down, and keeps what's committed" {
   })
 }
 
+test "a site that's being polled as the call closes is told as soon as that poll ends" {
+  with_service(() => {
+    Peers.set_habit("mill", :ignores)
+    Peers.set_lag("mill", 300ms)
+    process = start_command(command(target: 300) + " --grace 1s")
+    wait(1500ms)  // The first poll lasts from 1.3 to 1.6 s.
+    process.signal(:term)
+
+    expect process.wait_for_exit(2s) == 1 and Peers.told() == ["mill"]
+  })
+}
+
 test "if the service is down, winding down gives up in time and says who wasn't told" {
   with_service(() => {
     Peers.set_habit("dairy", :ignores)
