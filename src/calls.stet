@@ -63,6 +63,17 @@ pub type Call {
   claim every method {
     if old @ending is not none { @ending == old @ending and same_bookings(@seats, old @seats) }
   }
+  // Only `next_step` can end the hurry that a site is in once the call has closed.
+  claim every method except [next_step] {
+    every at in 0..@seats.size { @hurries(at, old self) }
+  }
+
+// Says that this site is hurried if the call has just closed, or if it had closed and the site was.
+spec fn Call.hurries(self, at: Int, earlier: Call) -> Bool {
+  if @ending is not none and (earlier.ending is none or earlier.seats[at].is_hurried()) {
+    @seats[at].is_hurried()
+  }
+}
 
 // Says that the grace period began now if the call has just closed, and otherwise hasn't moved.
 spec fn Call.times_grace(self, earlier: Call, now: Now) -> Bool {
@@ -368,6 +379,17 @@ pub fn Call.next_step(edit self, now: Now) -> Step {
   claim if result is :wait and now.tick < MonotonicTime.distant_future() {
     every seat in @seats {
       if seat.due() is some(due) { due > now.tick }
+    }
+  }
+
+  // From the close until a worker has been sent to tell a site, none idles while it could be told.
+  claim every at in 0..@seats.size {
+    (result is :withdraw(errand) and errand.seat == at) or @hurries(at, old self)
+  }
+
+  claim if result is :wait and now.tick < MonotonicTime.distant_future() {
+    every seat in @seats {
+      not seat.is_hurried() or seat.is_busy or not seat.is_unsettled()
     }
   }
 

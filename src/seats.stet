@@ -51,6 +51,10 @@ pub spec fn Seat.has_same_request(self, earlier: Seat) -> Bool {
 
 pub spec fn Seat.was_asked_in_this_run(self) -> Bool { @position is not none and not @is_inherited }
 
+// Says that the site's next contact waits for nothing but a worker, and the end of any that's under
+// way.
+pub spec fn Seat.is_hurried(self) -> Bool { @next_contact == MonotonicTime.distant_past() }
+
 // Says that the seat deals with the site's latest request in this call, if it has had any, and that
 // all of those were for this period.
 pub spec fn Seat.belongs_to(self, call: Str, period: Period) -> Bool {
