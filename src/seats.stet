@@ -144,7 +144,7 @@ pub fn Seat.ask(edit self, id: Str, call: Str, period: Period, patience_ends: Mo
   @is_inherited = false
   @is_silent = false
   @patience_ends = patience_ends
-  @is_busy = true
+  @begin_contact()
 }
 
 // Returns when the site should next be contacted, or none if there's nothing to wait for.
@@ -154,7 +154,11 @@ pub fn Seat.due(self) -> MonotonicTime? {
   if @is_unsettled() and not @is_busy { @next_contact } else { none }
 }
 
-pub fn Seat.begin_contact(edit self) { @is_busy = true }
+pub fn Seat.begin_contact(edit self) {
+  @is_busy = true
+  @next_contact = MonotonicTime.distant_future()
+}
+
 pub fn Seat.end_contact(edit self) { @is_busy = false }
 
 // Takes in how a contact went. `reply` is none if it failed.
@@ -168,12 +172,15 @@ pub fn Seat.hear(edit self, reply: Reply?, now: Now, is_call_open: Bool) {
     before = @status()
     @record.hear(position, heard, now.date, is_call_open and not @is_inherited)
     @failures = 0
-    @next_contact = if @status() == before { now.tick + poll_interval } else { now.tick }
+    @contact_by(if @status() == before { now.tick + poll_interval } else { now.tick })
   } else {
     @failures += 1
-    @next_contact = now.tick + backoff.delay_after(@failures, poll_interval, longest_retry_delay)
+    @contact_by(now.tick + backoff.delay_after(@failures, poll_interval, longest_retry_delay))
   }
 }
+
+// This never puts a contact off, since the seat may have been hurried during the last one.
+fn Seat.contact_by(edit self, due: MonotonicTime) { @next_contact = min(@next_contact, due) }
 
 // Drops a request before anything was sent.
 pub fn Seat.abandon(edit self) {

@@ -8,6 +8,7 @@ fn asked_seat() -> Seat {
 }
 
 fn Seat.complete(edit self, reply: Reply?, now: Now, is_call_open: Bool) {
+  @begin_contact()
   @hear(reply, now, is_call_open)
   @end_contact()
 }
