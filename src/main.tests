@@ -267,6 +267,18 @@ test "a withdrawal gets its turn behind slow ones, or else the report says that 
   })
 }
 
+test "a site that accepts too late is told, ahead of sites whose contacts hang" {
+  with_service(() => {
+    write_slow_roster(8, 6s, [regular("mill", 300)])
+    Peers.set_lag("mill", 3s)
+    wait(at("09:01") - 41s - Clock.now())  // The mill is asked after 40 s.
+
+    run = run_command(command() + " --parallel 1")
+    expect reported(run.stdout, "told that it's declined") == ["mill"]
+    expect Peers.told().has("mill")
+  })
+}
+
 // ## Stopping
 
 test "a signal winds the call down, and keeps what's committed" {
