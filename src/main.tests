@@ -496,6 +496,14 @@ type Seconds = Int where 0 <= it <= 70
 type Conduct = accepts(Seconds) | refuses(Seconds) | ignores
 type Target = Int where 1 <= it <= 900
 
+fn Conduct.habit(self) -> Habit {
+  match self {
+    :accepts(seconds) => :accepts(1s * seconds)
+    :refuses(seconds) => :refuses(1s * seconds)
+    :ignores => :ignores
+  }
+}
+
 test "however sites answer through a flaky service, only timely acceptances count" (
   conducts: [Conduct; 4],
   target: Target,
@@ -503,13 +511,7 @@ test "however sites answer through a flaky service, only timely acceptances coun
   set_time_limit(120s)
   with_service(() => {
     sites = [("mill", 300), ("dairy", 200), ("quarry", 250), ("rink", 100)]
-    for index, (site, _) in sites {
-      Peers.set_habit(site, match conducts[index] {
-        :accepts(seconds) => :accepts(1s * seconds)
-        :refuses(seconds) => :refuses(1s * seconds)
-        :ignores => :ignores
-      })
-    }
+    for index, (site, _) in sites { Peers.set_habit(site, conducts[index].habit()) }
 
     set_peer("dispatch", :flaky(20))
     deadline = Clock.monotonic() + (at("09:01") - Clock.now())
@@ -524,5 +526,37 @@ test "however sites answer through a flaky service, only timely acceptances coun
 
     set_peer("dispatch", :ok)
     expect_settled_by(command(target: target))
+  })
+}
+
+type Link = hangs | reaches(Conduct)
+type Links = List<Link> where it.size <= 8
+type Workers = Int where 1 <= it <= 3
+
+test "sites whose contacts hang never keep one that can be reached from being told" (
+  links: Links,
+  workers: Workers,
+  stop_after: Seconds,
+) {
+  set_time_limit(120s)
+  with_service(() => {
+    sites = List.filled_by(links.size, number => regular("site-{number}", 10))
+    write_file("roster.json", json.encode(sites))
+    for number, link in links {
+      Peers.set_lag(sites[number].id, if link is :hangs { 6s } else { 300ms })
+      if link is :reaches(conduct) { Peers.set_habit(sites[number].id, conduct.habit()) }
+    }
+
+    // That's time for a contact that's under way to hang, and then for eight that don't.
+    process = start_command(command() + " --parallel {workers} --grace 8s")
+    wait(1s * stop_after + 100ms)
+    process.signal(:term)
+    _ = process.wait_for_exit(14s)
+
+    committed = reported(process.stdout(), "committed")
+    for number, link in links {
+      site = sites[number].id
+      if link is :reaches(_) { expect Peers.standing().has(site) == committed.has(site) }
+    }
   })
 }
