@@ -233,9 +233,20 @@ fn Call.next_to_ask(self) -> Size? {
 }
 
 // Returns the site whose contact has been due the longest.
-fn Call.next_to_contact(self, now: Now) -> Size? {
+fn Call.longest_due(self, now: Now) -> Size? {
   at = try @seats.find_min_by(seat => seat.due() else MonotonicTime.distant_future())
-  if try @seats[at].due() <= now.tick { at } else { none }
+  if @seats[at].is_due(now) { at } else { none }
+}
+
+// The grace period may not last for every site, so those that can be reached are told first, and
+// first of all any that have accepted. An open call can't favor them like that, since their polls
+// never end, and would keep the others from being retried.
+fn Call.next_to_contact(self, now: Now) -> Size? {
+  if @ending is none { return @longest_due(now) }
+
+  @seats.find_where(seat => seat.can_be_told(now) and seat.status() is some(:declining))
+    else @seats.find_where(seat => seat.can_be_told(now))
+    else @longest_due(now)
 }
 
 // Returns the reason to close the call, if there is one.

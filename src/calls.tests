@@ -106,6 +106,15 @@ test "at the deadline, open requests are withdrawn and bookings stand" {
   expect call.seats.filter_map(seat => seat.status()) == [:committed, :declined, :withdrawn]
 }
 
+test "sites that can be reached are told first, beginning with any that have accepted" {
+  var call = afternoon_call(300, [regular("a", 100), regular("b", 100), regular("c", 100)])
+  _ = take_steps(edit call, 0s)
+  hear_from(edit call, "a", none, 1s)
+  hear_from(edit call, "b", answered(:pending), 1s)
+  hear_from(edit call, "c", answered(:accepted), 11m)
+  expect take_steps(edit call, 11m) == ["withdraw c", "withdraw b", "withdraw a"]
+}
+
 test "a stopped call asks nobody else, and declines an acceptance that was on its way" {
   var call = afternoon_call(100, [regular("a", 100), reserve("r", 100)])
   _ = take_steps(edit call, 0s)

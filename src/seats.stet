@@ -19,7 +19,9 @@ pub type Seat {
   pub readonly is_inherited: Bool = false,
   // A silent site may still accept, but others are asked in its place.
   pub readonly is_silent: Bool = false,
-  // How many contacts in a row have failed.
+  // The last contact got no reply, so the next is likely to hold a worker up.
+  pub readonly is_failing: Bool = false,
+  // How many contacts in a row have failed. The count starts again when the call closes.
   pub readonly failures: Int = 0,
   pub readonly patience_ends: MonotonicTime,
   next_contact: MonotonicTime = MonotonicTime.distant_past(),
@@ -154,6 +156,11 @@ pub fn Seat.due(self) -> MonotonicTime? {
   if @is_unsettled() and not @is_busy { @next_contact } else { none }
 }
 
+pub fn Seat.is_due(self, now: Now) -> Bool { @due() is some(due) and due <= now.tick }
+
+// Says that a withdrawal could begin now, and would probably get through.
+pub fn Seat.can_be_told(self, now: Now) -> Bool { @is_due(now) and not @is_failing }
+
 pub fn Seat.begin_contact(edit self) {
   @is_busy = true
   @next_contact = MonotonicTime.distant_future()
@@ -167,6 +174,7 @@ pub fn Seat.hear(edit self, reply: Reply?, now: Now, is_call_open: Bool) {
 
   // Silence is judged here, so that a site isn't blamed for waiting its turn to be polled.
   @is_silent = now.tick >= @patience_ends
+  @is_failing = reply is none
 
   if reply is some(heard) {
     before = @status()
