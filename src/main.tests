@@ -135,6 +135,19 @@ test "an acceptance that arrives after the deadline is declined, and the site is
   })
 }
 
+test "a site that accepted while the call was open isn't said to have been late" {
+  with_service(() => {
+    // The dairy accepts first, but the mill is polled first, and meets the target by itself.
+    write_file("roster.json", json.encode([regular("dairy", 200), regular("mill", 300)]))
+    Peers.set_lag("dairy", 500ms)
+    Peers.set_habit("dairy", :accepts(100ms))
+    Peers.set_habit("mill", :accepts(900ms))
+    run = run_command(command(target: 300))
+    expect reported(run.stdout, "told that it's declined") == ["dairy"]
+    expect not run.stdout.contains("after the call closed")
+  })
+}
+
 test "calls that fail or lose their replies are retried, and book each site once" {
   with_service(() => {
     set_peer("dispatch", each(PeerResponse.down, :status(503), :drop, :stall, :slow(6s), :late(2s)))
