@@ -2,6 +2,7 @@
 // site is ever asked to cut twice at once, or during its rest.
 import time
 import server/scenarios { FakeResponse, PeerRequest, Peers }
+import ./requests { Answer, Reply }
 import ./seats { Now }
 
 // Every site in these tests is owed this much.
@@ -102,6 +103,14 @@ fn FakeService.sites_where(self, test: fn((Text, Text)) -> Bool) -> List<Text> {
 pub fn FakeService.set_habit(edit self, site: Str, habit: Habit) { @habits[site] = habit }
 
 pub fn FakeService.set_lag(edit self, site: Str, lag: Duration) { @lags[site] = lag }
+
+// Returns where the site's first request stands, or none if it has had none.
+pub fn FakeService.reply_for(self, site: Str) -> Reply? {
+  keys = @orders.keys() + @withdrawals.keys()
+  key = try keys.first_where(key => key.0 == site)
+  answer = Answer.from_name(@answer(key, Clock.monotonic())) else panic("it's one of the three")
+  Reply { answer, withdrawn: @withdrawals.has(key) }
+}
 
 // A contact counts until its reply is sent, even if the program has given up on it.
 pub fn FakeService.most_contacts_at_once(self) -> Int { @most_replies_due }

@@ -8,6 +8,7 @@ import server/scenarios {
   set_disk_fault, set_peer, start_command, wait, write_file,
 }
 import ./fake_service { FakeService, Habit }
+import ./requests { Reply }
 import ./roster { Site }
 import ./samples { at, regular, reserve }
 
@@ -445,6 +446,24 @@ fn expect_truthful(run: CommandResult) {
   if run.exit_code != 3 { expect Peers.standing() == committed }
 }
 
+// Checks a first run's report, word for word, against what the service knows of each site.
+fn expect_true_words(report: Str, sites: [Str]) {
+  for site in sites {
+    words = match Peers.reply_for(site) {
+      none => "not asked"
+      some(Reply { answer: :refused, .. }) => "refused"
+      some(Reply { answer: :accepted, withdrawn: false }) => "committed"
+      some(Reply { answer: :accepted, withdrawn: true }) =>
+        "accepted but not counted, and told that it's declined"
+      some(Reply { answer: :pending, withdrawn: true }) =>
+        "unanswered, and told that the call is over"
+      some(Reply { answer: :pending, withdrawn: false }) => panic("its request is still open")
+    }
+
+    expect report.lines().any(line => line.starts_with("{site} ") and line.ends_with("kW  {words}"))
+  }
+}
+
 // Runs the call again once the faults are over, after which nothing may be left open.
 fn expect_settled_by(arguments: Str) {
   run = run_command(arguments)
@@ -530,6 +549,7 @@ test "however sites answer through a flaky service, only timely acceptances coun
     deadline = Clock.monotonic() + (at("09:01") - Clock.now())
     run = run_command(command(target: target))
     expect_truthful(run)
+    if run.exit_code != 3 { expect_true_words(run.stdout, sites.map(site => site.0)) }
 
     committed = reported(run.stdout, "committed")
     committed_kw = sites.filter(site => committed.has(site.0)).sum(site => site.1)
