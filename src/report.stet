@@ -8,10 +8,10 @@ import ./seats { Seat }
 table Outcome       | label: Str {
   committed         | "committed"
   untold_unanswered | "unanswered, and NOT TOLD that the call is over"
-  untold_declined   | "accepted after the call closed, and NOT TOLD that it's declined"
+  untold_declined   | "accepted but not counted, and NOT TOLD that it's declined"
   unanswered        | "unanswered, and told that the call is over"
-  declined          | "accepted after the call closed, and told that it's declined"
-  declined_too_late | "accepted after the call closed, and only told after the start"
+  declined          | "accepted but not counted, and told that it's declined"
+  declined_too_late | "accepted but not counted, and perhaps only told after the start"
   refused           | "refused"
   resting           | "resting"
   not_asked         | "not asked"

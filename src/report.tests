@@ -53,10 +53,10 @@ test "each site's outcome is listed, and one that wasn't told exits with 3" {
 
     c  100 kW  committed
     h  100 kW  unanswered, and NOT TOLD that the call is over
-    f  100 kW  accepted after the call closed, and NOT TOLD that it's declined
+    f  100 kW  accepted but not counted, and NOT TOLD that it's declined
     d  100 kW  unanswered, and told that the call is over
-    e  100 kW  accepted after the call closed, and told that it's declined
-    g  100 kW  accepted after the call closed, and only told after the start
+    e  100 kW  accepted but not counted, and told that it's declined
+    g  100 kW  accepted but not counted, and perhaps only told after the start
     b  100 kW  refused
     a  100 kW  resting
 
