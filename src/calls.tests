@@ -1,6 +1,6 @@
 import ./requests { Status }
 import ./samples {
-  period, after, afternoon_call, answered, hear_from, noon_request, record_of, regular, reserve,
+  period, after, afternoon_call, answered, at, hear_from, noon_request, record_of, regular, reserve,
   take_steps, withdrawn,
 }
 
@@ -51,6 +51,24 @@ test "a resting site isn't asked, even though the target is missed" {
   hear_from(edit call, "r", answered(:accepted), 1s)
   expect take_steps(edit call, 1s).is_empty()
   expect call.ending == :nobody_left and call.shortfall_kw() == 70
+}
+
+// This fails by running out of time.
+test "resting sites with long histories don't slow a call down" {
+  var record = Record.new()
+  for days_ago in reverse 0..1000 {
+    start = at("12:00") - 24h * days_ago
+    _ = record.add(Request {
+      ..noon_request(:committed),
+      period: Period { start, end: start + 1h },
+    })
+  }
+
+  sites = List.filled_by(200, number => regular("site-{number}", 10))
+  history = Map<SiteId, Record>.of(sites, site => (site.id, record))
+  var call = afternoon_call(100, sites + [reserve("r", 10)], history)
+  expect take_steps(edit call, 0s) == ["ask r"]
+  for _ in 0..5000 { expect call.next_step(after(0s)) is :wait }
 }
 
 test "an acceptance counts at the deadline, and not after it" {
