@@ -1,5 +1,6 @@
 // One site's part in a call: its request, when to contact it next, and whether to count on it.
 import backoff
+import cost
 import ./records { Record }
 import ./requests { Period, Reply, Request, Status }
 import ./roster { Site }
@@ -125,6 +126,9 @@ pub fn Seat.can_be_asked(self, period: Period) -> Bool {
       some(:withdrawn | :declined | :unsent) => not @was_asked_in_this_run()
       some(:asked | :committed | :refused | :declining | :declined_after_start) => false
     })
+
+  // Each step of a call asks this of every site, so it mustn't take longer as a history grows.
+  claim cost.steps() <= 10
 
   was_let_go = @is_inherited and @status() is some(:withdrawn | :declined | :unsent)
   (@position is none or was_let_go) and @record.is_free(period, @site.rest_minutes)
