@@ -86,7 +86,7 @@ spec fn Call.times_grace(self, earlier: Call, now: Now) -> Bool {
 spec fn Call.closes_when_over(self, earlier: Call, now: Now) -> Bool {
   is_met = earlier.committed_kw() >= @terms.target_kw
   is_late = now.date > @terms.deadline
-  has_hope = earlier.seats.any(seat => seat.is_unsettled() or seat.can_be_asked(@terms.period))
+  has_hope = earlier.seats.any(seat => seat.is_unsettled() or seat.can_be_asked())
   earlier.ending is not none or match @ending {
     none => not is_met and not is_late and has_hope
     some(:target_met) => is_met
@@ -188,7 +188,7 @@ pub fn Call.new(
     }
 
     record = history.swap_remove(site.id) else Record.new()
-    seats.push(Seat.new(site, record, terms.name, now.tick + terms.patience))
+    seats.push(Seat.new(site, record, terms.name, terms.period, now.tick + terms.patience))
   }
 
   Call { terms, run_id, seats }
@@ -225,8 +225,8 @@ pub fn Call.shortfall_kw(self) -> i128 {
 fn Call.next_to_ask(self) -> Size? {
   if @expected_kw() >= @terms.target_kw { return none }
 
-  regular = @seats.find_where(seat => not seat.site.reserve and seat.can_be_asked(@terms.period))
-  at = try (regular else @seats.find_where(seat => seat.can_be_asked(@terms.period)))
+  regular = @seats.find_where(seat => not seat.site.reserve and seat.can_be_asked())
+  at = try (regular else @seats.find_where(seat => seat.can_be_asked()))
 
   // If its last request is still being saved, it waits, so that two saves of one file never cross.
   if @seats[at].is_busy { none } else { at }
@@ -253,7 +253,7 @@ fn Call.next_to_contact(self, now: Now) -> Size? {
 fn Call.reason_to_close(self, now: Now) -> Ending? {
   if @shortfall_kw() == 0 { return :target_met }
   if now.date > @terms.deadline { return :deadline_passed }
-  if @seats.any(seat => seat.is_unsettled() or seat.can_be_asked(@terms.period)) { return none }
+  if @seats.any(seat => seat.is_unsettled() or seat.can_be_asked()) { return none }
   :nobody_left
 }
 
@@ -348,7 +348,7 @@ pub fn Call.next_step(edit self, now: Now) -> Step {
 
   claim if result is :ask(_) { (old self).expected_kw() < @terms.target_kw }
   claim if result is :ask(errand) and @seats[errand.seat].site.reserve {
-    every seat in old @seats { seat.site.reserve or not seat.can_be_asked(@terms.period) }
+    every seat in old @seats { seat.site.reserve or not seat.can_be_asked() }
   }
 
   claim if result is :ask(errand) and @seats[errand.seat].site.reserve {
@@ -359,15 +359,15 @@ pub fn Call.next_step(edit self, now: Now) -> Step {
   claim if result is :ask(errand) {
     every at in 0..errand.seat {
       @seats[at].site.reserve != @seats[errand.seat].site.reserve
-        or not (old @seats)[at].can_be_asked(@terms.period)
+        or not (old @seats)[at].can_be_asked()
     }
   }
 
   // While an open call is short, a site that can be asked is, unless a worker still has one.
   claim if @ending is none and (old self).expected_kw() < @terms.target_kw {
     result is :ask(_)
-      or not (old @seats).any(seat => seat.can_be_asked(@terms.period))
-      or (old @seats).any(seat => seat.can_be_asked(@terms.period) and seat.is_busy)
+      or not (old @seats).any(seat => seat.can_be_asked())
+      or (old @seats).any(seat => seat.can_be_asked() and seat.is_busy)
   }
 
   // A site gets all of its patience, from when it's asked.
@@ -410,7 +410,7 @@ pub fn Call.next_step(edit self, now: Now) -> Step {
   if @ending is not none {
     if now.tick >= @grace_ends or not @seats.any(seat => seat.is_unsettled()) { return :done }
   } else if @next_to_ask() is some(at) {
-    @seats[at].ask(@run_id, @terms.name, @terms.period, now.tick + @terms.patience)
+    @seats[at].ask(@run_id, @terms.name, now.tick + @terms.patience)
     return :ask(@errand(at))
   }
 

@@ -1,7 +1,7 @@
 // What the operator is told at the end of a call.
 import unicode
 import ./calls { Call, Ending }
-import ./requests { Period, Request }
+import ./requests { Request }
 import ./seats { Seat }
 
 // The report lists sites in this order.
@@ -26,9 +26,9 @@ table describe(ending: Ending) -> Str {
 }
 
 // What has to be so for the report to say this of a site.
-spec fn is_true_of(outcome: Outcome, seat: Seat, period: Period) -> Bool {
+spec fn is_true_of(outcome: Outcome, seat: Seat) -> Bool {
   status = seat.status()
-  is_rested = seat.record.is_free(period, seat.site.rest_minutes)
+  is_rested = seat.record.is_free(seat.period, seat.site.rest_minutes)
   match outcome {
     :committed => status is some(:committed)
     :untold_unanswered => status is some(:asked)
@@ -42,8 +42,8 @@ spec fn is_true_of(outcome: Outcome, seat: Seat, period: Period) -> Bool {
   }
 }
 
-fn outcome_of(seat: Seat, period: Period) -> Outcome {
-  status = seat.status() else return if seat.can_be_asked(period) { :not_asked } else { :resting }
+fn outcome_of(seat: Seat) -> Outcome {
+  status = seat.status() else return if seat.can_be_asked() { :not_asked } else { :resting }
   match status {
     :committed => :committed
     :asked => :untold_unanswered
@@ -58,24 +58,24 @@ fn outcome_of(seat: Seat, period: Period) -> Outcome {
 
 data Line { site: Text, kw: Int, outcome: Outcome }
 
-fn line_of(seat: Seat, period: Period) -> Line {
-  claim result.site == seat.site.id and is_true_of(result.outcome, seat, period)
+fn line_of(seat: Seat) -> Line {
+  claim result.site == seat.site.id and is_true_of(result.outcome, seat)
   claim result.kw == (seat.request()?.kw else seat.site.capacity_kw)
 
   Line {
     site: seat.site.id,
     kw: seat.request()?.kw else seat.site.capacity_kw,
-    outcome: outcome_of(seat, period),
+    outcome: outcome_of(seat),
   }
 }
 
 fn lines_of(call: Call) -> List<Line> {
   // Each site has one line, and the committed ones add up to the total that the report gives.
-  claim is_permutation(result, call.seats.map(seat => line_of(seat, call.terms.period)))
+  claim is_permutation(result, call.seats.map(seat => line_of(seat)))
   claim result.sum(line => if line.outcome is :committed { line.kw } else { 0 })
     == call.committed_kw()
 
-  lines = call.seats.map(seat => line_of(seat, call.terms.period))
+  lines = call.seats.map(seat => line_of(seat))
   lines.sorted_by(line => Int(line.outcome))
 }
 
@@ -93,7 +93,7 @@ fn unanswered_kw(call: Call) -> i128 {
   })
 
   call.seats
-    .map(seat => line_of(seat, call.terms.period))
+    .map(seat => line_of(seat))
     .filter(line => line.outcome is :unanswered | :untold_unanswered)
     .sum(line => i128(line.kw))
 }

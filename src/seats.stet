@@ -14,6 +14,9 @@ pub data Now { date: Moment, tick: MonotonicTime }
 pub type Seat {
   pub readonly site: Site,
   pub readonly record: Record,
+  // When the call's reduction takes place, and whether the record leaves room for it.
+  pub readonly period: Period,
+  is_free: Bool,
   // Where this call's request is in the record, once there is one.
   pub readonly position: Size? = none,
   // The request was made by an earlier run of this call.
@@ -30,6 +33,7 @@ pub type Seat {
   pub readonly is_busy: Bool = false,
 }
   claim if @position is some(position) { position < @record.requests.size }
+  claim @is_free == @record.is_free(@period, @site.rest_minutes)
   claim every method { @continues(old self) }
   claim every method except [ask] { @has_same_request(old self) }
   claim every method except [ask, hear] { @is_silent == old @is_silent }
@@ -38,6 +42,7 @@ pub type Seat {
 // request that the seat was dealing with can have changed at all.
 pub spec fn Seat.continues(self, earlier: Seat) -> Bool {
   @site == earlier.site
+    and @period == earlier.period
     and @record.remembers(earlier.record)
     and every at, request in earlier.record.requests {
       earlier.position == at or @record.requests[at] == request
@@ -61,7 +66,7 @@ pub spec fn Seat.is_hurried(self) -> Bool { @next_contact == MonotonicTime.dista
 // Says that the seat deals with the site's latest request in this call, if it has had any, and that
 // all of those were for this period.
 pub spec fn Seat.belongs_to(self, call: Str, period: Period) -> Bool {
-  every at, request in @record.requests {
+  @period == period and every at, request in @record.requests {
     if request.call == call {
       request.period == period and @position is some(latest) and at <= latest
     } else {
@@ -75,10 +80,20 @@ pub fn Seat.new(
   take site: Site,
   take record: Record,
   call: Str,
+  period: Period,
   patience_ends: MonotonicTime,
 ) -> Seat {
   position = record.requests.find_last_where(request => request.call == call)
-  Seat { site, record, position, is_inherited: position is not none, patience_ends }
+  is_free = record.is_free(period, site.rest_minutes)
+  Seat {
+    site,
+    record,
+    period,
+    is_free,
+    position,
+    is_inherited: position is not none,
+    patience_ends,
+  }
 }
 
 pub fn Seat.request(self) -> read Request? {
@@ -119,9 +134,9 @@ pub fn Seat.expected_kw(self) -> Int {
 }
 
 // A site is asked once in a run, and never again in a call that it has refused.
-pub fn Seat.can_be_asked(self, period: Period) -> Bool {
+pub fn Seat.can_be_asked(self) -> Bool {
   claim result
-    == (@record.is_free(period, @site.rest_minutes) and match @request()?.status {
+    == (@record.is_free(@period, @site.rest_minutes) and match @request()?.status {
       none => true
       some(:withdrawn | :declined | :unsent) => not @was_asked_in_this_run()
       some(:asked | :committed | :refused | :declining | :declined_after_start) => false
@@ -131,22 +146,23 @@ pub fn Seat.can_be_asked(self, period: Period) -> Bool {
   claim cost.steps() <= 10
 
   was_let_go = @is_inherited and @status() is some(:withdrawn | :declined | :unsent)
-  (@position is none or was_let_go) and @record.is_free(period, @site.rest_minutes)
+  (@position is none or was_let_go) and @is_free
 }
 
 // Adds the site's request to its record, and begins the first contact.
-pub fn Seat.ask(edit self, id: Str, call: Str, period: Period, patience_ends: MonotonicTime) {
-  proved require @can_be_asked(period)
+pub fn Seat.ask(edit self, id: Str, call: Str, patience_ends: MonotonicTime) {
+  proved require @can_be_asked()
 
   @position = @record.add(Request {
     id,
     call,
-    period,
+    period: @period,
     kw: @site.capacity_kw,
     rest_minutes: @site.rest_minutes,
     status: :asked,
   })
 
+  @is_free = false
   @is_inherited = false
   @is_silent = false
   @patience_ends = patience_ends
@@ -183,6 +199,7 @@ pub fn Seat.hear(edit self, reply: Reply?, now: Now, is_call_open: Bool) {
   if reply is some(heard) {
     before = @status()
     @record.hear(position, heard, now.date, is_call_open and not @is_inherited)
+    @is_free = @record.is_free(@period, @site.rest_minutes)
     @failures = 0
     @contact_by(if @status() == before { now.tick + poll_interval } else { now.tick })
   } else {
@@ -197,6 +214,7 @@ fn Seat.contact_by(edit self, due: MonotonicTime) { @next_contact = min(@next_co
 // Drops a request before anything was sent.
 pub fn Seat.abandon(edit self) {
   @record.mark_unsent(@position else panic("only a site that has a request is contacted"))
+  @is_free = @record.is_free(@period, @site.rest_minutes)
 }
 
 // Makes the next contact due at once, however the last ones went.

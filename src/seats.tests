@@ -2,8 +2,9 @@ import ./samples { after, answered, period, regular }
 
 // Returns a site of 100 kW that's being asked at 09:00, and has a minute to answer.
 fn asked_seat() -> Seat {
-  var seat = Seat.new(regular("mill", 100), Record.new(), "noon", after(0s).tick)
-  seat.ask("run", "noon", period("12:00", "13:00"), after(1m).tick)
+  var seat =
+    Seat.new(regular("mill", 100), Record.new(), "noon", period("12:00", "13:00"), after(0s).tick)
+  seat.ask("run", "noon", after(1m).tick)
   seat
 }
 
@@ -24,7 +25,7 @@ test "a site is asked once, and has one contact at a time" {
   expect seat.due() is none
 
   seat.complete(answered(:refused), after(1s), true)
-  expect seat.due() is none and not seat.can_be_asked(period("12:00", "13:00"))
+  expect seat.due() is none and not seat.can_be_asked()
 }
 
 test "each failure in a row doubles the wait, up to eight seconds" {
