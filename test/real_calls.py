@@ -1,5 +1,6 @@
 #!/usr/bin/env python3
 # Runs the built program against the demo's service, with real sockets, files and signals.
+import contextlib
 import datetime
 import json
 import os
@@ -30,9 +31,9 @@ def start(roster, name, history, target, *options, stderr=subprocess.DEVNULL):
     )
 
 
-def finish(process, exit_code):
+def finish(process, exit_code, timeout=300):
     try:
-        report = process.communicate(timeout=300)[0]
+        report = process.communicate(timeout=timeout)[0]
     finally:
         process.kill()
     assert process.returncode == exit_code, (process.returncode, report[:1000])
@@ -72,6 +73,22 @@ def a_signal_winds_down_even_if_nobody_reads_the_log():
     assert [site for site, _ in service.withdrawn].count("foundry") == 1
 
 
+def a_call_goes_on_while_its_log_is_stalled():
+    # This is the pipe in `drcall … 2>&1 | less`, once it has filled.
+    reader, writer = os.pipe()
+    os.set_blocking(writer, False)
+    with contextlib.suppress(BlockingIOError):
+        while True:
+            os.write(writer, b"\n")
+    os.set_blocking(writer, True)
+
+    process = start(demo / "roster.json", "stalled", "d", 650, "--patience", "2s", stderr=writer)
+    report = finish(process, 0, timeout=60)
+    assert reported(report, "committed") == booked() == ["cold-store", "mill", "quarry"], report
+    os.close(reader)
+    os.close(writer)
+
+
 def a_large_roster_is_filled(size=int(os.environ.get("SITES", 2000))):
     kinds = ["mill"] * 8 + ["dairy", "foundry"]
     sites = [
@@ -86,6 +103,7 @@ def a_large_roster_is_filled(size=int(os.environ.get("SITES", 2000))):
 for case in [
     reserves_fill_in_and_then_rest,
     a_signal_winds_down_even_if_nobody_reads_the_log,
+    a_call_goes_on_while_its_log_is_stalled,
     a_large_roster_is_filled,
 ]:
     service.asked.clear()
