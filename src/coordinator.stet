@@ -35,6 +35,10 @@ fn close_when_canceled() {
 }
 
 fn Worker.run(self) {
+  // A print that nobody reads would stop every worker. The service's client is quiet (see main).
+  claim never uses Log except [Service.ask, Service.withdraw]
+  claim never uses Stdout
+
   // A worker sends just what the call told it to, and works until the call says that it's done.
   claim before Service.ask(_, site, request, _) {
     last Board.next_step returned step
