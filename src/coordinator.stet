@@ -4,6 +4,7 @@ import tasks
 import ./calls { Call, Errand }
 import ./dispatch { Service }
 import ./history { History }
+import ./progress { Backlog }
 import ./requests { Reply }
 import ./seats { Now }
 
@@ -20,9 +21,11 @@ pub fn now() -> Now { Now { date: Clock.now(), tick: Clock.monotonic() } }
 pub fn carry_out(take call: Call, service: Service, history: History, worker_count: Int) -> Call {
   worker = Worker { service, history, deadline: call.terms.deadline }
   task_count = max(min(worker_count, call.seats.size), 1)
-  with Board = take call {
+  with Board = take call, Backlog = progress.new_backlog() {
     tasks.cancel_when(
-      () => tasks.uncanceled(forever, () => tasks.each_index(task_count, _ => worker.run())),
+      () => tasks.uncanceled(forever, () => {
+        progress.show_during(() => tasks.each_index(task_count, _ => worker.run()))
+      }),
       close_when_canceled,
     )
     Board.snapshot()
@@ -123,7 +126,7 @@ fn Worker.save_and_ask(self, errand: Errand) {
     return note_failed_save(errand, e)
   }
 
-  Log.line("{errand.site}: asking for {errand.request.kw} kW")
+  progress.note("{errand.site}: asking for {errand.request.kw} kW")
   @ask(errand)
 }
 
@@ -166,7 +169,7 @@ fn Worker.withdraw(self, errand: Errand) {
 // Only the first failure in a row is logged, since an outage would otherwise flood the log.
 fn note_failure(errand: Errand, problem: LogLine) {
   Board.hear(errand.seat, none, now())
-  if Board.seat(errand.seat).failures == 1 { Log.line("{errand.site}: {problem}") }
+  if Board.seat(errand.seat).failures == 1 { progress.note("{errand.site}: {problem}") }
 }
 
 // A request is only saved again once it's settled. Until then, its first save holds the site.
@@ -184,11 +187,11 @@ fn Worker.note_reply(self, errand: Errand, reply: Reply) {
   seat = Board.seat(errand.seat)
   if seat.status() is some(status) and status.is_settled {
     @history.save(errand.site, seat.record) catch e { note_failed_save(errand, e) }
-    Log.line("{errand.site}: {status}")
+    progress.note("{errand.site}: {status}")
   }
 }
 
 fn note_failed_save(errand: Errand, problem: io.Error) {
   Board.note_failed_save(errand.seat, now())
-  Log.line("{errand.site}: can't save the history: {problem}")
+  progress.note("{errand.site}: can't save the history: {problem}")
 }
