@@ -40,3 +40,12 @@ test "an error or a garbled reply is never taken for an answer" {
     expect service().ask("mill", noon_request(:asked), at("11:00")) fails error.Error { .. }
   }
 }
+
+test "a reply counts whichever 2xx status it has" {
+  status = each(u16(200), 201, 202)
+  with Http = web.FakeHttp {
+    replies: [web.reply(status, `{"answer": "refused", "withdrawn": false}`)],
+  } {
+    expect service().ask("mill", noon_request(:asked), at("11:00")) == answered(:refused)
+  }
+}

@@ -112,6 +112,9 @@ pub fn FakeService.reply_for(self, site: Str) -> Reply? {
   Reply { answer, withdrawn: @withdrawals.has(key) }
 }
 
+// Returns the body of each request, in the order that they first came.
+pub fn FakeService.bodies(self) -> List<Text> { @orders.values().map(order => order.body) }
+
 // A contact counts until its reply is sent, even if the program has given up on it.
 pub fn FakeService.most_contacts_at_once(self) -> Int { @most_replies_due }
 

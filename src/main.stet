@@ -19,7 +19,7 @@ const longest_default_patience = 2m
 
 // The workers' claims are about these functions, so nothing may go around them.
 claim never uses files except [files.read, History.open, History.save]
-claim never uses web.Client.request except [Service.ask, Service.withdraw]
+claim never uses Http except [Service.ask, Service.withdraw]
 claim never uses Service.ask except [coordinator.Worker.run]
 claim never uses Service.withdraw except [coordinator.Worker.run]
 claim never uses History.save except [coordinator.Worker.run]
@@ -110,6 +110,14 @@ fn run(options: Options) -> u8 {
 
   claim before Call.new(_, _, _, records, _) {
     last History.load returned loaded and identical(records, loaded)
+  }
+
+  claim before Call.new(_, _, listed, _, _) {
+    last read_roster returned parsed and identical(listed, parsed)
+  }
+
+  claim before coordinator.carry_out(call, _, _, worker_count) {
+    last Call.new returned fresh and identical(call, fresh) and worker_count == options.parallel
   }
 
   // The exit code 2 comes from a failure here, and promises that nobody was contacted.

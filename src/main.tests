@@ -80,6 +80,17 @@ test "the regular sites are asked at once, and no reserve is if they accept" {
   })
 }
 
+test "a site is sent the operator's name, period and deadline, and its own capacity" {
+  with_service(() => {
+    expect run_command(command(target: 1)).exit_code == 0
+    expect Peers.bodies() == [
+      `{"call":"noon","kw":300,`
+        + `"start":"2027-03-01T12:00:00.000Z","end":"2027-03-01T13:00:00.000Z",`
+        + `"answer_by":"2027-03-01T09:01:00.000Z"}`,
+    ]
+  })
+}
+
 test "a reserve fills in for a site that refuses or stays silent" {
   with_service(() => {
     (habit, outcome) = each((Habit.refuses(3s), "refused"), (Habit.ignores, "unanswered, and told"))
