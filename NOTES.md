@@ -10,7 +10,20 @@
 - **May a reserve go ahead of regular sites that are queued behind hanging contacts?** Here it
   can't, so a close deadline can pass with a willing reserve unasked (README.md has the figures).
   Going ahead would book reserves before some regular sites were tried, and reserves that hang
-  would then hold up regular sites that are willing.
+  would then hold up regular sites that are willing. A larger default for `--parallel` would help
+  without that, if the service can take the load.
+- **May a poll go ahead of new requests?** Here it can't. With 64 hanging sites to ask after it, a
+  site that accepted after 2 s wasn't polled for 20 s, and so missed a deadline 19 s away. Polls
+  that went first could keep sites from being asked at all, but the two could take turns.
+- **Should patience shrink as the deadline nears?** Here it's fixed when the run begins, so four
+  rounds of silent sites can leave a willing reserve unasked. A quarter of the time that's left when
+  a site is asked would leave room for more rounds, but later sites would get less time to answer.
+- **Does lowering a site's rest in the roster cut short a rest that has begun?** Here it does, since
+  a site's rest is what today's roster says. So a stale or mistyped roster can book a site straight
+  after a reduction. The longer of the two rests could apply, but a mistakenly long one would stick.
+- **Should a stopped call stay stopped?** Here running it again before the deadline resumes it, and
+  may book more sites, even if the operator only did so because the report said that a site wasn't
+  told. A stop could be saved as final, but then a restart couldn't resume the call.
 
 ## Rules that must always hold
 1. A site is never booked during its rest, even if the target is missed or a run is killed.
@@ -23,7 +36,6 @@
 ## Other rules
 - An acceptance at exactly the deadline counts, and a reduction may start exactly as a rest ends.
 - The rest is owed before a reduction that's already booked for later, as well as after one.
-- A site's rest is what today's roster says, even after a reduction booked under an older roster.
 - A site is asked for its whole capacity, so a call may commit more than its target.
 - If the rested regular sites can't cover the target, reserves are asked straight after them,
   without waiting for their answers.
@@ -31,9 +43,13 @@
 - A request that was never withdrawn keeps its site resting. Only its own call, run again, frees it.
 - An open request is polled every second. A contact fails after 5 s, and is retried after 1, 2, 4
   and then every 8 s. That includes a 401, so a wrong token shows in the log and as silence.
-- When every `--parallel` place is taken, the next goes to a new request, or else to the poll, retry
-  or withdrawal that has been due the longest.
+- When every `--parallel` place of an open call is taken, the next goes to a new request, or else to
+  the poll, retry or withdrawal that has been due the longest.
+- A request that's being saved as the call closes still goes out, and is then withdrawn.
 - A contact that's under way may outlast the deadline or the grace period by those 5 s.
+- A log that isn't read doesn't hold the call up. Its lines are dropped once 100,000 are waiting, or
+  2 s after the call has wound down. A hung disk does hold it up, and so may one of the runtime's own
+  warnings if the log is full.
 - After a signal, the exit code is still the report's. A second Ctrl-C ends the program at once.
 - The history folder has to exist, and only one run at a time can use it. A damaged file in it
   stops any call from starting. Nothing is ever removed from it.

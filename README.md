@@ -43,11 +43,13 @@ The roster is a JSON list of sites, each with an `id`, a `capacity_kw`, a `rest_
 - The call closes when the target is met, the deadline passes, nobody is left to ask, or SIGINT,
   SIGTERM or SIGHUP arrives. Bookings stand. Every other open request is withdrawn, and an
   acceptance is declined from then on. It keeps trying to tell those sites for `--grace`, or 30 s.
+  Sites whose last contact worked are told first, beginning with any that have accepted.
 - The history folder has a JSON file for each site. A request is saved there before it's sent, and
   a site that may have cut its use rests as if it had. Use the same folder for every call.
 - To resume a call after a stop, a crash or an outage, run it again with the same name, start and
   end. Its bookings and refusals stand. Its open requests are withdrawn, and those sites are asked
-  afresh if they're needed and there's still time.
+  afresh if they're needed and there's still time. **To tell sites without booking any more, give
+  a `--deadline` that has passed.**
 
 | Exit code | Meaning |
 |-|-|
@@ -58,15 +60,20 @@ The roster is a JSON list of sites, each with an `id`, a `capacity_kw`, a `rest_
 
 ### When contacts are slow
 
-A site that's slow to *answer* holds nobody up. But a *contact* that hangs takes up one of the
-`--parallel` places for 5 s, and no reserve is asked until every rested regular site has been. So
-each 16 sites whose contacts hang delay the reserves by 5 s, and polls and withdrawals queue in the
-same way. An acceptance that isn't fetched by the deadline doesn't count.
+A site that's slow to *answer* takes up no place, but it's counted on for all of its patience. So if
+the deadline is under eight minutes away, four rounds of silent sites use up all the time. Shorten
+`--patience` if there may be that many.
+
+A *contact* that hangs takes up one of the `--parallel` places for 5 s, and no reserve is asked
+until every rested regular site has been. So each 16 sites whose contacts hang delay the reserves by
+5 s, and polls queue in the same way. An acceptance that isn't fetched by the deadline doesn't
+count. Withdrawals queue too, behind sites that this run hasn't yet seen fail.
 
 For example, take 64 regular sites of 10 kW whose contacts all time out, a willing reserve of
 640 kW, and a target of 640 kW. With the deadline 20 s away, the reserve is never asked, and the
 report shows the whole shortfall. It's booked if there are 30 s, or with `--parallel 65`. **If the
-deadline is close, set `--parallel` above the number of sites whose contacts might hang.**
+deadline is close, set `--parallel` above the number of sites whose contacts might hang.** Allow
+three open files for each place (`ulimit -Hn`), or saves may fail and close the call.
 
 A site is only found silent when a contact with it ends. If its contacts are failing, that can be
 13 s after its patience has run out, even with places to spare.
@@ -81,7 +88,8 @@ bearer token. A request's address is `/sites/SITE/requests/ID`.
 - `DELETE` withdraws it for good, and tells the site not to cut, even if it has accepted. The
   service has to remember that even if the `PUT` hasn't come yet, and then not pass that on.
 - Both reply `200 {"answer": "pending" | "accepted" | "refused", "withdrawn": true | false}`.
-  An answer is final, and an unknown site has refused. Any other reply is a failure, and is retried.
+  An answer is final, and an unknown site has refused. Any 2xx status will do. Any other reply is a
+  failure, and is retried.
 
 A site is booked if it has accepted and its request isn't withdrawn.
 
@@ -95,14 +103,15 @@ late replies, kills, power cuts and a full disk.
 - In a site's record, no two reductions that it may make overlap, or are closer than the rest that
   it was owed when it was asked for the second. A file is checked for that when it's read.
 - A site is only chosen if its record leaves room for the rest that the roster gives it.
-- Each site starts a call with the record that was loaded for it. A record never loses a request,
-  and all that can change is the status of this call's open one.
+- The call is made from the roster that was read, and each site starts it with the record that was
+  loaded for it. A record never loses a request, and all that can change is the status of this
+  call's open one.
 - A reply only frees a site if it says that the site refused or that the request is withdrawn.
 - A new request only goes out after a synced save of its site's record has succeeded, and a failed
   read is never taken for an empty history.
 
-It's only tested that a record goes to its own site's file and comes back the same, even after a
-crash, and that two runs can't use the folder at once.
+It's only tested that the roster's file is read rightly, that a record goes to its own site's file
+and comes back the same, even after a crash, and that two runs can't use the folder at once.
 
 **2. No second booking.** It's proved that:
 - A site gets at most one new request in a run. A retry or a withdrawal carries the request that
@@ -120,14 +129,17 @@ a new id.
 - Before each step or reply is dealt with, the call closes if the target is met, the deadline has
   passed or nobody is left, and it only gives such a reason if it's true. A failed save closes it.
 
-It's only tested that a reply is dated when it arrives, and that a signal closes the call.
+It's only tested that a reply is dated when it arrives, that sites are sent the right deadline, that
+a signal closes the call, and that a call goes on while nobody reads its log.
 
 **4. Telling sites.** It's proved that:
 - Winding down is done exactly when no request is open or `--grace` has run out, and no worker
   stops before that. Until then, a free worker is given any withdrawal that's due.
+- Every open request's withdrawal is due from the moment that the call closes. It only waits for a
+  free worker, and for any contact with that site that's under way.
 - A request only becomes withdrawn or declined-and-told when the service's reply says so.
 
-When a poll, a retry or a withdrawal falls due, and which goes first, is only tested.
+When a poll or a retry falls due, and which contact goes first, is only tested.
 
 **5. The report.** It's proved that:
 - The committed total is the sum of the bookings, the shortfall is what they leave of `--target`,
@@ -158,5 +170,5 @@ contacts are slow" are only tested. Nothing promises that a reserve is asked bef
 seat that exists, and that a call has closed before it's reported. It isn't proved that the program
 never panics, or that it ends.
 
-Each step of a call looks through the whole roster. Against the demo service, a roster of 20,000
-sites took about 20 s, and one of 50,000 took 95 s and 60 MB.
+Each step of a call looks through the whole roster, though not through the sites' histories. Against
+the demo service, a roster of 20,000 sites took about 20 s, and one of 50,000 took 95 s and 60 MB.
