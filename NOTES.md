@@ -48,8 +48,8 @@
 - A request that's being saved as the call closes still goes out, and is then withdrawn.
 - A contact that's under way may outlast the deadline or the grace period by those 5 s.
 - A log that isn't read doesn't hold the call up. Its lines are dropped once 100,000 are waiting, or
-  2 s after the call has wound down. A hung disk does hold it up, and so may one of the runtime's own
-  warnings if the log is full.
+  2 s after the call has wound down. A hung disk does hold it up, and so may one of the runtime's
+  own warnings if the log is full.
 - After a signal, the exit code is still the report's. A second Ctrl-C ends the program at once.
 - The history folder has to exist, and only one run at a time can use it. A damaged file in it
   stops any call from starting. Nothing is ever removed from it.

@@ -1,6 +1,5 @@
 // One site's part in a call: its request, when to contact it next, and whether to count on it.
 import backoff
-import cost
 import ./records { Record }
 import ./requests { Period, Reply, Request, Status }
 import ./roster { Site }
@@ -142,8 +141,8 @@ pub fn Seat.can_be_asked(self) -> Bool {
       some(:asked | :committed | :refused | :declining | :declined_after_start) => false
     })
 
-  // Each step of a call asks this of every site, so it mustn't take longer as a history grows.
-  claim cost.steps() <= 10
+  // Each step of a call asks this of every site, so it mustn't read through the history.
+  claim Record.is_free never called
 
   was_let_go = @is_inherited and @status() is some(:withdrawn | :declined | :unsent)
   (@position is none or was_let_go) and @is_free
