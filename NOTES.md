@@ -1,17 +1,6 @@
 # Notes
 
 ## Open questions
-- **What is "booked during that rest"?** Here it's the reduction that has to be clear of the rest.
-  So a site may be asked while it rests, for a reduction that starts once the rest is over.
-- **When does an acceptance "arrive"?** Here it's when this command hears of it, by this machine's
-  clock. One that the service got just before the deadline, and passed on just after, is declined.
-- **Should the command wait for the deadline once the target is met?** Here it ends at once, and
-  declines further acceptances, so that those sites don't spend a rest for nothing.
-- **May a reserve go ahead of regular sites that are queued behind hanging contacts?** Here it
-  can't, so a close deadline can pass with a willing reserve unasked (README.md has the figures).
-  Going ahead would book reserves before some regular sites were tried, and reserves that hang
-  would then hold up regular sites that are willing. A larger default for `--parallel` would help
-  without that, if the service can take the load.
 - **May a poll go ahead of new requests?** Here it can't. With 64 hanging sites to ask after it, a
   site that accepted after 2 s wasn't polled for 20 s, and so missed a deadline 19 s away. Polls
   that went first could keep sites from being asked at all, but the two could take turns.
@@ -34,6 +23,10 @@
 6. A reserve is asked only when the other sites can't be counted on to meet the target.
 
 ## Other rules
+- It's the reduction that has to be clear of the rest. So a site may be asked while it rests, for a
+  reduction that starts once the rest is over.
+- An acceptance arrives when this command hears of it, by this machine's clock. One that the service
+  got just before the deadline, and passed on just after, is declined.
 - An acceptance at exactly the deadline counts, and a reduction may start exactly as a rest ends.
 - The rest is owed before a reduction that's already booked for later, as well as after one.
 - A site is asked for its whole capacity, so a call may commit more than its target.
