@@ -5,9 +5,6 @@ import server/scenarios { FakeResponse, PeerRequest, Peers }
 import ./requests { Answer, Reply }
 import ./seats { Now }
 
-// Every site in these tests is owed this much.
-const rest = 2h
-
 // How a site answers each request, and how long it takes to.
 pub type Habit = accepts(Duration) | refuses(Duration) | ignores
 
@@ -16,11 +13,14 @@ data Order {
   body: Text,
   start: Moment,
   end: Moment,
+  rest: Duration,
   habit: Habit,
   received: MonotonicTime,
 }
 
 pub shared type FakeService {
+  // Every site is owed this much around a reduction that it's asked for now.
+  rest: Duration = 2h,
   // A site that isn't listed accepts at once.
   habits: Map<Text, Habit> = Map(),
   // These go by site and request id. A withdrawal may come before its order.
@@ -70,12 +70,14 @@ fn FakeService.receive(edit self, key: (Text, Text), request: PeerRequest) {
   end = time.parse(request.text_at("end")) else panic("end is a time")
   for other_key, other in @orders {
     if other.site == site and @may_cut(other_key, other) {
+      rest = max(other.rest, @rest)
       expect start >= other.end + rest or other.start >= end + rest
     }
   }
 
   habit = @habits.get(site) else :accepts(0s)
-  @orders[key] = Order { site, body: request.body, start, end, habit, received: Clock.monotonic() }
+  received = Clock.monotonic()
+  @orders[key] = Order { site, body: request.body, start, end, rest: @rest, habit, received }
 }
 
 // A site can't answer a request that has been withdrawn. This goes by the steady clock, so that a
@@ -99,6 +101,8 @@ fn FakeService.may_cut(self, key: (Text, Text), order: Order) -> Bool {
 fn FakeService.sites_where(self, test: fn((Text, Text)) -> Bool) -> List<Text> {
   @orders.keys().filter(key => test(key)).map(key => copy key.0).sorted()
 }
+
+pub fn FakeService.set_rest(edit self, rest: Duration) { @rest = rest }
 
 pub fn FakeService.set_habit(edit self, site: Str, habit: Habit) { @habits[site] = habit }
 

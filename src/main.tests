@@ -9,7 +9,7 @@ import server/scenarios {
 }
 import ./fake_service { FakeService, Habit }
 import ./requests { Reply }
-import ./roster { Site }
+import ./roster { Minutes, Site }
 import ./samples { at, regular, reserve }
 
 with scenarios, Peers = FakeService.new()
@@ -206,6 +206,101 @@ test "nobody is asked if the command line, the roster or the history is unusable
     )
     run = run_command(arguments)
     expect run.exit_code == 2 and run.stderr.contains(message) and Peers.asked().is_empty()
+  })
+}
+
+// ## A roster whose rest changes
+
+// Writes a roster that has just the mill, with 100 kW and this rest.
+fn give_mill_rest(rest_minutes: Minutes) {
+  write_file("roster.json", json.encode([Site { id: "mill", capacity_kw: 100, rest_minutes }]))
+  Peers.set_rest(1m * rest_minutes)
+}
+
+// Each period has a call of its own.
+fn call_for(start: Str, end: Str) -> CommandResult {
+  run_command(command("{start}-{end}", 100, deadline: "07:00", start: start, end: end))
+}
+
+fn expect_mill_booked(start: Str, end: Str) {
+  run = call_for(start, end)
+  expect run.exit_code == 0 and reported(run.stdout, "committed") == ["mill"]
+}
+
+fn expect_mill_resting(start: Str, end: Str) {
+  since = checkpoint()
+  run = call_for(start, end)
+  expect run.exit_code == 1 and reported(run.stdout, "resting") == ["mill"]
+  expect since.outgoing_calls("PUT").is_empty() and since.outgoing_calls("DELETE").is_empty()
+}
+
+// The scene begins at 06:00, so that a reduction can start early in the day.
+fn with_early_service(scene: fn()) {
+  with_service(() => {
+    move_clock(at("06:00") - Clock.now())
+    scene()
+  })
+}
+
+test "a shorter rest only applies around reductions that were asked for since" {
+  with_early_service(() => {
+    give_mill_rest(240)
+    expect_mill_booked("12:00", "13:00")
+
+    give_mill_rest(0)
+    expect_mill_resting("13:00", "14:00")
+    expect_mill_resting("16:59", "18:00")
+    expect_mill_booked("17:00", "18:00")
+    expect_mill_booked("18:00", "19:00")
+  })
+}
+
+test "a shorter rest doesn't cut the rest before a booking either" {
+  with_early_service(() => {
+    give_mill_rest(240)
+    expect_mill_booked("12:00", "13:00")
+
+    give_mill_rest(0)
+    expect_mill_resting("07:01", "08:01")
+    expect_mill_booked("07:00", "08:00")
+  })
+}
+
+test "a longer rest applies at once" {
+  with_early_service(() => {
+    give_mill_rest(0)
+    expect_mill_booked("12:00", "13:00")
+
+    give_mill_rest(240)
+    expect_mill_resting("13:00", "14:00")
+  })
+}
+
+// Earlier versions could write this, since they went by the latest roster's rest alone.
+const booked_too_close = `
+  {"requests": [
+    {
+      "id": "first", "call": "12:00-13:00",
+      "period": {"start": "2027-03-01T12:00:00.000Z", "end": "2027-03-01T13:00:00.000Z"},
+      "kw": 100, "rest_minutes": 240, "status": "committed"
+    },
+    {
+      "id": "second", "call": "13:00-14:00",
+      "period": {"start": "2027-03-01T13:00:00.000Z", "end": "2027-03-01T14:00:00.000Z"},
+      "kw": 100, "rest_minutes": 0, "status": "committed"
+    }
+  ]}
+  `
+
+test "a history with a booking inside an earlier one's rest still opens, and its bookings stand" {
+  with_early_service(() => {
+    write_file("history/mill.json", booked_too_close)
+    give_mill_rest(0)
+    expect_mill_booked("13:00", "14:00")
+    expect Peers.asked().is_empty()
+
+    expect_mill_resting("16:00", "17:00")
+    expect_mill_booked("17:00", "18:00")
   })
 }
 
