@@ -15,6 +15,14 @@ pub type Record { pub readonly requests: List<Request> }
     }
   }
   claim every method { @remembers(old self) }
+  // This only covers new requests, since earlier versions saved records that break it.
+  claim every method {
+    every second in old @requests.size..@requests.size {
+      every first in 0..second {
+        not takes_rest_from(@requests[second].period, @requests[first])
+      }
+    }
+  }
 
 pub Record is Json { is_saved = true }
 
@@ -28,6 +36,15 @@ pub spec fn Record.remembers(self, earlier: Record) -> Bool {
 pub spec fn Record.only_differs_at(self, position: Int, earlier: Record) -> Bool {
   earlier.requests.size == @requests.size
     and every at, request in earlier.requests { at == position or @requests[at] == request }
+}
+
+// Says that the site may cut its use for this request, and that the period reaches into that
+// reduction, or into the rest before or after it that the site had when it was asked.
+spec fn takes_rest_from(period: Period, request: Request) -> Bool {
+  rest = request.rest_minutes * 60_000_000
+  request.status.holds
+    and period.start.micros() < request.period.end.micros() + rest
+    and period.end.micros() > request.period.start.micros() - rest
 }
 
 // The rest is owed on both sides, since calls needn't be made in the order of their reductions.
