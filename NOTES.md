@@ -7,15 +7,13 @@
 - **Should patience shrink as the deadline nears?** Here it's fixed when the run begins, so four
   rounds of silent sites can leave a willing reserve unasked. A quarter of the time that's left when
   a site is asked would leave room for more rounds, but later sites would get less time to answer.
-- **Does lowering a site's rest in the roster cut short a rest that has begun?** Here it does, since
-  a site's rest is what today's roster says. So a stale or mistyped roster can book a site straight
-  after a reduction. The longer of the two rests could apply, but a mistakenly long one would stick.
 - **Should a stopped call stay stopped?** Here running it again before the deadline resumes it, and
   may book more sites, even if the operator only did so because the report said that a site wasn't
   told. A stop could be saved as final, but then a restart couldn't resume the call.
 
 ## Rules that must always hold
-1. A site is never booked during its rest, even if the target is missed or a run is killed.
+1. A site is never booked during its rest, even if the target is missed or a run is killed. It gets
+   all of the rest that it had when it was asked, whatever a later roster says.
 2. No retry books a site twice, and nor does running the command again.
 3. An acceptance that arrives after the deadline never counts.
 4. A site that was asked and doesn't count is told so, or else the report says that it wasn't.
@@ -28,7 +26,8 @@
 - An acceptance arrives when this command hears of it, by this machine's clock. One that the service
   got just before the deadline, and passed on just after, is declined.
 - An acceptance at exactly the deadline counts, and a reduction may start exactly as a rest ends.
-- The rest is owed before a reduction that's already booked for later, as well as after one.
+- A history in which a site is already booked inside the rest of an earlier booking still opens, and
+  its bookings stand.
 - A site is asked for its whole capacity, so a call may commit more than its target.
 - If the rested regular sites can't cover the target, reserves are asked straight after them,
   without waiting for their answers.

@@ -46,6 +46,10 @@ The roster is a JSON list of sites, each with an `id`, a `capacity_kw`, a `rest_
   Sites whose last contact worked are told first, beginning with any that have accepted.
 - The history folder has a JSON file for each site. A request is saved there before it's sent, and
   a site that may have cut its use rests as if it had. Use the same folder for every call.
+- A new reduction has to be clear of each one that holds the site, before or after it, by the longer
+  of two rests: the one that the site had when it was asked for that one, and the one in today's
+  roster. So a longer rest applies at once, and a shorter one only around reductions asked for since.
+  **A mistyped long rest sticks:** once a site is booked with it, no roster or option shortens it.
 - To resume a call after a stop, a crash or an outage, run it again with the same name, start and
   end. Its bookings and refusals stand. Its open requests are withdrawn, and those sites are asked
   afresh if they're needed and there's still time. **To tell sites without booking any more, give
@@ -102,7 +106,11 @@ late replies, kills, power cuts and a full disk.
 **1. A site's rest.** It's proved that:
 - In a site's record, no two reductions that it may make overlap, or are closer than the rest that
   it was owed when it was asked for the second. A file is checked for that when it's read.
-- A site is only chosen if its record leaves room for the rest that the roster gives it.
+- A request records the rest that the roster gives its site. No request is added whose period reaches
+  into that rest, on either side of a reduction that the site may make. A file isn't checked for
+  this, since earlier versions could break it.
+- A site is only chosen if its record leaves room for those rests, and for the one in today's roster.
+  If it does, the site counts as rested.
 - The call is made from the roster that was read, and each site starts it with the record that was
   loaded for it. A record never loses a request, and all that can change is the status of this
   call's open one.

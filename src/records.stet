@@ -60,9 +60,11 @@ fn are_apart(a: Period, b: Period, rest_minutes: Minutes) -> Bool {
 pub fn Record.new() -> Record { Record { requests: [] } }
 
 // Says whether the site could make a reduction in this period, and still get all of its rest.
+// That's `rest_minutes`, or more around a reduction that it was asked for when it had more.
 pub fn Record.is_free(self, period: Period, rest_minutes: Minutes) -> Bool {
   claim result == every other in @requests {
-    if other.status.holds { are_apart(other.period, period, rest_minutes) }
+    not takes_rest_from(period, other)
+      and if other.status.holds { are_apart(other.period, period, rest_minutes) }
   }
 
   // Whatever the rest, a free site has no booking that shares a moment with this period.
@@ -74,7 +76,9 @@ pub fn Record.is_free(self, period: Period, rest_minutes: Minutes) -> Bool {
     }
   }
 
-  @requests.all(other => not other.status.holds or are_apart(other.period, period, rest_minutes))
+  @requests.all(other => {
+    not other.status.holds or are_apart(other.period, period, max(other.rest_minutes, rest_minutes))
+  })
 }
 
 // Adds a request, and returns its position.

@@ -18,7 +18,7 @@ test "a site gets its rest before a reduction that's already booked, too" {
 }
 
 test "reductions never overlap, even if no rest is owed" {
-  record = record_with(:committed)
+  record = Record { requests: [Request { ..noon_request(:committed), rest_minutes: 0 }] }
   expect record.is_free(period("13:00", "14:00"), 0)
 
   (start, end) =
@@ -29,6 +29,9 @@ test "reductions never overlap, even if no rest is owed" {
 test "a huge rest doesn't wrap around" {
   far_off = Period { start: at("12:00") + 24h * 2_000_000, end: at("13:00") + 24h * 2_000_000 }
   expect not record_with(:committed).is_free(far_off, Int.max_value())
+
+  promised = Request { ..noon_request(:committed), rest_minutes: Int.max_value() }
+  expect not Record { requests: [promised] }.is_free(far_off, 0)
 }
 
 test "a site rests if it may have cut its use, and only then" {
