@@ -445,6 +445,47 @@ test "if the service is down, winding down gives up in time and says who wasn't 
   })
 }
 
+// Runs a call again as its report says to, which is with the same options unless it names one.
+fn run_as_advised(report: Str, arguments: Str) -> CommandResult {
+  is_backdated = report.contains("with a --deadline that has passed")
+  run_command(if is_backdated { arguments.replace("T09:10", "T08:59") } else { arguments })
+}
+
+test "after a stop, doing as the report says tells a site and doesn't book it" {
+  with_service(() => {
+    write_file("roster.json", json.encode([regular("mill", 100), regular("dairy", 100)]))
+    set_peer("dispatch", :status(500))
+    arguments = command(target: 100, deadline: "09:10") + " --grace 2s"
+    process = start_command(arguments)
+    wait(1s)
+    process.signal(:term)
+    expect process.wait_for_exit(3s) == 3
+
+    set_peer("dispatch", :ok)
+    since = checkpoint()
+    again = run_as_advised(process.stdout(), arguments)
+    expect again.exit_code == 1 and again.stdout.contains("Committed: 0 kW\n")
+    expect reported(again.stdout, "and told that the call is over") == ["mill"]
+    expect reported(again.stdout, "not asked") == ["dairy"]
+    expect since.outgoing_calls("PUT").is_empty() and since.outgoing_calls("DELETE").size == 1
+    expect process.stdout().ends_with(
+      "\nTo tell them without booking any more, run this call again with a --deadline that has passed.\n"
+    )
+  })
+}
+
+test "a stop isn't final, so running the call again before its deadline resumes it" {
+  with_service(() => {
+    Peers.set_habit("dairy", :accepts(10s))
+    process = start_command(command())
+    wait(5s)
+    process.signal(:term)
+    expect process.wait_for_exit(1s) == 1 and Peers.booked() == ["mill"]
+
+    expect run_command(command()).exit_code == 0 and Peers.booked() == ["dairy", "mill"]
+  })
+}
+
 // ## A failing disk
 
 test "nobody is asked if the history can't be saved" {
