@@ -740,3 +740,30 @@ test "sites whose contacts hang never keep one that can be reached from being to
     }
   })
 }
+
+test "whenever a call is stopped in an outage, the report's advice tells every site and books none" (
+  conducts: [Conduct; 4],
+  target: Target,
+  stop_after: Seconds,
+) {
+  set_time_limit(120s)
+  with_service(() => {
+    for index, site in ["mill", "dairy", "quarry", "rink"] {
+      Peers.set_habit(site, conducts[index].habit())
+    }
+
+    arguments = command(target: target, deadline: "09:10") + " --grace 2s"
+    process = start_command(arguments)
+    wait(1s * stop_after + 100ms)
+    set_peer("dispatch", :down)
+    process.signal(:term)
+    if process.wait_for_exit(3s) != 3 { return }
+
+    set_peer("dispatch", :ok)
+    asked = Peers.asked()
+    committed = reported(process.stdout(), "committed")
+    again = run_as_advised(process.stdout(), arguments)
+    expect Peers.asked() == asked and Peers.standing() == committed
+    expect again.exit_code != 3 and reported(again.stdout, "committed") == committed
+  })
+}
