@@ -7,9 +7,6 @@
 - **Should patience shrink as the deadline nears?** Here it's fixed when the run begins, so four
   rounds of silent sites can leave a willing reserve unasked. A quarter of the time that's left when
   a site is asked would leave room for more rounds, but later sites would get less time to answer.
-- **Should a stopped call stay stopped?** Here running it again before the deadline resumes it, and
-  may book more sites, even if the operator only did so because the report said that a site wasn't
-  told. A stop could be saved as final, but then a restart couldn't resume the call.
 
 ## Rules that must always hold
 1. A site is never booked during its rest, even if the target is missed or a run is killed. It gets

@@ -122,7 +122,8 @@ pub fn text(call: Call) -> Text {
 
   if untold_count(call) > 0 {
     report += "\n{untold_count(call).with_noun("site", "sites")} couldn't be told, and may still cut.\n"
-    report += "Run this call again to tell them.\n"
+    report += "To tell them without booking any more, run this call again with a --deadline that"
+      + " has passed.\n"
   }
 
   if not call.unsaved.is_empty() {

@@ -61,7 +61,7 @@ test "each site's outcome is listed, and one that wasn't told exits with 3" {
     a  100 kW  resting
 
     2 sites couldn't be told, and may still cut.
-    Run this call again to tell them.
+    To tell them without booking any more, run this call again with a --deadline that has passed.
 
     """
 }
