@@ -116,6 +116,12 @@ pub fn FakeService.reply_for(self, site: Str) -> Reply? {
   Reply { answer, withdrawn: @withdrawals.has(key) }
 }
 
+// Returns when the site's first request came.
+pub fn FakeService.asked_at(self, site: Str) -> MonotonicTime {
+  orders = @orders.values()
+  orders.first_where(order => order.site == site)?.received else panic("{site} was never asked")
+}
+
 // Returns the body of each request, in the order that they first came.
 pub fn FakeService.bodies(self) -> List<Text> { @orders.values().map(order => order.body) }
 

@@ -113,6 +113,43 @@ test "a silent site gets two minutes or a quarter of the time left, unless --pat
   })
 }
 
+// Writes a roster of regular sites that never answer, and then a willing reserve, each of 100 kW.
+// Returns the regular sites.
+fn write_silent_roster(silent_count: Size) -> List<Text> {
+  silent = List.filled_by(silent_count, number => regular("silent-{number}", 100))
+  for site in silent { Peers.set_habit(site.id, :ignores) }
+  write_file("roster.json", json.encode(silent + [reserve("quarry", 100)]))
+  silent.map(site => Text(site.id))
+}
+
+// The next site is asked at the first poll after the patience has run out.
+fn expect_patience(site: Str, next_site: Str, patience: Duration) {
+  waited = Peers.asked_at(next_site) - Peers.asked_at(site)
+  expect patience - 100ms < waited < patience + 1200ms
+}
+
+test "five silent sites leave time to book a reserve" {
+  with_service(() => {
+    silent = write_silent_roster(5)
+    wait(at("09:01") - 40s - Clock.now())
+    run = run_command(command(target: 100))
+    expect run.exit_code == 0 and Clock.now() < at("09:01")
+    expect Peers.booked() == ["quarry"] and Peers.told() == silent
+    expect_patience("silent-0", "silent-1", 10s)
+    expect_patience("silent-1", "silent-2", 7.5s)
+  })
+}
+
+test "a --patience that's given applies to every site, even if that uses up the call" {
+  with_service(() => {
+    silent = write_silent_roster(5)
+    wait(at("09:01") - 40s - Clock.now())
+    run = run_command(command(target: 100) + " --patience 10s")
+    expect run.exit_code == 1 and run.stdout.contains("Shortfall: 100 kW\n")
+    expect Peers.asked() == silent[..4]
+  })
+}
+
 test "at the deadline, it reports what's committed, what's unanswered and the shortfall" {
   with_service(() => {
     Peers.set_habit("mill", :ignores)
