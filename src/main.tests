@@ -746,6 +746,29 @@ test "however sites answer through a flaky service, only timely acceptances coun
   })
 }
 
+type SilentCount = Int where 1 <= it <= 8
+type SecondsLeft = Int where 60 <= it <= 180
+
+// Each round also takes up to a second to notice, so a minute is just enough for eight.
+test "each silent site gets a quarter of the time then left, so a reserve is still booked" (
+  silent_count: SilentCount,
+  seconds_left: SecondsLeft,
+) {
+  set_time_limit(120s)
+  with_service(() => {
+    sites = write_silent_roster(silent_count) + ["quarry"]
+    wait(at("09:05") - 1s * seconds_left - Clock.now())
+    deadline = Clock.monotonic() + 1s * seconds_left
+
+    expect run_command(command(target: 100, deadline: "09:05")).exit_code == 0
+    expect Peers.standing() == ["quarry"]
+    for round in 0..silent_count {
+      time_left = deadline - Peers.asked_at(sites[round])
+      expect_patience(sites[round], sites[round + 1], time_left / 4)
+    }
+  })
+}
+
 type Link = hangs | reaches(Conduct)
 type Links = List<Link> where it.size <= 8
 type Workers = Int where 1 <= it <= 3
