@@ -4,9 +4,6 @@
 - **May a poll go ahead of new requests?** Here it can't. With 64 hanging sites to ask after it, a
   site that accepted after 2 s wasn't polled for 20 s, and so missed a deadline 19 s away. Polls
   that went first could keep sites from being asked at all, but the two could take turns.
-- **Should patience shrink as the deadline nears?** Here it's fixed when the run begins, so four
-  rounds of silent sites can leave a willing reserve unasked. A quarter of the time that's left when
-  a site is asked would leave room for more rounds, but later sites would get less time to answer.
 
 ## Rules that must always hold
 1. A site is never booked during its rest, even if the target is missed or a run is killed. It gets
@@ -29,6 +26,8 @@
 - If the rested regular sites can't cover the target, reserves are asked straight after them,
   without waiting for their answers.
 - A site that accepted, and was only told after the start that it's declined, is owed its rest.
+- An earlier run's open request is awaited, while it's being withdrawn, for the patience that a site
+  would get as the new run begins.
 - A request that was never withdrawn keeps its site resting. Only its own call, run again, frees it.
 - An open request is polled every second. A contact fails after 5 s, and is retried after 1, 2, 4
   and then every 8 s. That includes a 401, so a wrong token shows in the log and as silence.

@@ -38,8 +38,9 @@ The roster is a JSON list of sites, each with an `id`, a `capacity_kw`, a `rest_
 
 - It asks just enough rested sites to cover the target, 16 at a time (`--parallel`). Regular sites
   go first and then reserves, each in the roster's order.
-- It asks the next site when one refuses, or has been silent for `--patience`. That's two minutes,
-  or a quarter of the time to the deadline if that's less. A silent site can still accept.
+- It asks the next site when one refuses, or has been silent for `--patience`. Without that option,
+  each site gets a quarter of the time that's left to the deadline when it's asked, or two minutes if
+  that's less. A silent site can still accept.
 - The call closes when the target is met, the deadline passes, nobody is left to ask, or SIGINT,
   SIGTERM or SIGHUP arrives. Bookings stand. Every other open request is withdrawn, and an
   acceptance is declined from then on. It keeps trying to tell those sites for `--grace`, or 30 s.
@@ -64,9 +65,10 @@ The roster is a JSON list of sites, each with an `id`, a `capacity_kw`, a `rest_
 
 ### When contacts are slow
 
-A site that's slow to *answer* takes up no place, but it's counted on for all of its patience. So if
-the deadline is under eight minutes away, four rounds of silent sites use up all the time. Shorten
-`--patience` if there may be that many.
+A site that's slow to *answer* takes up no place, but it's counted on for all of its patience. By
+default each round of silent sites leaves at least three quarters of the time, less the second or so
+that it takes to notice. So a minute is enough for eight rounds and then a reserve, but later sites
+get less time to answer. A `--patience` that's given doesn't shrink, and can use up all the time.
 
 A *contact* that hangs takes up one of the `--parallel` places for 5 s, and no reserve is asked
 until every rested regular site has been. So each 16 sites whose contacts hang delay the reserves by
@@ -164,6 +166,7 @@ how the table and the notes below it are worded, and that the program exits with
 **6. Reserves.** It's proved that:
 - A site is only asked while what's committed or awaited is short of the target. A site is awaited
   while its request is open and it hasn't been found silent, which takes all of its patience.
+- A site's patience is set when it's asked, to `--patience` or the default above, and never changes.
 - A reserve is only asked if no regular site can be, and the regular sites that have accepted, are
   awaited, or are rested and unasked fall short of the target between them.
 - A site can be asked just if it's rested, and either has no request in this call, or had one in an
@@ -171,8 +174,8 @@ how the table and the notes below it are worded, and that the program exits with
 - Each kind is asked in the roster's order. While an open call is short, a free worker is given a
   site that can be asked, unless another worker still has one of them.
 
-The default patience, the bound that `--parallel` puts on contacts, and the delays under "When
-contacts are slow" are only tested. Nothing promises that a reserve is asked before the deadline.
+The bound that `--parallel` puts on contacts, and the delays under "When contacts are slow", are only
+tested. Nothing promises that a reserve is asked before the deadline.
 
 **Checked at run time:** that only a site that has a request is contacted, that a worker names a
 seat that exists, and that a call has closed before it's reported. It isn't proved that the program

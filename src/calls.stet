@@ -4,15 +4,23 @@ import ./requests { Period, Reply, Request }
 import ./roster { Kilowatts, Roster, SiteId }
 import ./seats { Now, Seat }
 
+const longest_default_patience = 2m
+
 pub data Terms {
   name: Text,
   target_kw: Kilowatts,
   deadline: Moment,
   period: Period,
-  // How long a site may stay silent before another is asked in its place.
-  patience: Duration,
+  // How long a site may stay silent before another is asked in its place, if the operator said.
+  patience: Duration?,
   // How long to keep trying to tell sites that they aren't booked, once the call has closed.
   grace: Duration,
+}
+
+// Returns when a site that's asked now has been silent for too long. The default wait shrinks as
+// the deadline nears, so that each round of silent sites leaves time for another.
+fn Terms.patience_ends(self, now: Now) -> MonotonicTime {
+  now.tick + (@patience else min(longest_default_patience, (@deadline - now.date) / 4))
 }
 
 // Why a call closed. From then on nobody is asked, and no acceptance counts.
@@ -188,7 +196,7 @@ pub fn Call.new(
     }
 
     record = history.swap_remove(site.id) else Record.new()
-    seats.push(Seat.new(site, record, terms.name, terms.period, now.tick + terms.patience))
+    seats.push(Seat.new(site, record, terms.name, terms.period, terms.patience_ends(now)))
   }
 
   Call { terms, run_id, seats }
@@ -370,10 +378,12 @@ pub fn Call.next_step(edit self, now: Now) -> Step {
       or (old @seats).any(seat => seat.can_be_asked() and seat.is_busy)
   }
 
-  // A site gets all of its patience, from when it's asked.
+  // A site gets all of its patience, from when it's asked. Unless the operator gave one, that's a
+  // quarter of the time then left, or two minutes if that's less.
+  spec patience = (old @terms).patience else min(((old @terms).deadline - now.date) / 4, 2m)
   claim every at, seat in @seats {
     if result is :ask(errand) and errand.seat == at {
-      not seat.is_silent and seat.patience_ends == now.tick + @terms.patience
+      not seat.is_silent and seat.patience_ends == now.tick + patience
     } else {
       seat.is_silent == (old @seats)[at].is_silent
     }
@@ -410,7 +420,7 @@ pub fn Call.next_step(edit self, now: Now) -> Step {
   if @ending is not none {
     if now.tick >= @grace_ends or not @seats.any(seat => seat.is_unsettled()) { return :done }
   } else if @next_to_ask() is some(at) {
-    @seats[at].ask(@run_id, @terms.name, now.tick + @terms.patience)
+    @seats[at].ask(@run_id, @terms.name, @terms.patience_ends(now))
     return :ask(@errand(at))
   }
 

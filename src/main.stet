@@ -15,8 +15,6 @@ import ./report
 import ./requests { Period }
 import ./roster { Kilowatts, Roster }
 
-const longest_default_patience = 2m
-
 // The workers' claims are about these functions, so nothing may go around them.
 claim never uses files except [files.read, History.open, History.save]
 claim never uses Http except [Service.ask, Service.withdraw]
@@ -34,7 +32,7 @@ data Options {
   start: Timestamp,  // when the reduction starts
   end: Timestamp,  // when it ends
   history: cli.File,  // the folder that keeps the rest history
-  patience: Wait?,  // the wait for a silent site: 2m, or a quarter of the time left if that's less
+  patience: Wait?,  // the wait for a silent site: a quarter of the time left when asked, up to 2m
   grace: Wait = 30s,  // how long to keep trying to tell sites that the call is over
   parallel: Count = 16,  // how many sites to contact at once
 }
@@ -64,15 +62,13 @@ BadRoster is Shown {
   fn text(self) -> LogLine { "can't use the roster: {@problem}" }
 }
 
-fn Options.terms(self, now: Moment) -> Terms {
-  deadline = @deadline.moment()
+fn Options.terms(self) -> Terms {
   Terms {
     name: @name,
     target_kw: @target,
-    deadline,
+    deadline: @deadline.moment(),
     period: Period { start: @start.moment(), end: @end.moment() },
-    // The default shrinks when the deadline is close, to leave the reserves time to answer.
-    patience: @patience else min(longest_default_patience, (deadline - now) / 4),
+    patience: @patience,
     grace: @grace,
   }
 }
@@ -105,7 +101,7 @@ fn run(options: Options) -> u8 {
       and terms.period.start == options.start.moment()
       and terms.period.end == options.end.moment()
       and terms.grace == options.grace
-      and if options.patience is some(patience) { terms.patience == patience }
+      and terms.patience == options.patience
   }
 
   claim before Call.new(_, _, _, records, _) {
@@ -132,8 +128,7 @@ fn run(options: Options) -> u8 {
   history = History.open(options.history.path())
   run_id = "{uuid.v4(Random.bytes(16))}"
   records = history.load()
-  now = coordinator.now()
-  call = Call.new(options.terms(now.date), run_id, sites, records, now)
+  call = Call.new(options.terms(), run_id, sites, records, coordinator.now())
 
   // Winding down has its own time limit, so a signal needs none.
   (exit_code, _) = sockets.until_signal([:int, :term, :hup], forever, () => {
