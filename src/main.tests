@@ -343,12 +343,15 @@ test "a history with a booking inside an earlier one's rest still opens, and its
 
 // ## Slow contacts and --parallel
 
-// Writes a roster of regular sites of 10 kW, whose contacts each take `lag`, and then the others.
-fn write_slow_roster(slow_count: Size, lag: Duration, others: [Site] = []) {
-  var sites = List.filled_by(slow_count, number => regular("slow-{number}", 10))
+// Returns regular sites of 10 kW, whose contacts each take `lag`.
+fn slow_sites(count: Size, lag: Duration) -> List<Site> {
+  sites = List.filled_by(count, number => regular("slow-{number}", 10))
   for site in sites { Peers.set_lag(site.id, lag) }
-  sites.extend(others)
-  write_file("roster.json", json.encode(sites))
+  sites
+}
+
+fn write_slow_roster(slow_count: Size, lag: Duration, others: [Site] = []) {
+  write_file("roster.json", json.encode(slow_sites(slow_count, lag) + others))
 }
 
 test "asks, polls and withdrawals together use --parallel contacts at once, and no more" {
@@ -404,6 +407,20 @@ test "a reserve waits for a worker behind every regular site, so it needs time o
     expect reported(run.stdout, if committed_kw == 0 { "not asked" } else { "committed" })
       == ["quarry"]
     expect run.exit_code == 3 and reported(run.stdout, "NOT TOLD").size == 64
+  })
+}
+
+test "a site that accepts in good time is polled among requests and retries that hang" {
+  set_time_limit(120s)
+  with_service(() => {
+    (answer_time, time_left) = each((2s, 19s), (22s, 33s))
+    write_file("roster.json", json.encode([regular("mill", 100)] + slow_sites(64, 6s)))
+    Peers.set_habit("mill", :accepts(answer_time))
+    wait(at("09:01") - time_left - Clock.now())
+
+    run = run_command(command(target: 740))
+    expect reported(run.stdout, "committed") == ["mill"]
+    expect run.stdout.contains("Shortfall: 640 kW\n")
   })
 }
 
