@@ -844,3 +844,23 @@ test "whenever a call is stopped in an outage, the report's advice tells every s
     expect again.exit_code != 3 and reported(again.stdout, "committed") == committed
   })
 }
+
+type HangingCount = Int where 0 <= it <= 12
+type AnswerSeconds = Int where 0 <= it <= 30
+
+test "sites whose contacts hang never cost the call one that accepts in good time" (
+  hanging_count: HangingCount,
+  workers: Workers,
+  answer_seconds: AnswerSeconds,
+) {
+  set_time_limit(120s)
+  with_service(() => {
+    write_file("roster.json", json.encode([regular("mill", 100)] + slow_sites(hanging_count, 6s)))
+    Peers.set_habit("mill", :accepts(1s * answer_seconds))
+
+    // That's time for its poll to fall due, and then to wait for one contact that hangs.
+    wait(at("09:01") - 1s * answer_seconds - 7s - Clock.now())
+    run = run_command(command() + " --parallel {workers} --grace 1s")
+    expect reported(run.stdout, "committed") == ["mill"]
+  })
+}
