@@ -1,9 +1,7 @@
 # Notes
 
 ## Open questions
-- **May a poll go ahead of new requests?** Here it can't. With 64 hanging sites to ask after it, a
-  site that accepted after 2 s wasn't polled for 20 s, and so missed a deadline 19 s away. Polls
-  that went first could keep sites from being asked at all, but the two could take turns.
+There are none.
 
 ## Rules that must always hold
 1. A site is never booked during its rest, even if the target is missed or a run is killed. It gets
@@ -13,6 +11,7 @@
 4. A site that was asked and doesn't count is told so, or else the report says that it wasn't.
 5. The report never counts on a site that isn't booked, and never hides a shortfall.
 6. A reserve is asked only when the other sites can't be counted on to meet the target.
+7. While a call is open, neither line of contacts gets two places in a row if the other is waiting.
 
 ## Other rules
 - It's the reduction that has to be clear of the rest. So a site may be asked while it rests, for a
@@ -31,8 +30,6 @@
 - A request that was never withdrawn keeps its site resting. Only its own call, run again, frees it.
 - An open request is polled every second. A contact fails after 5 s, and is retried after 1, 2, 4
   and then every 8 s. That includes a 401, so a wrong token shows in the log and as silence.
-- When every `--parallel` place of an open call is taken, the next goes to a new request, or else to
-  the poll, retry or withdrawal that has been due the longest.
 - A request that's being saved as the call closes still goes out, and is then withdrawn.
 - A contact that's under way may outlast the deadline or the grace period by those 5 s.
 - A log that isn't read doesn't hold the call up. Its lines are dropped once 100,000 are waiting, or

@@ -41,6 +41,10 @@ The roster is a JSON list of sites, each with an `id`, a `capacity_kw`, a `rest_
 - It asks the next site when one refuses, or has been silent for `--patience`. Without that option,
   each site gets a quarter of the time that's left to the deadline when it's asked, or two minutes if
   that's less. A silent site can still accept.
+- Contacts that wait for a `--parallel` place form two lines, which take turns while the call is
+  open. One has the due polls of sites whose last contact worked, longest due first. The other has
+  new requests, and then retries and an earlier run's withdrawals, longest due first. If one line is
+  empty, the other gets the place.
 - The call closes when the target is met, the deadline passes, nobody is left to ask, or SIGINT,
   SIGTERM or SIGHUP arrives. Bookings stand. Every other open request is withdrawn, and an
   acceptance is declined from then on. It keeps trying to tell those sites for `--grace`, or 30 s.
@@ -72,8 +76,10 @@ get less time to answer. A `--patience` that's given doesn't shrink, and can use
 
 A *contact* that hangs takes up one of the `--parallel` places for 5 s, and no reserve is asked
 until every rested regular site has been. So each 16 sites whose contacts hang delay the reserves by
-5 s, and polls queue in the same way. An acceptance that isn't fetched by the deadline doesn't
-count. Withdrawals queue too, behind sites that this run hasn't yet seen fail.
+5 s. Polls get every other place that comes free, so one may wait 5 s, or longer behind other polls.
+Slow polls delay new requests in the same way. A site whose last contact failed is retried behind all
+new requests, and an acceptance that isn't fetched by the deadline doesn't count. Withdrawals queue
+too, behind sites that this run hasn't yet seen fail.
 
 For example, take 64 regular sites of 10 kW whose contacts all time out, a willing reserve of
 640 kW, and a target of 640 kW. With the deadline 20 s away, the reserve is never asked, and the
@@ -101,7 +107,7 @@ A site is booked if it has accepted and its request isn't withdrawn.
 
 ## What's proved, and what's tested
 
-These go by the six rules in NOTES.md. All of them rely on the service doing as described above, and
+These go by the seven rules in NOTES.md. All of them rely on the service doing as described above, and
 on this machine's clock. The tests run the real program against a fake service, through lost and
 late replies, kills, power cuts and a full disk.
 
@@ -172,10 +178,12 @@ how the table and the notes below it are worded, and that the program exits with
 - A site can be asked just if it's rested, and either has no request in this call, or had one in an
   earlier run that was withdrawn in time or never sent.
 - Each kind is asked in the roster's order. While an open call is short, a free worker is given a
-  site that can be asked, unless another worker still has one of them.
+  site that can be asked, unless a poll takes its turn or another worker still has one of them.
 
 The bound that `--parallel` puts on contacts, and the delays under "When contacts are slow", are only
 tested. Nothing promises that a reserve is asked before the deadline.
+
+**7. Taking turns.** The two lines are only tested.
 
 **Checked at run time:** that only a site that has a request is contacted, that a worker names a
 seat that exists, and that a call has closed before it's reported. It isn't proved that the program

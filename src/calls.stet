@@ -2,7 +2,7 @@
 import ./records { Record }
 import ./requests { Period, Reply, Request }
 import ./roster { Kilowatts, Roster, SiteId }
-import ./seats { Now, Seat }
+import ./seats { Line, Now, Seat }
 
 const longest_default_patience = 2m
 
@@ -40,6 +40,8 @@ pub type Call {
   // The sites whose files couldn't be brought up to date.
   pub readonly unsaved: List<SiteId> = [],
   grace_ends: MonotonicTime = MonotonicTime.distant_future(),
+  // The line that was last given a worker.
+  last_line: Line = :others,
 }
   // No site has two seats.
   claim every second, seat in @seats {
@@ -240,21 +242,34 @@ fn Call.next_to_ask(self) -> Size? {
   if @seats[at].is_busy { none } else { at }
 }
 
-// Returns the site whose contact has been due the longest.
-fn Call.longest_due(self, now: Now) -> Size? {
-  at = try @seats.find_min_by(seat => seat.due() else MonotonicTime.distant_future())
-  if @seats[at].is_due(now) { at } else { none }
+// Returns the site in this line whose contact has been due the longest.
+fn Call.longest_due(self, line: Line, now: Now) -> Size? {
+  at = try @seats.find_min_by(seat => seat.due_in(line) else MonotonicTime.distant_future())
+  if @seats[at].due_in(line) is some(due) and due <= now.tick { at } else { none }
+}
+
+fn Call.first_in(self, line: Line, now: Now) -> Size? {
+  match line {
+    :polls => @longest_due(:polls, now)
+    :others => @next_to_ask() else @longest_due(:others, now)
+  }
+}
+
+// The lines of an open call take turns. Polls that always went first would never end, and so keep
+// sites from being asked. If they went last, hanging contacts would hide an acceptance.
+fn Call.next_in_turn(self, now: Now) -> Size? {
+  match @last_line {
+    :polls => @first_in(:others, now) else @first_in(:polls, now)
+    :others => @first_in(:polls, now) else @first_in(:others, now)
+  }
 }
 
 // The grace period may not last for every site, so those that can be reached are told first, and
-// first of all any that have accepted. An open call can't favor them like that, since their polls
-// never end, and would keep the others from being retried.
-fn Call.next_to_contact(self, now: Now) -> Size? {
-  if @ending is none { return @longest_due(now) }
-
+// first of all any that have accepted. That leaves the failing ones, which are all in `others`.
+fn Call.next_to_tell(self, now: Now) -> Size? {
   @seats.find_where(seat => seat.can_be_told(now) and seat.status() is some(:declining))
     else @seats.find_where(seat => seat.can_be_told(now))
-    else @longest_due(now)
+    else @longest_due(:others, now)
 }
 
 // Returns the reason to close the call, if there is one.
@@ -300,6 +315,14 @@ spec fn regular_offer_kw(seat: Seat, period: Period) -> Int {
     some(Request { status: :asked, kw, .. }) if not seat.is_silent => kw
     else => 0
   }
+}
+
+// Says that the site was asked in this run, and that its last contact worked. This mustn't use
+// `Seat.line`, since it's a check on that.
+spec fn is_reached(seat: Seat) -> Bool { seat.was_asked_in_this_run() and not seat.is_failing }
+
+spec fn Step.is_poll(self, seats: [Seat]) -> Bool {
+  self is :ask_again(errand) and errand.seat < seats.size and is_reached(seats[errand.seat])
 }
 
 // Gives a worker its next step.
@@ -371,9 +394,11 @@ pub fn Call.next_step(edit self, now: Now) -> Step {
     }
   }
 
-  // While an open call is short, a site that can be asked is, unless a worker still has one.
+  // While an open call is short, a site that can be asked is, unless a poll takes its turn or a
+  // worker still has such a site.
   claim if @ending is none and (old self).expected_kw() < @terms.target_kw {
     result is :ask(_)
+      or (old @last_line is :others and result.is_poll(old @seats))
       or not (old @seats).any(seat => seat.can_be_asked())
       or (old @seats).any(seat => seat.can_be_asked() and seat.is_busy)
   }
@@ -419,12 +444,16 @@ pub fn Call.next_step(edit self, now: Now) -> Step {
   @close_if_over(now)
   if @ending is not none {
     if now.tick >= @grace_ends or not @seats.any(seat => seat.is_unsettled()) { return :done }
-  } else if @next_to_ask() is some(at) {
+  }
+
+  next = if @ending is none { @next_in_turn(now) } else { @next_to_tell(now) }
+  at = next else return :wait
+  @last_line = @seats[at].line()
+  if @seats[at].can_be_asked() {
     @seats[at].ask(@run_id, @terms.name, @terms.patience_ends(now))
     return :ask(@errand(at))
   }
 
-  at = @next_to_contact(now) else return :wait
   @seats[at].begin_contact()
 
   // An earlier run's withdrawal may still be on its way, so its open requests can never count.

@@ -360,7 +360,9 @@ test "asks, polls and withdrawals together use --parallel contacts at once, and 
       each((" --parallel 1", 1), (" --parallel 3", 3), ("", 16), (" --parallel 99", 20))
     write_slow_roster(20, 500ms)
     for number in 0..20 { Peers.set_habit("slow-{number}", :ignores) }
-    wait(at("09:01") - 12s - Clock.now())
+
+    // One worker needs 20 s, since half its contacts are polls.
+    wait(at("09:01") - 22s - Clock.now())
 
     expect run_command(command(target: 200) + option).exit_code == 1
     expect Peers.asked().size == 20 and Peers.told() == Peers.asked()

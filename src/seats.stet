@@ -10,6 +10,10 @@ const longest_retry_delay = 8s
 // Deadlines go by the date. Waits go by the steady clock, which nobody can set.
 pub data Now { date: Moment, tick: MonotonicTime }
 
+// While a call is open, contacts wait for a worker in two lines. `polls` is for the polls of sites
+// whose last contact worked, and `others` is for new requests, retries and withdrawals.
+pub type Line = polls | others
+
 pub type Seat {
   pub readonly site: Site,
   pub readonly record: Record,
@@ -176,6 +180,15 @@ pub fn Seat.due(self) -> MonotonicTime? {
 }
 
 pub fn Seat.is_due(self, now: Now) -> Bool { @due() is some(due) and due <= now.tick }
+
+// Returns the line in which the site waits for its next contact.
+pub fn Seat.line(self) -> Line {
+  if @position is none or @is_inherited or @is_failing { :others } else { :polls }
+}
+
+pub fn Seat.due_in(self, line: Line) -> MonotonicTime? {
+  if @line() == line { @due() } else { none }
+}
 
 // Says that a withdrawal could begin now, and would probably get through.
 pub fn Seat.can_be_told(self, now: Now) -> Bool { @is_due(now) and not @is_failing }
