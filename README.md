@@ -155,7 +155,7 @@ a signal closes the call, and that a call goes on while nobody reads its log.
   free worker, and for any contact with that site that's under way.
 - A request only becomes withdrawn or declined-and-told when the service's reply says so.
 
-When a poll or a retry falls due, and which contact goes first, is only tested.
+When a poll or a retry falls due, and which withdrawal goes first, is only tested.
 
 **5. The report.** It's proved that:
 - The committed total is the sum of the bookings, the shortfall is what they leave of `--target`,
@@ -183,7 +183,13 @@ how the table and the notes below it are worded, and that the program exits with
 The bound that `--parallel` puts on contacts, and the delays under "When contacts are slow", are only
 tested. Nothing promises that a reserve is asked before the deadline.
 
-**7. Taking turns.** The two lines are only tested.
+**7. Taking turns.** It's proved that:
+- While a call is open, a line only gets two places in a row if nothing in the other is due. Nor do
+  polls while a site is needed and can be asked, unless a worker still has such a site.
+- A contact is in the line of polls just if its site was asked in this run and its last contact got a
+  reply.
+
+The order within each line is only tested, and so is that an acceptance is fetched in time.
 
 **Checked at run time:** that only a site that has a request is contacted, that a worker names a
 seat that exists, and that a call has closed before it's reported. It isn't proved that the program

@@ -63,6 +63,11 @@ pub type Call {
   claim every method except [next_step, hear, note_failed_save] {
     every at, seat in @seats { seat.record == (old @seats)[at].record }
   }
+  // Only `next_step` moves the turn, and only `hear` says whether a site's last contact worked.
+  claim every method except [next_step] { @last_line == old @last_line }
+  claim every method except [hear] {
+    every at, seat in @seats { seat.is_failing == (old @seats)[at].is_failing }
+  }
   // A failed save is never forgotten.
   claim every method except [note_failed_save] { @unsaved == old @unsaved }
   // A worker keeps its site until it has finished.
@@ -244,6 +249,12 @@ fn Call.next_to_ask(self) -> Size? {
 
 // Returns the site in this line whose contact has been due the longest.
 fn Call.longest_due(self, line: Line, now: Now) -> Size? {
+  claim if result is some(at) {
+    at < @seats.size and @seats[at].line() == line and @seats[at].is_due(now)
+  } else if now.tick < MonotonicTime.distant_future() {
+    every seat in @seats { not (seat.line() == line and seat.is_due(now)) }
+  }
+
   at = try @seats.find_min_by(seat => seat.due_in(line) else MonotonicTime.distant_future())
   if @seats[at].due_in(line) is some(due) and due <= now.tick { at } else { none }
 }
@@ -258,6 +269,18 @@ fn Call.first_in(self, line: Line, now: Now) -> Size? {
 // The lines of an open call take turns. Polls that always went first would never end, and so keep
 // sites from being asked. If they went last, hanging contacts would hide an acceptance.
 fn Call.next_in_turn(self, now: Now) -> Size? {
+  claim if result is some(at) {
+    at < @seats.size and (@next_to_ask() == at or @seats[at].is_due(now))
+  }
+
+  claim if result is some(at)
+      and @seats[at].line() == @last_line
+      and now.tick < MonotonicTime.distant_future() {
+    every seat in @seats {
+      if seat.is_due(now) { seat.line() == @last_line }
+    }
+  }
+
   match @last_line {
     :polls => @first_in(:others, now) else @first_in(:polls, now)
     :others => @first_in(:polls, now) else @first_in(:others, now)
@@ -267,6 +290,8 @@ fn Call.next_in_turn(self, now: Now) -> Size? {
 // The grace period may not last for every site, so those that can be reached are told first, and
 // first of all any that have accepted. That leaves the failing ones, which are all in `others`.
 fn Call.next_to_tell(self, now: Now) -> Size? {
+  claim if result is some(at) { at < @seats.size and @seats[at].is_due(now) }
+
   @seats.find_where(seat => seat.can_be_told(now) and seat.status() is some(:declining))
     else @seats.find_where(seat => seat.can_be_told(now))
     else @longest_due(:others, now)
@@ -292,6 +317,9 @@ pub fn Call.close(edit self, ending: Ending, now: Now) {
 }
 
 fn Call.close_if_over(edit self, now: Now) {
+  claim @closes_when_over(old self, now) and @times_grace(old self, now)
+  claim if @ending is none { identical(self, old self) }
+
   if @ending is none and @reason_to_close(now) is some(ending) { @close(ending, now) }
 }
 
@@ -403,6 +431,27 @@ pub fn Call.next_step(edit self, now: Now) -> Step {
       or (old @seats).any(seat => seat.can_be_asked() and seat.is_busy)
   }
 
+  // While the call is open, neither line gets two places in a row if the other is waiting. The
+  // claim above covers new requests.
+  claim if @ending is none {
+    @last_line
+      == if result is :wait {
+        old @last_line
+      } else if result.is_poll(old @seats) {
+        :polls
+      } else {
+        :others
+      }
+  }
+
+  claim if @ending is none
+      and @last_line == old @last_line
+      and now.tick < MonotonicTime.distant_future() {
+    every seat in old @seats {
+      if seat.is_due(now) { is_reached(seat) == (@last_line is :polls) }
+    }
+  }
+
   // A site gets all of its patience, from when it's asked. Unless the operator gave one, that's a
   // quarter of the time then left, or two minutes if that's less.
   spec patience = (old @terms).patience else min(((old @terms).deadline - now.date) / 4, 2m)
@@ -447,7 +496,28 @@ pub fn Call.next_step(edit self, now: Now) -> Step {
   }
 
   next = if @ending is none { @next_in_turn(now) } else { @next_to_tell(now) }
+  prove if next is none and now.tick < MonotonicTime.distant_future() {
+    every seat in @seats { not seat.is_due(now) }
+  }
+
   at = next else return :wait
+
+  // The claims above only need this much of how the site was chosen.
+  prove at < @seats.size and not @seats[at].is_busy and not (old @seats)[at].is_busy
+  prove if @seats[at].can_be_asked() {
+    @ending is none and @next_to_ask() == at
+  } else {
+    @seats[at].is_unsettled() and (old @seats)[at].is_unsettled()
+  }
+
+  prove if @ending is none
+      and @seats[at].line() == @last_line
+      and now.tick < MonotonicTime.distant_future() {
+    every seat in old @seats {
+      if seat.is_due(now) { is_reached(seat) == (@last_line is :polls) }
+    }
+  }
+
   @last_line = @seats[at].line()
   if @seats[at].can_be_asked() {
     @seats[at].ask(@run_id, @terms.name, @terms.patience_ends(now))
@@ -455,6 +525,7 @@ pub fn Call.next_step(edit self, now: Now) -> Step {
   }
 
   @seats[at].begin_contact()
+  prove every other, seat in @seats { seat.is_busy == (other == at or (old @seats)[other].is_busy) }
 
   // An earlier run's withdrawal may still be on its way, so its open requests can never count.
   is_wanted = @ending is none and not @seats[at].is_inherited
@@ -482,6 +553,10 @@ pub fn Call.hear(edit self, seat: Size, reply: Reply?, now: Now) {
   claim every at, other in @seats {
     other.is_silent
       == if at == seat { now.tick >= other.patience_ends } else { (old @seats)[at].is_silent }
+  }
+
+  claim every at, other in @seats {
+    other.is_failing == if at == seat { reply is none } else { (old @seats)[at].is_failing }
   }
 
   // A timely acceptance counts, if it's still needed.

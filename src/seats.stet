@@ -183,6 +183,8 @@ pub fn Seat.is_due(self, now: Now) -> Bool { @due() is some(due) and due <= now.
 
 // Returns the line in which the site waits for its next contact.
 pub fn Seat.line(self) -> Line {
+  claim (result is :polls) == (@was_asked_in_this_run() and not @is_failing)
+
   if @position is none or @is_inherited or @is_failing { :others } else { :polls }
 }
 
