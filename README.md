@@ -39,8 +39,8 @@ The roster is a JSON list of sites, each with an `id`, a `capacity_kw`, a `rest_
 - It asks just enough rested sites to cover the target, 16 at a time (`--parallel`). Regular sites
   go first and then reserves, each in the roster's order.
 - It asks the next site when one refuses, or has been silent for `--patience`. Without that option,
-  each site gets a quarter of the time that's left to the deadline when it's asked, or two minutes if
-  that's less. A silent site can still accept.
+  each site gets a quarter of the time that's left to the deadline when it's asked, or two minutes
+  if that's less. A silent site can still accept.
 - Contacts that wait for a `--parallel` place form two lines, which take turns while the call is
   open. One has the due polls of sites whose last contact worked, longest due first. The other has
   new requests, and then retries and an earlier run's withdrawals, longest due first. If one line is
@@ -53,8 +53,9 @@ The roster is a JSON list of sites, each with an `id`, a `capacity_kw`, a `rest_
   a site that may have cut its use rests as if it had. Use the same folder for every call.
 - A new reduction has to be clear of each one that holds the site, before or after it, by the longer
   of two rests: the one that the site had when it was asked for that one, and the one in today's
-  roster. So a longer rest applies at once, and a shorter one only around reductions asked for since.
-  **A mistyped long rest sticks:** once a site is booked with it, no roster or option shortens it.
+  roster. So a longer rest applies at once, and a shorter one only around reductions asked for
+  since. **A mistyped long rest sticks:** once a site is booked with it, no roster or option
+  shortens it.
 - To resume a call after a stop, a crash or an outage, run it again with the same name, start and
   end. Its bookings and refusals stand. Its open requests are withdrawn, and those sites are asked
   afresh if they're needed and there's still time. **To tell sites without booking any more, give
@@ -77,9 +78,9 @@ get less time to answer. A `--patience` that's given doesn't shrink, and can use
 A *contact* that hangs takes up one of the `--parallel` places for 5 s, and no reserve is asked
 until every rested regular site has been. So each 16 sites whose contacts hang delay the reserves by
 5 s. Polls get every other place that comes free, so one may wait 5 s, or longer behind other polls.
-Slow polls delay new requests in the same way. A site whose last contact failed is retried behind all
-new requests, and an acceptance that isn't fetched by the deadline doesn't count. Withdrawals queue
-too, behind sites that this run hasn't yet seen fail.
+Slow polls delay new requests in the same way. A site whose last contact failed is retried behind
+all new requests, and an acceptance that isn't fetched by the deadline doesn't count. Withdrawals
+queue too, behind sites that this run hasn't yet seen fail.
 
 For example, take 64 regular sites of 10 kW whose contacts all time out, a willing reserve of
 640 kW, and a target of 640 kW. With the deadline 20 s away, the reserve is never asked, and the
@@ -107,18 +108,18 @@ A site is booked if it has accepted and its request isn't withdrawn.
 
 ## What's proved, and what's tested
 
-These go by the seven rules in NOTES.md. All of them rely on the service doing as described above, and
-on this machine's clock. The tests run the real program against a fake service, through lost and
+These go by the seven rules in NOTES.md. All of them rely on the service doing as described above,
+and on this machine's clock. The tests run the real program against a fake service, through lost and
 late replies, kills, power cuts and a full disk.
 
 **1. A site's rest.** It's proved that:
 - In a site's record, no two reductions that it may make overlap, or are closer than the rest that
   it was owed when it was asked for the second. A file is checked for that when it's read.
-- A request records the rest that the roster gives its site. No request is added whose period reaches
-  into that rest, on either side of a reduction that the site may make. A file isn't checked for
-  this, since earlier versions could break it.
-- A site is only chosen if its record leaves room for those rests, and for the one in today's roster.
-  If it does, the site counts as rested.
+- A request records the rest that the roster gives its site. No request is added whose period
+  reaches into that rest, on either side of a reduction that the site may make. A file isn't checked
+  for this, since earlier versions could break it.
+- A site is only chosen if its record leaves room for those rests, and for the one in today's
+  roster. If it does, the site counts as rested.
 - The call is made from the roster that was read, and each site starts it with the record that was
   loaded for it. A record never loses a request, and all that can change is the status of this
   call's open one.
@@ -180,14 +181,14 @@ how the table and the notes below it are worded, and that the program exits with
 - Each kind is asked in the roster's order. While an open call is short, a free worker is given a
   site that can be asked, unless a poll takes its turn or another worker still has one of them.
 
-The bound that `--parallel` puts on contacts, and the delays under "When contacts are slow", are only
-tested. Nothing promises that a reserve is asked before the deadline.
+The bound that `--parallel` puts on contacts, and the delays under "When contacts are slow", are
+only tested. Nothing promises that a reserve is asked before the deadline.
 
 **7. Taking turns.** It's proved that:
 - While a call is open, a line only gets two places in a row if nothing in the other is due. Nor do
   polls while a site is needed and can be asked, unless a worker still has such a site.
-- A contact is in the line of polls just if its site was asked in this run and its last contact got a
-  reply.
+- A contact is in the line of polls just if its site was asked in this run and its last contact got
+  a reply.
 
 The order within each line is only tested, and so is that an acceptance is fetched in time.
 
