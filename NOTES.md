@@ -1,7 +1,9 @@
 # Notes
 
 ## Open questions
-There are none.
+- If a release can't be saved, should another booking go in its place? As built, it doesn't: the
+  sites are chosen before anything is saved. A save that fails may still have reached the disk, so
+  counting on that site could take the call below KW. The same command again finishes the job.
 
 ## Rules that must always hold
 1. A site is never booked during its rest, even if the target is missed or a run is killed. It gets
@@ -12,6 +14,9 @@ There are none.
 5. The report never counts on a site that isn't booked, and never hides a shortfall.
 6. A reserve is asked only when the other sites can't be counted on to meet the target.
 7. While a call is open, neither line of contacts gets two places in a row if the other is waiting.
+8. A booking whose site may have been told of its release never counts again, even after a kill.
+9. Releasing never takes what's committed below KW, and releases nothing if it's already below.
+10. A released site that may have cut still gets all of its rest.
 
 ## Other rules
 - It's the reduction that has to be clear of the rest. So a site may be asked while it rests, for a
@@ -26,8 +31,9 @@ There are none.
   without waiting for their answers.
 - A site that accepted, and was only told after the start that it's declined, is owed its rest.
 - An earlier run's open request is awaited, while it's being withdrawn, for the patience that a site
-  would get as the new run begins.
-- A request that was never withdrawn keeps its site resting. Only its own call, run again, frees it.
+  would get as the new run begins. So is an untold release.
+- A request that was never withdrawn keeps its site resting, and so does an untold release. Only its
+  own call, run again in either form, frees it.
 - An open request is polled every second. A contact fails after 5 s, and is retried after 1, 2, 4
   and then every 8 s. That includes a 401, so a wrong token shows in the log and as silence.
 - A request that's being saved as the call closes still goes out, and is then withdrawn.
@@ -40,6 +46,12 @@ There are none.
   stops any call from starting. Nothing is ever removed from it.
 - A failed save closes the call. A booking that wasn't saved is withdrawn if the call is run again.
 - A call that's run again may have another target, deadline or roster, but the roster has to list
-  each site that the call may have booked.
+  each site that the call may have booked. One that was released and told before the start may be
+  left out, and then isn't in the report.
+- All of a command's releases are saved before any site is told, and `--grace` counts from then. One
+  that can't be saved doesn't stop the others, and nor does a signal.
+- The table goes by a site's latest request in the call. So a released site that's asked afresh is
+  no longer listed as released, and one that an earlier command released still is.
+- Once the booked end has been reached, only the ordinary form can tell a site of its release.
 - The deadline can't be after the start. If it has already passed, nobody is asked.
 - A site's id is 1 to 200 lower-case letters, digits, `-` or `_`, since it names a file.
