@@ -292,7 +292,9 @@ fn Call.next_in_turn(self, now: Now) -> Size? {
 fn Call.next_to_tell(self, now: Now) -> Size? {
   claim if result is some(at) { at < @seats.size and @seats[at].is_due(now) }
 
-  @seats.find_where(seat => seat.can_be_told(now) and seat.status() is some(:declining))
+  @seats.find_where(
+    seat => seat.can_be_told(now) and seat.status() is some(:declining | :releasing)
+  )
     else @seats.find_where(seat => seat.can_be_told(now))
     else @longest_due(:others, now)
 }
@@ -361,7 +363,7 @@ pub fn Call.next_step(edit self, now: Now) -> Step {
   // A retry or a withdrawal carries the request that was first sent, and only while that's open.
   claim if result is :ask(errand) { errand.matches(@seats) }
   claim if result is :ask_again(errand) | :withdraw(errand) {
-    errand.matches(old @seats) and errand.request.status is :asked | :declining
+    errand.matches(old @seats) and errand.request.status is :asked | :declining | :releasing
   }
 
   // A site is asked once in a run, and an earlier run's request is never sent again.

@@ -192,6 +192,23 @@ test "a reserve fills in if an earlier run's request can't be withdrawn" {
   expect take_steps(edit call, 1m) == ["ask r"]
 }
 
+test "an untold release doesn't count, and its site is told before it's asked afresh" {
+  var call = afternoon_call(100, [regular("a", 100), reserve("r", 100)], earlier_run(:releasing))
+  expect take_steps(edit call, 0s) == ["withdraw a"]
+
+  hear_from(edit call, "a", answered(:accepted), 1s)
+  expect call.committed_kw() == 0 and take_steps(edit call, 2s) == ["withdraw a"]
+
+  hear_from(edit call, "a", withdrawn(:accepted), 2s)
+  expect take_steps(edit call, 2s) == ["ask a"]
+}
+
+test "a released site can only be asked afresh if it was told before the start" {
+  (status, step) = each((Status.released, "ask a"), (Status.released_after_start, "ask r"))
+  var call = afternoon_call(100, [regular("a", 100), reserve("r", 100)], earlier_run(status))
+  expect take_steps(edit call, 0s) == [step]
+}
+
 test "a call isn't resumed for another period, or without a site that it holds" {
   expect afternoon_call(100, [], earlier_run(:asked)) fails Conflict.not_on_roster("a")
 

@@ -37,6 +37,7 @@ test "a huge rest doesn't wrap around" {
 test "a site rests if it may have cut its use, and only then" {
   status = each(Status.all)
   may_have_cut = status is :asked | :committed | :declining | :declined_after_start
+    or status is :releasing | :released_after_start
   expect record_with(status).is_free(period("14:00", "15:00"), 120) == not may_have_cut
 }
 

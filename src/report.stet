@@ -7,6 +7,9 @@ import ./seats { Seat }
 // The report lists sites in this order.
 table Outcome       | label: Str {
   committed         | "committed"
+  untold_released   | "released, and NOT TOLD"
+  released          | "released, and told"
+  released_too_late | "released, and may have cut until told"
   untold_unanswered | "unanswered, and NOT TOLD that the call is over"
   untold_declined   | "accepted but not counted, and NOT TOLD that it's declined"
   unanswered        | "unanswered, and told that the call is over"
@@ -31,6 +34,9 @@ spec fn is_true_of(outcome: Outcome, seat: Seat) -> Bool {
   is_rested = seat.record.is_free(seat.period, seat.site.rest_minutes)
   match outcome {
     :committed => status is some(:committed)
+    :untold_released => status is some(:releasing)
+    :released => status is some(:released)
+    :released_too_late => status is some(:released_after_start)
     :untold_unanswered => status is some(:asked)
     :untold_declined => status is some(:declining)
     :unanswered => status is some(:withdrawn)
@@ -53,6 +59,9 @@ fn outcome_of(seat: Seat) -> Outcome {
     :declined_after_start => :declined_too_late
     :refused => :refused
     :unsent => :not_asked
+    :releasing => :untold_released
+    :released => :released
+    :released_after_start => :released_too_late
   }
 }
 
@@ -80,8 +89,8 @@ fn lines_of(call: Call) -> List<Line> {
 }
 
 fn untold_count(call: Call) -> Int {
-  claim result
-    == lines_of(call).count(line => line.outcome is :untold_unanswered | :untold_declined)
+  claim result == lines_of(call)
+    .count(line => line.outcome is :untold_released | :untold_unanswered | :untold_declined)
 
   call.seats.count(seat => seat.is_unsettled())
 }
@@ -136,7 +145,7 @@ pub fn text(call: Call) -> Text {
 
 pub fn exit_code(call: Call) -> u8 {
   spec needs_attention = not call.unsaved.is_empty()
-    or any seat in call.seats { seat.status() is some(:asked | :declining) }
+    or any seat in call.seats { seat.status() is some(:asked | :declining | :releasing) }
   claim match result {
     0 => not needs_attention and call.committed_kw() >= call.terms.target_kw
     1 => not needs_attention and call.committed_kw() < call.terms.target_kw

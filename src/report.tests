@@ -1,8 +1,9 @@
 import ./records { Record }
+import ./requests { Status }
 import ./roster { SiteId }
 import ./samples {
-  afternoon_call, answered, hear_from, noon_request, record_of, regular, reserve, take_steps,
-  withdrawn,
+  afternoon_call, answered, hear_from, noon_request, period, record_of, regular, reserve,
+  take_steps, withdrawn,
 }
 
 test "a call that meets its target exits with 0" {
@@ -64,4 +65,49 @@ test "each site's outcome is listed, and one that wasn't told exits with 3" {
     To tell them without booking any more, run this call again with a --deadline that has passed.
 
     """
+}
+
+// Returns the history of an afternoon call whose requests, of 100 kW each, stand like this.
+fn afternoon_history(statuses: [(SiteId, Status)]) -> Map<SiteId, Record> {
+  Map<SiteId, Record>.of(statuses, ((site, status)) => {
+    request = Request {
+      ..noon_request(status),
+      call: "afternoon",
+      period: period("14:00", "15:00"),
+    }
+
+    (site, record_of(request))
+  })
+}
+
+test "released sites come straight after committed ones, and an untold one exits with 3" {
+  history = afternoon_history([
+    ("a", :asked),
+    ("b", :released_after_start),
+    ("c", :released),
+    ("d", :releasing),
+    ("e", :committed),
+  ])
+  var call = afternoon_call(100, history.keys().map(id => regular(id, 7)), history)
+  _ = take_steps(edit call, 0s)
+  expect text(call) == """
+    Call afternoon closed because the target was met.
+    Target: 100 kW
+    Committed: 100 kW
+    Unanswered: 100 kW
+    Shortfall: 0 kW
+
+    e  100 kW  committed
+    d  100 kW  released, and NOT TOLD
+    c  100 kW  released, and told
+    b  100 kW  released, and may have cut until told
+    a  100 kW  unanswered, and NOT TOLD that the call is over
+
+    2 sites couldn't be told, and may still cut.
+    To tell them without booking any more, run this call again with a --deadline that has passed.
+
+    """
+
+  hear_from(edit call, "a", withdrawn(:pending), 1s)
+  expect exit_code(call) == 3
 }

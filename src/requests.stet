@@ -16,14 +16,17 @@ pub table Status       | holds: Bool | is_settled: Bool {
   declined             | false       | true  // It accepted too late, and was told before the start.
   declined_after_start | true        | true  // It was told, but may have begun to cut by then.
   unsent               | false       | true  // The request couldn't be saved, so it never went out.
+  releasing            | true        | false  // The booking was released, and the site isn't told.
+  released             | false       | true  // It was released, and told before the start.
+  released_after_start | true        | true  // It was told, but may have cut until then.
 }
 
 pub Status is Json
 
 // Many claims are worded through those columns, so a slip in one mustn't go unnoticed.
 claim every status: Status {
-  status.holds == (status is not :refused | :withdrawn | :declined | :unsent)
-    and status.is_settled == (status is not :asked | :declining)
+  status.holds == (status is not :refused | :withdrawn | :declined | :unsent | :released)
+    and status.is_settled == (status is not :asked | :declining | :releasing)
 }
 
 pub data Request is Json {
@@ -36,11 +39,16 @@ pub data Request is Json {
   status: Status,
 }
 
+pub spec fn Request.is_released(self) -> Bool {
+  @status is :releasing | :released | :released_after_start
+}
+
 // Says that this is the same request as `earlier`. Only its status may have moved on, and only if
-// it was still open.
+// it was still open. A release has been neither made nor undone.
 pub spec fn Request.continues(self, earlier: Request) -> Bool {
   self == Request { ..earlier, status: @status }
     and (@status == earlier.status or not earlier.status.is_settled)
+    and @is_released() == earlier.is_released()
 }
 
 // A site answers once, and can't change its answer.
@@ -75,12 +83,22 @@ pub fn Request.status_after(self, reply: Reply, now: Moment, is_call_open: Bool)
     :withdrawn => reply == Reply { answer: :pending, withdrawn: true }
     :declined | :declined_after_start =>
       reply.withdrawn and (reply.answer is :accepted or @status is :declining)
-    :asked | :unsent => false
+    :released => @status is :releasing and reply.withdrawn and now < @period.start
+    :released_after_start => @status is :releasing and reply.withdrawn and now >= @period.start
+    :asked | :unsent | :releasing => false
   }
+
+  // A release is final, whatever the service says.
+  claim if @status is :releasing { result is :releasing | :released | :released_after_start }
 
   claim if reply.withdrawn { result.is_settled }
 
   if @status.is_settled { return @status }
+
+  if @status is :releasing {
+    if not reply.withdrawn { return :releasing }
+    return if now < @period.start { :released } else { :released_after_start }
+  }
 
   if reply.answer is :accepted or @status is :declining {
     if reply.withdrawn {

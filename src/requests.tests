@@ -29,3 +29,16 @@ test "a site that's only told once the reduction has started may have cut" {
   expect request.status_after(reply, at("12:00") - 1us, false) == :declined
   expect request.status_after(reply, at("12:00"), false) == :declined_after_start
 }
+
+test "a release is final, and isn't settled until the service confirms it" {
+  (answer, is_call_open) = (each(Answer.all), each(true, false))
+  expect after(:releasing, answer, withdrawn: false, is_call_open) == :releasing
+  expect after(:releasing, answer, withdrawn: true, is_call_open) == :released
+}
+
+test "a released site that's only told once the reduction has started may have cut" {
+  reply = Reply { answer: each(Answer.all), withdrawn: true }
+  request = noon_request(:releasing)
+  expect request.status_after(reply, at("12:00") - 1us, false) == :released
+  expect request.status_after(reply, at("12:00"), false) == :released_after_start
+}

@@ -112,7 +112,7 @@ pub fn Seat.status(self) -> Status? {
 }
 
 pub fn Seat.is_unsettled(self) -> Bool {
-  claim result == (@request()?.status is some(:asked | :declining))
+  claim result == (@request()?.status is some(:asked | :declining | :releasing))
 
   @status() is some(status) and not status.is_settled
 }
@@ -127,7 +127,7 @@ pub fn Seat.committed_kw(self) -> Int {
 pub fn Seat.expected_kw(self) -> Int {
   claim result == match @request() {
     some(Request { status: :committed, kw, .. }) => kw
-    some(Request { status: :asked | :declining, kw, .. }) if not @is_silent => kw
+    some(Request { status: :asked | :declining | :releasing, kw, .. }) if not @is_silent => kw
     else => 0
   }
 
@@ -141,14 +141,15 @@ pub fn Seat.can_be_asked(self) -> Bool {
   claim result
     == (@record.is_free(@period, @site.rest_minutes) and match @request()?.status {
       none => true
-      some(:withdrawn | :declined | :unsent) => not @was_asked_in_this_run()
+      some(:withdrawn | :declined | :unsent | :released) => not @was_asked_in_this_run()
       some(:asked | :committed | :refused | :declining | :declined_after_start) => false
+      some(:releasing | :released_after_start) => false
     })
 
   // Each step of a call asks this of every site, so it mustn't read through the history.
   claim Record.is_free never called
 
-  was_let_go = @is_inherited and @status() is some(:withdrawn | :declined | :unsent)
+  was_let_go = @is_inherited and @status() is some(:withdrawn | :declined | :unsent | :released)
   (@position is none or was_let_go) and @is_free
 }
 
