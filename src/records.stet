@@ -10,7 +10,7 @@ pub type Record { pub readonly requests: List<Request> }
   claim every second, later in @requests {
     every first in 0..second {
       if @requests[first].status.holds and later.status.holds {
-        are_apart(@requests[first].period, later.period, later.rest_minutes)
+        are_apart(span_of(@requests[first]), span_of(later), later.rest_minutes)
       }
     }
   }
@@ -39,22 +39,35 @@ pub spec fn Record.only_differs_at(self, position: Int, earlier: Record) -> Bool
 }
 
 // Says that the site may cut its use for this request, and that the period reaches into that
-// reduction, or into the rest before or after it that the site had when it was asked.
+// reduction, or into the rest before or after it that the site had when it was asked. This mustn't
+// use `reduction_end`, since it's a check on that.
 spec fn takes_rest_from(period: Period, request: Request) -> Bool {
   rest = request.rest_minutes * 60_000_000
   request.status.holds
     and period.start.micros() < request.period.end.micros() + rest
+    and period.start.micros() < (request.told_at else request.period.end).micros() + rest
     and period.end.micros() > request.period.start.micros() - rest
 }
 
+// When a site may cut its use. Unlike a Period it can be empty, if a release was told at the start.
+data Span { start: Moment, end: Moment }
+
+fn span_of(request: Request) -> Span {
+  Span { start: request.period.start, end: request.reduction_end() }
+}
+
+fn whole(period: Period) -> Span { Span { start: period.start, end: period.end } }
+
 // The rest is owed on both sides, since calls needn't be made in the order of their reductions.
-fn are_apart(a: Period, b: Period, rest_minutes: Minutes) -> Bool {
+// Two that start together overlap, even if one is empty.
+fn are_apart(a: Span, b: Span, rest_minutes: Minutes) -> Bool {
   claim result
-    == (b.start.micros() - a.end.micros() >= rest_minutes * 60_000_000
-      or a.start.micros() - b.end.micros() >= rest_minutes * 60_000_000)
+    == (a.start != b.start
+      and (b.start.micros() - a.end.micros() >= rest_minutes * 60_000_000
+        or a.start.micros() - b.end.micros() >= rest_minutes * 60_000_000))
 
   gap = max(b.start - a.end, a.start - b.end)
-  gap >= 0s and gap / 1m >= rest_minutes
+  a.start != b.start and gap >= 0s and gap / 1m >= rest_minutes
 }
 
 pub fn Record.new() -> Record { Record { requests: [] } }
@@ -64,7 +77,7 @@ pub fn Record.new() -> Record { Record { requests: [] } }
 pub fn Record.is_free(self, period: Period, rest_minutes: Minutes) -> Bool {
   claim result == every other in @requests {
     not takes_rest_from(period, other)
-      and if other.status.holds { are_apart(other.period, period, rest_minutes) }
+      and if other.status.holds { are_apart(span_of(other), whole(period), rest_minutes) }
   }
 
   // Whatever the rest, a free site has no booking that shares a moment with this period.
@@ -77,7 +90,8 @@ pub fn Record.is_free(self, period: Period, rest_minutes: Minutes) -> Bool {
   }
 
   @requests.all(other => {
-    not other.status.holds or are_apart(other.period, period, max(other.rest_minutes, rest_minutes))
+    not other.status.holds
+      or are_apart(span_of(other), whole(period), max(other.rest_minutes, rest_minutes))
   })
 }
 
@@ -95,7 +109,19 @@ pub fn Record.hear(edit self, at: Size, reply: Reply, now: Moment, is_call_open:
   claim @only_differs_at(at, old self)
   claim @requests[at].status == (old @requests)[at].status_after(reply, now, is_call_open)
 
-  @requests[at].status = @requests[at].status_after(reply, now, is_call_open)
+  // A release only cuts a reduction short from the moment that its confirmation is heard.
+  claim if (old @requests)[at].status is :releasing and @requests[at].status.is_settled {
+    @requests[at].told_at == if now >= @requests[at].period.start { some(now) } else { none }
+  } else {
+    @requests[at].told_at == (old @requests)[at].told_at
+  }
+
+  edit request = @requests[at]
+  if request.status.is_settled { return }
+
+  status = request.status_after(reply, now, is_call_open)
+  told_at = if status is :released_after_start { some(now) } else { none }
+  request = Request { ..request, status, told_at }
 }
 
 pub fn Record.mark_unsent(edit self, at: Size) {

@@ -1,5 +1,5 @@
 import ./requests { Status }
-import ./samples { at, noon_request, period }
+import ./samples { at, noon_request, period, withdrawn }
 
 fn record_with(status: Status) -> Record { Record { requests: [noon_request(status)] } }
 
@@ -54,4 +54,40 @@ test "a site that refuses is free again" {
 
   record.hear(position, Reply { answer: :refused, withdrawn: false }, at("11:00"), true)
   expect record.is_free(period("12:00", "13:00"), 120)
+}
+
+// Returns the record of a booking from 12:00 to 13:00 that was released, and told at this moment.
+fn told_at(moment: Moment) -> Record {
+  var record = record_with(:releasing)
+  record.hear(0, withdrawn(:accepted), moment, false)
+  record
+}
+
+test "a released site that's told before the start is owed nothing" {
+  expect told_at(at("12:00") - 1us).is_free(period("12:00", "13:00"), Int.max_value())
+}
+
+test "a released site that's told later rests from then, or from the booked end if that's earlier" {
+  (told, rested) =
+    each(("12:00", "14:00"), ("12:20", "14:20"), ("13:00", "15:00"), ("14:30", "15:00"))
+  record = told_at(at(told))
+  rest_today = each(0, 120)
+  expect record.is_free(period(rested, "16:00"), rest_today)
+  expect not record.is_free(Period { start: at(rested) - 1us, end: at("16:00") }, rest_today)
+
+  // The rest before the start stays as it was.
+  expect record.is_free(period("09:00", "10:00"), rest_today)
+  expect not record.is_free(Period { start: at("09:00"), end: at("10:00") + 1us }, rest_today)
+}
+
+test "a record is read back once a site is booked in the time that a release freed" {
+  var record = told_at(at("12:20"))
+  _ = record.add(Request { ..noon_request(:committed), period: period("14:20", "15:00") })
+  expect json.decode_saved<Record>(json.encode(record)) == record
+}
+
+test "a saved time of telling isn't read if it's before the start, or on a booking that stands" {
+  (right, wrong) = each(("12:20", "11:20"), ("released_after_start", "committed"))
+  damaged = json.encode(told_at(at("12:20"))).replace(right, wrong)
+  expect json.decode_saved<Record>(damaged) fails json.Error { .. }
 }

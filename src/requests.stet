@@ -37,17 +37,27 @@ pub data Request is Json {
   kw: Kilowatts,
   rest_minutes: Minutes,
   status: Status,
+  // When a released site was told, if that was too late to keep it from cutting.
+  told_at: Moment? = none,
+}
+  where if told_at is some(told) { status is :released_after_start and told >= period.start },
+    "told_at is only for a release that was told after the start"
+
+// Returns when the site's reduction ends, and so when its rest begins.
+pub fn Request.reduction_end(self) -> Moment {
+  if @told_at is some(told) { min(told, @period.end) } else { @period.end }
 }
 
 pub spec fn Request.is_released(self) -> Bool {
   @status is :releasing | :released | :released_after_start
 }
 
-// Says that this is the same request as `earlier`. Only its status may have moved on, and only if
-// it was still open. A release has been neither made nor undone.
+// Says that this is the same request as `earlier`. Only where it stands may have changed, and
+// only if it was still open. A release has been neither made nor undone.
 pub spec fn Request.continues(self, earlier: Request) -> Bool {
-  self == Request { ..earlier, status: @status }
-    and (@status == earlier.status or not earlier.status.is_settled)
+  Request { ..self, status: :asked, told_at: none }
+      == Request { ..earlier, status: :asked, told_at: none }
+    and (self == earlier or not earlier.status.is_settled)
     and @is_released() == earlier.is_released()
 }
 
