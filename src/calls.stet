@@ -1,14 +1,17 @@
 // The rules of one call: whom to ask next, what counts, and when it's over. It uses no ports.
 import ./records { Record }
 import ./requests { Period, Reply, Request }
-import ./roster { Kilowatts, Roster, SiteId }
+import ./roster { Roster, SiteId }
 import ./seats { Line, Now, Seat }
 
 const longest_default_patience = 2m
 
+// The kilowatts that a call needs. Only a release can need none.
+pub type Need = Int where it >= 0, "can't be negative"
+
 pub data Terms {
   name: Text,
-  target_kw: Kilowatts,
+  target_kw: Need,
   deadline: Moment,
   period: Period,
   // How long a site may stay silent before another is asked in its place, if the operator said.
@@ -24,7 +27,8 @@ fn Terms.patience_ends(self, now: Now) -> MonotonicTime {
 }
 
 // Why a call closed. From then on nobody is asked, and no acceptance counts.
-pub type Ending = target_met | deadline_passed | nobody_left | stopped | history_failed
+// A run that's a `release` closes before its first step.
+pub type Ending = target_met | deadline_passed | nobody_left | stopped | history_failed | release
 
 // A contact that a worker has to make, report with `Call.hear`, and end with `Call.finish`.
 pub data Errand { seat: Size, site: SiteId, request: Request }
@@ -49,8 +53,9 @@ pub type Call {
   }
   // A seat never deals with another call's request, or overlooks one that an earlier run made.
   claim every seat in @seats { seat.belongs_to(@terms.name, @terms.period) }
-  // Nothing changes the terms or the sites, or makes a site's record forget a request.
-  claim every method {
+  // Nothing changes the terms or the sites, or makes a site's record forget a request. `release`
+  // says that for itself, since it's the one method that changes a settled request.
+  claim every method except [release] {
     @terms == old @terms
       and @seats.size == old @seats.size
       and every at, seat in @seats { seat.continues((old @seats)[at]) }
@@ -60,7 +65,7 @@ pub type Call {
     every at, seat in @seats { seat.has_same_request((old @seats)[at]) }
   }
   // Closing the call or finishing a contact settles nothing.
-  claim every method except [next_step, hear, note_failed_save] {
+  claim every method except [next_step, hear, note_failed_save, release] {
     every at, seat in @seats { seat.record == (old @seats)[at].record }
   }
   // Only `next_step` moves the turn, and only `hear` says whether a site's last contact worked.
@@ -107,7 +112,7 @@ spec fn Call.closes_when_over(self, earlier: Call, now: Now) -> Bool {
     some(:target_met) => is_met
     some(:deadline_passed) => not is_met and is_late
     some(:nobody_left) => not is_met and not has_hope
-    some(:stopped | :history_failed) => false
+    some(:stopped | :history_failed | :release) => false
   }
 }
 
@@ -233,6 +238,34 @@ pub fn Call.shortfall_kw(self) -> i128 {
   }
 
   max(i128(@terms.target_kw) - @committed_kw(), 0)
+}
+
+// Returns the seats whose bookings the target can do without: reserves first and then regular
+// sites, each from the bottom of the roster up.
+pub fn Call.spare_bookings(self) -> List<Size> {
+  var spare = List<Size>(), standing_kw = @committed_kw()
+  for is_reserve in [true, false] {
+    for at, seat in reverse @seats {
+      if seat.site.reserve != is_reserve or seat.status() is not some(:committed) { continue }
+      if standing_kw - seat.committed_kw() >= @terms.target_kw {
+        standing_kw -= seat.committed_kw()
+        spare.push(at)
+      }
+    }
+  }
+
+  spare
+}
+
+// Gives up a booking for good. Its site is told as the call winds down.
+pub fn Call.release(edit self, seat: Size) {
+  require seat < @seats.size and @ending is none
+  claim identical(self, Call { ..old self, seats: @seats }) and @seats.size == old @seats.size
+  claim every at, other in @seats {
+    if at == seat { other.is_release_of((old @seats)[at]) } else { other == (old @seats)[at] }
+  }
+
+  @seats[seat].release()
 }
 
 // Returns the site to ask now, if one is needed. Regular sites go first, each kind in the roster's

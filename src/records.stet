@@ -14,7 +14,7 @@ pub type Record { pub readonly requests: List<Request> }
       }
     }
   }
-  claim every method { @remembers(old self) }
+  claim every method except [release] { @remembers(old self) }
   // This only covers new requests, since earlier versions saved records that break it.
   claim every method {
     every second in old @requests.size..@requests.size {
@@ -129,4 +129,12 @@ pub fn Record.mark_unsent(edit self, at: Size) {
   claim @only_differs_at(at, old self) and @requests[at].status is :unsent
 
   @requests[at].status = :unsent
+}
+
+pub fn Record.release(edit self, at: Size) {
+  require at < @requests.size and @requests[at].status is :committed
+  claim @only_differs_at(at, old self)
+  claim @requests[at] == Request { ..(old @requests)[at], status: :releasing }
+
+  @requests[at].status = :releasing
 }

@@ -20,12 +20,17 @@ table Outcome       | label: Str {
   not_asked         | "not asked"
 }
 
-table describe(ending: Ending) -> Str {
-  :target_met      => "the target was met"
-  :deadline_passed => "the deadline passed"
-  :nobody_left     => "there was nobody left to ask"
-  :stopped         => "it was stopped"
-  :history_failed  => "the history couldn't be saved"
+fn heading(name: Str, ending: Ending) -> Text {
+  reason = match ending {
+    :target_met => "the target was met"
+    :deadline_passed => "the deadline passed"
+    :nobody_left => "there was nobody left to ask"
+    :stopped => "it was stopped"
+    :history_failed => "the history couldn't be saved"
+    :release => return "Release for call {name}."
+  }
+
+  "Call {name} closed because {reason}."
 }
 
 // What has to be so for the report to say this of a site.
@@ -107,32 +112,49 @@ fn unanswered_kw(call: Call) -> i128 {
     .sum(line => i128(line.kw))
 }
 
+fn released_kw(call: Call) -> i128 {
+  claim result == call.seats.sum(seat => match seat.request() {
+    some(Request { status: :releasing | :released | :released_after_start, kw, .. }) => kw
+    else => 0
+  })
+
+  call.seats
+    .map(seat => line_of(seat))
+    .filter(line => line.outcome is :untold_released | :released | :released_too_late)
+    .sum(line => i128(line.kw))
+}
+
 pub fn text(call: Call) -> Text {
   claim call.ending is some(reason)
     and result.starts_with(
-      "Call {call.terms.name} closed because {describe(reason)}.\n"
+      "{heading(call.terms.name, reason)}\n"
         + "Target: {call.terms.target_kw} kW\n"
         + "Committed: {call.committed_kw()} kW\n"
         + "Unanswered: {unanswered_kw(call)} kW\n"
         + "Shortfall: {call.shortfall_kw()} kW\n"
+        + if reason is :release { "Released: {released_kw(call)} kW\n" } else { "" }
     )
 
   ending = call.ending else panic("a call is only reported once it has closed")
   lines = lines_of(call)
 
-  var report = "Call {call.terms.name} closed because {describe(ending)}.\n"
+  var report = "{heading(call.terms.name, ending)}\n"
   report += "Target: {call.terms.target_kw} kW\n"
   report += "Committed: {call.committed_kw()} kW\n"
   report += "Unanswered: {unanswered_kw(call)} kW\n"
   report += "Shortfall: {call.shortfall_kw()} kW\n"
+  if ending is :release { report += "Released: {released_kw(call)} kW\n" }
 
   rows: List<List<Text>> = lines.map(line => [line.site, "{line.kw} kW", line.outcome.label])
   if not rows.is_empty() { report += "\n" + unicode.format_table(rows, [:left, :right]) }
 
   if untold_count(call) > 0 {
     report += "\n{untold_count(call).with_noun("site", "sites")} couldn't be told, and may still cut.\n"
-    report += "To tell them without booking any more, run this call again with a --deadline that"
-      + " has passed.\n"
+    report += if ending is :release {
+      "To tell them, run this again.\n"
+    } else {
+      "To tell them without booking any more, run this call again with a --deadline that has passed.\n"
+    }
   }
 
   if not call.unsaved.is_empty() {

@@ -2,8 +2,8 @@ import ./records { Record }
 import ./requests { Status }
 import ./roster { SiteId }
 import ./samples {
-  afternoon_call, answered, hear_from, noon_request, period, record_of, regular, reserve,
-  take_steps, withdrawn,
+  after, afternoon_call, afternoon_record, answered, hear_from, noon_request, record_of, regular,
+  reserve, take_steps, withdrawn,
 }
 
 test "a call that meets its target exits with 0" {
@@ -69,15 +69,7 @@ test "each site's outcome is listed, and one that wasn't told exits with 3" {
 
 // Returns the history of an afternoon call whose requests, of 100 kW each, stand like this.
 fn afternoon_history(statuses: [(SiteId, Status)]) -> Map<SiteId, Record> {
-  Map<SiteId, Record>.of(statuses, ((site, status)) => {
-    request = Request {
-      ..noon_request(status),
-      call: "afternoon",
-      period: period("14:00", "15:00"),
-    }
-
-    (site, record_of(request))
-  })
+  Map<SiteId, Record>.of(statuses, ((site, status)) => (site, afternoon_record(status)))
 }
 
 test "released sites come straight after committed ones, and an untold one exits with 3" {
@@ -110,4 +102,28 @@ test "released sites come straight after committed ones, and an untold one exits
 
   hear_from(edit call, "a", withdrawn(:pending), 1s)
   expect exit_code(call) == 3
+}
+
+test "a release has its own heading and advice, and adds up every released line" {
+  history = afternoon_history([("a", :released_after_start), ("b", :released), ("c", :committed)])
+  var call = afternoon_call(0, history.keys().map(id => regular(id, 7)), history)
+  call.release(2)
+  call.close(:release, after(0s))
+  expect exit_code(call) == 3
+  expect text(call) == """
+    Release for call afternoon.
+    Target: 0 kW
+    Committed: 0 kW
+    Unanswered: 0 kW
+    Shortfall: 0 kW
+    Released: 300 kW
+
+    c  100 kW  released, and NOT TOLD
+    b  100 kW  released, and told
+    a  100 kW  released, and may have cut until told
+
+    1 site couldn't be told, and may still cut.
+    To tell them, run this again.
+
+    """
 }

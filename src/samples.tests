@@ -2,7 +2,7 @@
 import clock
 import time
 import ./requests { Answer, Period, Reply, Request, Status }
-import ./calls { Call, Terms }
+import ./calls { Call, Need, Terms }
 import ./records { Record }
 import ./roster { Kilowatts, Roster, Site, SiteId }
 import ./seats { Now }
@@ -49,9 +49,19 @@ pub fn record_of(request: Request) -> Record {
   record
 }
 
+// Returns a record whose one request was made by an earlier run of the afternoon call.
+pub fn afternoon_record(status: Status, kw: Kilowatts = 100) -> Record {
+  record_of(Request {
+    ..noon_request(status),
+    call: "afternoon",
+    period: period("14:00", "15:00"),
+    kw,
+  })
+}
+
 // Returns the call "afternoon", which begins at 09:00 and has until 09:10 to fill 14:00 to 15:00.
 pub fn afternoon_call(
-  target_kw: Kilowatts,
+  target_kw: Need,
   take sites: List<Site>,
   take history: Map<SiteId, Record> = Map(),
 ) -> Call {

@@ -37,7 +37,7 @@ pub type Seat {
 }
   claim if @position is some(position) { position < @record.requests.size }
   claim @is_free == @record.is_free(@period, @site.rest_minutes)
-  claim every method { @continues(old self) }
+  claim every method except [release] { @continues(old self) }
   claim every method except [ask] { @has_same_request(old self) }
   claim every method except [ask, hear] { @is_silent == old @is_silent }
 
@@ -229,6 +229,25 @@ fn Seat.contact_by(edit self, due: MonotonicTime) { @next_contact = min(@next_co
 // Drops a request before anything was sent.
 pub fn Seat.abandon(edit self) {
   @record.mark_unsent(@position else panic("only a site that has a request is contacted"))
+  @is_free = @record.is_free(@period, @site.rest_minutes)
+}
+
+// Says that this is `earlier` with its booking released, and with the rest of its record as it was.
+pub spec fn Seat.is_release_of(self, earlier: Seat) -> Bool {
+  @site == earlier.site
+    and @period == earlier.period
+    and @has_same_request(earlier)
+    and @position is some(at)
+    and @record.only_differs_at(at, earlier.record)
+    and earlier.record.requests[at].status is :committed
+    and @record.requests[at] == Request { ..earlier.record.requests[at], status: :releasing }
+}
+
+// Gives up the site's booking. The site has yet to be told.
+pub fn Seat.release(edit self) {
+  claim @is_release_of(old self)
+
+  @record.release(@position else panic("only a site that's booked is released"))
   @is_free = @record.is_free(@period, @site.rest_minutes)
 }
 
