@@ -43,6 +43,8 @@ pub type Call {
   pub readonly ending: Ending? = none,
   // The sites whose files couldn't be brought up to date.
   pub readonly unsaved: List<SiteId> = [],
+  // The sites that stay booked because their releases couldn't be saved.
+  pub readonly unreleased: List<SiteId> = [],
   grace_ends: MonotonicTime = MonotonicTime.distant_future(),
   // The line that was last given a worker.
   last_line: Line = :others,
@@ -75,6 +77,7 @@ pub type Call {
   }
   // A failed save is never forgotten.
   claim every method except [note_failed_save] { @unsaved == old @unsaved }
+  claim every method except [note_unsaved_release] { @unreleased == old @unreleased }
   // A worker keeps its site until it has finished.
   claim every method except [next_step, finish] {
     every at, seat in @seats { seat.is_busy == (old @seats)[at].is_busy }
@@ -134,15 +137,35 @@ pub proof fn no_site_is_booked_twice(call: Call) {
 }
 
 // Why a call can't take up from an earlier run that had its name.
-pub type Conflict = other_period(Period) | not_on_roster(SiteId)
+pub type Conflict = other_period(Period) | not_on_roster(SiteId) | unknown_name | ended(Moment)
 
 Conflict is Shown {
   fn text(self) -> LogLine {
     match self {
       :other_period(period) => "that name was used for a call from {period.start} to {period.end}"
       :not_on_roster(site) => "site {site} may be booked for this call, and isn't on the roster"
+      :unknown_name => "the history has no request of that name"
+      :ended(end) => "that call's reduction ended at {end}, so there's nothing to release"
     }
   }
+}
+
+// Returns the period of a call that's to be released. `Call.new` checks that all its requests
+// agree.
+pub fn period_to_release(name: Str, history: Map<SiteId, Record>, now: Moment) -> Period {
+  claim if succeeds {
+    now < result.end and any _, record in history {
+      any request in record.requests { request.call == name and request.period == result }
+    }
+  }
+
+  for _, record in history {
+    request = record.requests.first_where(request => request.call == name) else continue
+    if now >= request.period.end { fail Conflict.ended(request.period.end) }
+    return request.period
+  }
+
+  fail Conflict.unknown_name
 }
 
 fn check_history(terms: Terms, roster: Roster, history: Map<SiteId, Record>) {
@@ -266,6 +289,14 @@ pub fn Call.release(edit self, seat: Size) {
   }
 
   @seats[seat].release()
+}
+
+// Takes in that a site's release couldn't be saved, so its booking stands.
+pub fn Call.note_unsaved_release(edit self, seat: Size) {
+  require seat < @seats.size
+  claim identical(self, Call { ..old self, unreleased: old @unreleased + [@seats[seat].site.id] })
+
+  @unreleased.push(@seats[seat].site.id)
 }
 
 // Returns the site to ask now, if one is needed. Regular sites go first, each kind in the roster's

@@ -16,6 +16,30 @@ data Worker { service: read Service, history: read History, deadline: Moment }
 
 pub fn now() -> Now { Now { date: Clock.now(), tick: Clock.monotonic() } }
 
+// Releases the bookings that the call can do without, and closes it, so that `carry_out` only tells
+// sites. Every release is saved first, so that none depends on the grace period lasting.
+pub fn release(take call: Call, history: History) -> Call {
+  with Backlog = progress.new_backlog() {
+    progress.show_during(() => {
+      for at in call.spare_bookings() { save_and_release(edit call, at, history) }
+    })
+  }
+
+  call.close(:release, now())
+  call
+}
+
+fn save_and_release(edit call: Call, at: Size, history: History) {
+  var seat = call.seat(at)
+  seat.release()
+  history.save(seat.site.id, seat.record) catch e {
+    progress.note("{seat.site.id}: can't save the release: {e}")
+    return call.note_unsaved_release(at)
+  }
+
+  call.release(at)
+}
+
 // Returns the call once it has closed and wound down. Canceling this closes the call, and doesn't
 // cut the winding down short.
 pub fn carry_out(take call: Call, service: Service, history: History, worker_count: Int) -> Call {

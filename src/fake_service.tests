@@ -71,7 +71,10 @@ fn FakeService.receive(edit self, key: (Text, Text), request: PeerRequest) {
   for other_key, other in @orders {
     if other.site == site and @may_cut(other_key, other) {
       rest = max(other.rest, @rest)
-      expect start >= other.end + rest or other.start >= end + rest
+
+      // A site stops cutting when it's told to.
+      other_end = min(other.end, @withdrawals.get(other_key)?.date else other.end)
+      expect start >= other_end + rest or other.start >= end + rest
     }
   }
 

@@ -7,37 +7,50 @@ import tasks
 import time { Timestamp }
 import uuid
 import web
-import ./calls { Call, Terms }
+import ./calls { Call, Need, Terms }
 import ./coordinator
 import ./dispatch { Service }
 import ./history { History }
+import ./records { Record }
 import ./report
 import ./requests { Period }
-import ./roster { Kilowatts, Roster }
+import ./roster { Kilowatts, Roster, SiteId }
 
 // The workers' claims are about these functions, so nothing may go around them.
 claim never uses files except [files.read, History.open, History.save]
 claim never uses Http except [Service.ask, Service.withdraw]
 claim never uses Service.ask except [coordinator.Worker.run]
 claim never uses Service.withdraw except [coordinator.Worker.run]
-claim never uses History.save except [coordinator.Worker.run]
+claim never uses History.save except [coordinator.Worker.run, coordinator.save_and_release]
 
 // Asks the sites on a roster to cut their electricity use, through the service at DISPATCH_URL,
 // whose token is in DISPATCH_TOKEN. Times are written as in 2027-03-01T14:00:00Z.
+// A call needs --target, --deadline, --start and --end. To call it off, lower it or end it early,
+// give --release-to in place of those.
 data Options {
   roster: cli.File,  // a JSON list of sites
   name: Name,  // the call's name: run it again with the same one to resume it
-  target: Kilowatts,  // the reduction that's needed
-  deadline: Timestamp,  // the last moment at which an acceptance counts
-  start: Timestamp,  // when the reduction starts
-  end: Timestamp,  // when it ends
+  target: Kilowatts?,  // the reduction that's needed
+  deadline: Timestamp?,  // the last moment at which an acceptance counts
+  start: Timestamp?,  // when the reduction starts
+  end: Timestamp?,  // when it ends
+  release_to: Need?,  // release bookings, down to what the call still needs
   history: cli.File,  // the folder that keeps the rest history
   patience: Wait?,  // the wait for a silent site: a quarter of the time left when asked, up to 2m
   grace: Wait = 30s,  // how long to keep trying to tell sites that the call is over
   parallel: Count = 16,  // how many sites to contact at once
 }
-  where deadline <= start, "--deadline is after --start",
-    start.moment() < end.moment(), "--end isn't after --start"
+  where release_to is not none or target is not none, "--target is needed",
+    release_to is not none or deadline is not none, "--deadline is needed",
+    release_to is not none or start is not none, "--start is needed",
+    release_to is not none or end is not none, "--end is needed",
+    release_to is none
+      or (target, deadline, start, end, patience) is (none, none, none, none, none),
+    "--release-to can't be given with --target, --deadline, --start, --end or --patience",
+    if (deadline, start) is (some(last), some(first)) { last <= first },
+    "--deadline is after --start",
+    if (start, end) is (some(first), some(last)) { first.moment() < last.moment() },
+    "--end isn't after --start"
 
 type Name = Text
   where not it.is_blank() and not it.chars.any(c => c.is_unsafe_to_print()), "must be printable"
@@ -51,6 +64,7 @@ Options is cli.Cli {
   deadline as "--deadline TIME"
   start as "--start TIME"
   end as "--end TIME"
+  release_to as "--release-to KW"
   history as "--history FOLDER"
   patience as "--patience WAIT"
   grace as "--grace WAIT"
@@ -62,15 +76,16 @@ BadRoster is Shown {
   fn text(self) -> LogLine { "can't use the roster: {@problem}" }
 }
 
-fn Options.terms(self) -> Terms {
-  Terms {
-    name: @name,
-    target_kw: @target,
-    deadline: @deadline.moment(),
-    period: Period { start: @start.moment(), end: @end.moment() },
-    patience: @patience,
-    grace: @grace,
+fn Options.terms(self, history: Map<SiteId, Record>, now: Moment) -> Terms {
+  (target_kw, deadline, period) = match (@release_to, @target, @deadline, @start, @end) {
+    // A release asks nobody, so its deadline has long passed.
+    (some(need), _, _, _, _) => (need, Moment.epoch(), calls.period_to_release(@name, history, now))
+    (none, some(target), some(deadline), some(start), some(end)) =>
+      (target, deadline.moment(), Period { start: start.moment(), end: end.moment() })
+    else => panic("the options are those of a release or of a call")
   }
+
+  Terms { name: @name, target_kw, deadline, period, patience: @patience, grace: @grace }
 }
 
 fn read_roster(path: Path) -> Roster {
@@ -96,12 +111,16 @@ fn run(options: Options) -> u8 {
   // The call is the one that the operator asked for, with all of the history.
   claim before Call.new(terms, _, _, _, _) {
     terms.name == options.name
-      and terms.target_kw == options.target
-      and terms.deadline == options.deadline.moment()
-      and terms.period.start == options.start.moment()
-      and terms.period.end == options.end.moment()
       and terms.grace == options.grace
       and terms.patience == options.patience
+      and if options.release_to is some(need) {
+        terms.target_kw == need
+      } else {
+        options.target == terms.target_kw
+          and options.deadline?.moment() == terms.deadline
+          and options.start?.moment() == terms.period.start
+          and options.end?.moment() == terms.period.end
+      }
   }
 
   claim before Call.new(_, _, _, records, _) {
@@ -112,12 +131,24 @@ fn run(options: Options) -> u8 {
     last read_roster returned parsed and identical(listed, parsed)
   }
 
-  claim before coordinator.carry_out(call, _, _, worker_count) {
-    last Call.new returned fresh and identical(call, fresh) and worker_count == options.parallel
+  claim before coordinator.release(call, _) {
+    options.release_to is not none and last Call.new returned fresh and identical(call, fresh)
   }
 
-  // The exit code 2 comes from a failure here, and promises that nobody was contacted.
-  claim if fails { coordinator.carry_out never called }
+  claim before coordinator.carry_out(call, _, _, worker_count) {
+    worker_count == options.parallel
+      and if options.release_to is none {
+        last Call.new returned fresh and identical(call, fresh)
+      } else {
+        last coordinator.release returned lowered and identical(call, lowered)
+      }
+  }
+
+  // The exit code 2 comes from a failure here, and promises that nobody was contacted and nothing
+  // was changed.
+  claim if fails {
+    coordinator.carry_out never called and coordinator.release never called
+  }
 
   claim before print_report(call) {
     any coordinator.carry_out returned closed { identical(call, closed) }
@@ -128,11 +159,25 @@ fn run(options: Options) -> u8 {
   history = History.open(options.history.path())
   run_id = "{uuid.v4(Random.bytes(16))}"
   records = history.load()
-  call = Call.new(options.terms(), run_id, sites, records, coordinator.now())
+  now = coordinator.now()
+  call = Call.new(options.terms(records, now.date), run_id, sites, records, now)
 
   // Winding down has its own time limit, so a signal needs none.
   (exit_code, _) = sockets.until_signal([:int, :term, :hup], forever, () => {
-    closed = coordinator.carry_out(call, service, history, options.parallel)
+    closed = if options.release_to is none {
+      coordinator.carry_out(call, service, history, options.parallel)
+    } else {
+      // All of a release is winding down, so a signal has nothing to stop.
+      tasks.uncanceled(forever, () => {
+        coordinator.carry_out(
+          coordinator.release(call, history),
+          service,
+          history,
+          options.parallel,
+        )
+      })
+    }
+
     tasks.uncanceled(forever, () => print_report(closed))
   })
 

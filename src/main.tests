@@ -4,8 +4,8 @@ import json
 import tasks
 import unix
 import server/scenarios {
-  CommandResult, PeerResponse, Peers, checkpoint, move_clock, peer_address, power_loss, run_command,
-  set_disk_fault, set_peer, start_command, wait, write_file,
+  CommandResult, PeerResponse, Peers, checkpoint, move_clock, peer_address, power_loss, read_file,
+  run_command, set_disk_fault, set_peer, start_command, wait, write_file,
 }
 import ./fake_service { FakeService, Habit }
 import ./requests { Reply }
@@ -232,6 +232,10 @@ test "nobody is asked if the command line, the roster or the history is unusable
     write_file("damaged/rink.json", "[")
     (arguments, message) = each(
       (command(target: 0), "--target"),
+      (command().replace("--target 500", ""), "--target is needed (see --help)"),
+      (command().replace("--deadline 2027-03-01T09:01:00Z", ""), "--deadline is needed"),
+      (command().replace("--start 2027-03-01T12:00:00Z", ""), "--start is needed"),
+      (command().replace("--end 2027-03-01T13:00:00Z", ""), "--end is needed"),
       (command(name: "' '"), "--name"),
       (command() + " --parallel 0", "--parallel"),
       (command(deadline: "12:01"), "--deadline is after --start"),
@@ -634,6 +638,166 @@ test "nobody is contacted if a call is resumed for another period, or without a 
     expect since.outgoing_calls("PUT").is_empty() and since.outgoing_calls("DELETE").is_empty()
 
     expect run_command(command()).exit_code == 0 and Peers.booked() == ["dairy", "mill"]
+  })
+}
+
+// ## Releasing
+
+const heat_ids: List<Text> = ["dairy", "mill", "quarry", "spare"]
+
+fn heat_sites(mill_kw: Kilowatts = 300) -> List<Site> {
+  sites = [
+    regular("quarry", 100),
+    regular("dairy", 200),
+    regular("mill", mill_kw),
+    reserve("spare", 150),
+  ]
+  sites.map(site => Site { ..site, rest_minutes: 240 })
+}
+
+// The scene begins at 10:00, and the call "heat" has booked all four sites from 12:00 to 13:00.
+fn with_heat(scene: fn()) {
+  with_service(() => {
+    write_file("roster.json", json.encode(heat_sites()))
+    Peers.set_rest(4h)
+    expect run_command(command("heat", 750)).exit_code == 0 and Peers.booked() == heat_ids
+    move_clock(at("10:00") - Clock.now())
+    scene()
+  })
+}
+
+fn release_to(kw: Int) -> Text {
+  "roster.json --history history --name heat --release-to {kw}"
+}
+
+// Runs a new call that needs all four sites.
+fn call_all(name: Str, start: Str, end: Str) -> CommandResult {
+  run_command(command(name, 750, deadline: "13:00", start: start, end: end))
+}
+
+// Runs a command that mustn't contact anybody, or change the history.
+fn run_idle(arguments: Str) -> CommandResult {
+  since = checkpoint()
+  files = heat_ids.map(site => read_file("history/{site}.json"))
+  run = run_command(arguments)
+  expect since.outgoing_calls("").is_empty()
+  expect heat_ids.map(site => read_file("history/{site}.json")) == files
+  run
+}
+
+fn has_totals(report: Str, committed: Int, shortfall: Int, released: Int) -> Bool {
+  report.contains(
+    "Committed: {committed} kW\nUnanswered: 0 kW\nShortfall: {shortfall} kW\nReleased: {released} kW\n"
+  )
+}
+
+test "calling a call off tells every site, and frees it for the next call" {
+  with_heat(() => {
+    since = checkpoint()
+    run = run_command(release_to(0))
+    expect since.outgoing_calls("DELETE").size == 4 and since.outgoing_calls("").size == 4
+    expect run.exit_code == 0 and has_totals(run.stdout, committed: 0, shortfall: 0, released: 750)
+    expect reported(run.stdout, "released, and told") == heat_ids and Peers.told() == heat_ids
+
+    expect reported(call_all("next", "13:00", "14:00").stdout, "committed") == heat_ids
+  })
+}
+
+test "lowering a call goes by what each site was booked for, and a second time changes nothing" {
+  with_heat(() => {
+    write_file("roster.json", json.encode(heat_sites(mill_kw: each(300, 1000))))
+    run = run_command(release_to(500))
+    expect run.exit_code == 0 and Peers.booked() == ["dairy", "mill"]
+    expect run.stdout == """
+      Release for call heat.
+      Target: 500 kW
+      Committed: 500 kW
+      Unanswered: 0 kW
+      Shortfall: 0 kW
+      Released: 250 kW
+
+      dairy   200 kW  committed
+      mill    300 kW  committed
+      quarry  100 kW  released, and told
+      spare   150 kW  released, and told
+
+      """
+
+    again = run_idle(release_to(500))
+    expect again.exit_code == 0 and again.stdout == run.stdout
+  })
+}
+
+test "running a lowered call again asks a released site afresh, if it's needed" {
+  with_heat(() => {
+    _ = run_command(release_to(500))
+    since = checkpoint()
+    run = run_command(command("heat", 600, deadline: "11:00"))
+    expect run.exit_code == 0 and run.stdout.contains("Committed: 600 kW\n")
+    expect reported(run.stdout, "committed") == ["dairy", "mill", "quarry"]
+    expect reported(run.stdout, "released, and told") == ["spare"]
+    expect not run.stdout.contains("Released:")
+    expect since.outgoing_calls("").size == 1 and Peers.booked() == ["dairy", "mill", "quarry"]
+  })
+}
+
+test "a call that's already short releases nothing, and one that isn't never falls short" {
+  with_heat(() => {
+    short = run_idle(release_to(800))
+    expect short.exit_code == 1
+    expect has_totals(short.stdout, committed: 750, shortfall: 50, released: 0)
+
+    run = run_command(release_to(601))
+    expect run.exit_code == 0 and Peers.told() == ["quarry"]
+    expect has_totals(run.stdout, committed: 650, shortfall: 0, released: 100)
+  })
+}
+
+test "a site that's released during its reduction rests from when it was told" {
+  with_heat(() => {
+    // The run takes a moment, and the confirmations have to be heard by 12:20:00.
+    move_clock(at("12:20") - 100ms - Clock.now())
+    run = run_command(release_to(0))
+    expect run.exit_code == 0
+    expect reported(run.stdout, "released, and may have cut until told") == heat_ids
+
+    expect reported(call_all("early", "16:19", "17:00").stdout, "resting") == heat_ids
+    expect reported(call_all("rested", "16:20", "17:00").stdout, "committed") == heat_ids
+  })
+}
+
+test "a release that's refused contacts nobody, and changes nothing" {
+  with_heat(() => {
+    write_file("three.json", json.encode(heat_sites()[..3]))
+    (now, arguments, message) = each(
+      ("10:00", release_to(0).replace("heat", "haet"), "has no request of that name"),
+      ("13:00", release_to(0), "ended at 2027-03-01T13:00:00"),
+      ("10:00", release_to(0) + " --target 100", "can't be given with"),
+      ("10:00", release_to(0) + " --deadline 2027-03-01T11:00:00Z", "can't be given with"),
+      ("10:00", release_to(0) + " --start 2027-03-01T12:00:00Z", "can't be given with"),
+      ("10:00", release_to(0) + " --end 2027-03-01T13:00:00Z", "can't be given with"),
+      ("10:00", release_to(0) + " --patience 1s", "can't be given with"),
+      ("10:00", release_to(0).replace("roster", "three"), "site spare may be booked"),
+      ("10:00", release_to(-1), "can't be negative"),
+    )
+    move_clock(at(now) - Clock.now())
+    run = run_idle(arguments)
+    expect run.exit_code == 2 and run.stdout.is_empty() and run.stderr.contains(message)
+  })
+}
+
+test "a release that can't be saved isn't sent, and its site stays committed" {
+  with_heat(() => {
+    set_disk_fault(:full)
+    run = run_idle(release_to(500))
+    expect run.exit_code == 3 and reported(run.stdout, "committed") == heat_ids
+    expect run.stdout.ends_with(
+      "\nThe release couldn't be saved for: quarry, spare.\n"
+        + "They're still committed. To release them, run this again.\n"
+    )
+
+    set_disk_fault(:ok)
+    expect run_command(release_to(500)).exit_code == 0 and Peers.booked() == ["dairy", "mill"]
   })
 }
 

@@ -157,6 +157,11 @@ pub fn text(call: Call) -> Text {
     }
   }
 
+  if not call.unreleased.is_empty() {
+    report += "\nThe release couldn't be saved for: {call.unreleased.sorted().join(", ")}.\n"
+    report += "They're still committed. To release them, run this again.\n"
+  }
+
   if not call.unsaved.is_empty() {
     report += "\nThe history is out of date for: {call.unsaved.sorted().join(", ")}.\n"
     report += "Running this call again would withdraw any booking among them.\n"
@@ -167,6 +172,7 @@ pub fn text(call: Call) -> Text {
 
 pub fn exit_code(call: Call) -> u8 {
   spec needs_attention = not call.unsaved.is_empty()
+    or not call.unreleased.is_empty()
     or any seat in call.seats { seat.status() is some(:asked | :declining | :releasing) }
   claim match result {
     0 => not needs_attention and call.committed_kw() >= call.terms.target_kw
@@ -175,6 +181,9 @@ pub fn exit_code(call: Call) -> u8 {
     else => false
   }
 
-  if untold_count(call) > 0 or not call.unsaved.is_empty() { return 3 }
+  if untold_count(call) > 0 or not call.unsaved.is_empty() or not call.unreleased.is_empty() {
+    return 3
+  }
+
   if call.shortfall_kw() > 0 { 1 } else { 0 }
 }
