@@ -28,6 +28,8 @@ pub shared type FakeService {
   withdrawals: Map<(Text, Text), Now> = Map(),
   // How long each contact with a site takes. One that isn't listed takes no time.
   lags: Map<Text, Duration> = Map(),
+  // Every contact with this site gets a 500, and does nothing.
+  broken_site: Text? = none,
   // When each reply that's still owed will be sent, and the most that were ever owed together.
   replies_due: List<MonotonicTime> = [],
   most_replies_due: Int = 0,
@@ -39,6 +41,8 @@ pub FakeService is Peers {
   fn respond(edit self, request: PeerRequest) -> FakeResponse {
     expect request.header("authorization") == "Bearer placeholder-token"
     [method, "sites", site, "requests", id] = request.route else return FakeResponse { status: 404 }
+    if @broken_site is some(broken) and broken == site { return FakeResponse { status: 500 } }
+
     key = (copy site, copy id)
     now = Now { date: request.at, tick: Clock.monotonic() }
     match method {
@@ -110,6 +114,8 @@ pub fn FakeService.set_rest(edit self, rest: Duration) { @rest = rest }
 pub fn FakeService.set_habit(edit self, site: Str, habit: Habit) { @habits[site] = habit }
 
 pub fn FakeService.set_lag(edit self, site: Str, lag: Duration) { @lags[site] = lag }
+
+pub fn FakeService.set_broken_site(edit self, take site: Text?) { @broken_site = site }
 
 // Returns where the site's first request stands, or none if it has had none.
 pub fn FakeService.reply_for(self, site: Str) -> Reply? {

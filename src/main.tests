@@ -801,6 +801,101 @@ test "a release that can't be saved isn't sent, and its site stays committed" {
   })
 }
 
+test "a released site rests until it's told, which the same command again does" {
+  with_heat(() => {
+    Peers.set_broken_site("quarry")
+    run = run_command(release_to(0) + " --grace 2s")
+    expect run.exit_code == 3 and has_totals(run.stdout, committed: 0, shortfall: 0, released: 750)
+    expect reported(run.stdout, "released, and NOT TOLD") == ["quarry"]
+    expect run.stdout.ends_with(
+      "\n1 site couldn't be told, and may still cut.\nTo tell them, run this again.\n"
+    )
+    expect reported(call_all("next", "13:00", "14:00").stdout, "resting") == ["quarry"]
+
+    Peers.set_broken_site(none)
+    expect run_command(release_to(0) + " --grace 2s").exit_code == 0
+    expect reported(call_all("another", "13:00", "14:00").stdout, "committed") == ["quarry"]
+  })
+}
+
+test "a release that was killed as it told a site is final" {
+  with_heat(() => {
+    Peers.set_lag("spare", 4s)
+    process = start_command(release_to(500))
+    wait(1s)
+    process.signal(:kill)
+    wait(1s)
+    expect Peers.told().has("spare")
+
+    run = run_command(command("heat", 750))
+    expect run.exit_code == 1 and run.stdout.contains("Committed: 500 kW\n")
+    expect reported(run.stdout, "released, and told") == ["quarry", "spare"]
+  })
+}
+
+test "a release is retried, keeps to --parallel, and isn't cut short by a signal" {
+  with_heat(() => {
+    for site in heat_ids { Peers.set_lag(site, 1s) }
+    set_disk_fault(:slow(100ms))
+    Peers.set_broken_site("mill")
+    process = start_command(release_to(0) + " --parallel 2")
+
+    // The first of these is while the releases are being saved.
+    wait(each(300ms, 2s))
+    process.signal(each(unix.SignalKind.int, :term, :hup))
+    wait(5s)
+    Peers.set_broken_site(none)
+
+    expect process.wait_for_exit(10s) == 0 and Peers.told() == heat_ids
+    expect process.stdout().starts_with("Release for call heat.\n")
+    expect Peers.most_contacts_at_once() == 2
+  })
+}
+
+test "a release stands even if the grace period ends before its site's turn" {
+  with_heat(() => {
+    Peers.set_lag("quarry", 6s)
+    run = run_command(release_to(0) + " --parallel 1 --grace 1s")
+    expect run.exit_code == 3 and reported(run.stdout, "released, and NOT TOLD") == heat_ids
+    expect run_command(command("heat", 750) + " --grace 1s").stdout.contains("Committed: 0 kW\n")
+  })
+}
+
+test "a release withdraws the call's open requests, and doesn't count on them or ask anybody" {
+  with_service(() => {
+    start_and_kill()
+    since = checkpoint()
+    run = run_command(release_to(100).replace("heat", "noon"))
+    expect run.exit_code == 0 and has_totals(run.stdout, committed: 300, shortfall: 0, released: 0)
+    expect reported(run.stdout, "told that it's declined") == ["dairy"]
+    expect since.outgoing_calls("PUT").is_empty() and Peers.standing() == ["mill"]
+  })
+}
+
+test "a booking in an old history can be released, and the site's other bookings stand" {
+  with_early_service(() => {
+    write_file("history/mill.json", booked_too_close)
+    give_mill_rest(0)
+    run = run_command(release_to(0).replace("heat", "12:00-13:00"))
+    expect run.exit_code == 0 and reported(run.stdout, "released, and told") == ["mill"]
+
+    expect_mill_resting("13:30", "15:00")
+    expect_mill_booked("13:00", "14:00")
+    expect_mill_booked("14:00", "15:00")
+  })
+}
+
+test "a release can't start while another run has the folder" {
+  with_heat(() => {
+    Peers.set_lag("spare", 4s)
+    first = start_command(release_to(500))
+    wait(1s)
+    second = run_idle(release_to(0))
+    expect second.exit_code == 2 and second.stderr.contains("another run is using")
+    expect first.wait_for_exit(5s) == 0 and Peers.booked() == ["dairy", "mill"]
+  })
+}
+
 // ## Whatever fails
 // The fake service checks at each request that no site is asked twice at once, or during its rest.
 
@@ -879,6 +974,43 @@ test "whatever fails as a call is stopped and resumed, no site is booked twice" 
 
     expect_truthful(run)
     expect_settled_by(arguments)
+  })
+}
+
+test "whatever fails in a release, a site that was told never counts, and enough stay booked" {
+  set_time_limit(120s)
+  with_heat(() => {
+    release = simulate(() => run_command(release_to(500) + " --grace 2s"))
+    power_loss()
+    expect reported(release.stdout, "committed").all(site => Peers.booked().has(site))
+    expect_settled_by(command("heat", 750))
+    expect Peers.booked().has("dairy") and Peers.booked().has("mill")
+
+    expect run_command(release_to(500)).exit_code == 0 and Peers.booked() == ["dairy", "mill"]
+  })
+}
+
+test "whatever fails as a reduction is ended early, a later call honors the rest" {
+  set_time_limit(120s)
+  with_heat(() => {
+    move_clock(at("12:20") - Clock.now())
+    _ = simulate(() => run_command(release_to(600) + " --grace 2s"))
+    power_loss()
+    expect reported(call_all("early", "16:19", "17:00").stdout, "resting") == heat_ids
+
+    standing = Peers.standing()
+    resting = reported(call_all("later", "16:59", "18:00").stdout, "resting")
+    expect standing.all(site => resting.has(site))
+  })
+}
+
+test "two releases at once leave the call what the lower one needs" {
+  with_heat(() => {
+    runs = simulate(only: [], () => tasks.map([601, 500], kw => run_command(release_to(kw))))
+    expect runs.all(run => run.exit_code is 0 | 1 | 2) and runs.any(run => run.exit_code == 0)
+    expect Peers.booked()
+      == if runs[1].exit_code == 0 { heat_ids[..2] } else { ["dairy", "mill", "spare"] }
+    expect_settled_by(command("heat", 750))
   })
 }
 
