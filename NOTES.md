@@ -50,6 +50,9 @@
   left out, and then isn't in the report.
 - All of a command's releases are saved before any site is told, and `--grace` counts from then. One
   that can't be saved doesn't stop the others, and nor does a signal.
+- If a release's save fails after replacing the file, the booking is put back. If that fails too,
+  the report lists the site as committed, and the call's next run finds an untold release.
+- A run that finds an untold release of its call can't start unless the folder can be synced.
 - The table goes by a site's latest request in the call. So a released site that's asked afresh is
   no longer listed as released, and one that an earlier command released still is.
 - Once the booked end has been reached, only the ordinary form can tell a site of its release.

@@ -280,6 +280,10 @@ pub fn Call.spare_bookings(self) -> List<Size> {
   spare
 }
 
+pub fn Call.has_untold_release(self) -> Bool {
+  @seats.any(seat => seat.status() is some(:releasing))
+}
+
 // Gives up a booking for good. Its site is told as the call winds down.
 pub fn Call.release(edit self, seat: Size) {
   require seat < @seats.size and @ending is none

@@ -34,6 +34,10 @@ fn save_and_release(edit call: Call, at: Size, history: History) {
   seat.release()
   history.save(seat.site.id, seat.record) catch e {
     progress.note("{seat.site.id}: can't save the release: {e}")
+
+    // A save that fails at its last sync has still replaced the file, so this puts the booking
+    // back.
+    history.save(seat.site.id, call.seats[at].record) catch _ {}
     return call.note_unsaved_release(at)
   }
 

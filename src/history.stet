@@ -69,3 +69,10 @@ pub fn History.save(self, site: SiteId, record: Record) {
 
   io.save("{@folder}/{site}.json", json.pretty(json.encode(record)) + "\n")
 }
+
+// Makes what was loaded outlast a power cut, even if the run that saved it was killed or failed.
+pub fn History.sync(self) {
+  claim if succeeds { io.sync returned _ }
+
+  io.sync(@folder)
+}

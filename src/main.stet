@@ -17,7 +17,7 @@ import ./requests { Period }
 import ./roster { Kilowatts, Roster, SiteId }
 
 // The workers' claims are about these functions, so nothing may go around them.
-claim never uses files except [files.read, History.open, History.save]
+claim never uses files except [files.read, History.open, History.save, History.sync]
 claim never uses Http except [Service.ask, Service.withdraw]
 claim never uses Service.ask except [coordinator.Worker.run]
 claim never uses Service.withdraw except [coordinator.Worker.run]
@@ -161,6 +161,10 @@ fn run(options: Options) -> u8 {
   records = history.load()
   now = coordinator.now()
   call = Call.new(options.terms(records, now.date), run_id, sites, records, now)
+
+  // A power cut mustn't bring a booking back once its site has been told of an earlier run's
+  // release.
+  if call.has_untold_release() { history.sync() }
 
   // Winding down has its own time limit, so a signal needs none.
   (exit_code, _) = sockets.until_signal([:int, :term, :hup], forever, () => {

@@ -4,8 +4,8 @@ import json
 import tasks
 import unix
 import server/scenarios {
-  CommandResult, PeerResponse, Peers, checkpoint, move_clock, peer_address, power_loss, read_file,
-  run_command, set_disk_fault, set_peer, start_command, wait, write_file,
+  CommandResult, PeerResponse, Peers, checkpoint, main_host, move_clock, peer_address, power_loss,
+  read_file, run_command, set_disk_fault, set_peer, start_command, wait, write_file,
 }
 import ./fake_service { FakeService, Habit }
 import ./requests { Reply }
@@ -798,6 +798,36 @@ test "a release that can't be saved isn't sent, and its site stays committed" {
 
     set_disk_fault(:ok)
     expect run_command(release_to(500)).exit_code == 0 and Peers.booked() == ["dairy", "mill"]
+  })
+}
+
+test "wherever a save fails, a site that's reported as committed stays so" {
+  with_heat(() => {
+    change = each(0..16)
+    main_host().edit_disk(disk => { disk.failing_changes = [change] })
+    committed = reported(run_command(release_to(500)).stdout, "committed")
+    main_host().edit_disk(disk => { disk.failing_changes = [] })
+
+    expect committed.has("dairy") and committed.has("mill") and Peers.booked() == committed
+    expect reported(run_command(command("heat", 750)).stdout, "committed") == committed
+  })
+}
+
+test "a release that an earlier run didn't sync is synced before its site is told" {
+  with_heat(() => {
+    // The spare's new file takes the old one's name, and then the folder can't be synced.
+    set_disk_fault(:error_after(1))
+    expect run_command(release_to(600)).exit_code == 3
+    expect run_idle(command("heat", 750)).exit_code == 2
+    set_disk_fault(:ok)
+
+    Peers.set_lag("spare", 4s)
+    _ = start_command(each(release_to(600), command("heat", 750)))
+    wait(1s)
+    expect Peers.told() == ["spare"]
+
+    simulate(only: [], () => power_loss())
+    expect_settled_by(command("heat", 750))
   })
 }
 
