@@ -20,15 +20,19 @@ environment = {**os.environ, "DISPATCH_URL": os.environ["URL"], "DISPATCH_TOKEN"
 began = datetime.datetime.now(datetime.timezone.utc)
 
 
-def start(roster, name, history, target, *options, stderr=subprocess.DEVNULL):
-    os.makedirs(history, exist_ok=True)
-    arguments = [roster, "--name", name, "--history", history, "--target", str(target), *options]
-    for option, minutes in [("--deadline", 10), ("--start", 60), ("--end", 120)]:
-        arguments += [option, (began + datetime.timedelta(minutes=minutes)).isoformat()]
+def launch(roster, name, history, *options, stderr=subprocess.DEVNULL):
     return subprocess.Popen(
-        [os.environ["PROGRAM"], *arguments],
+        [os.environ["PROGRAM"], roster, "--name", name, "--history", history, *options],
         env=environment, stdout=subprocess.PIPE, stderr=stderr, text=True,
     )
+
+
+def start(roster, name, history, target, *options, stderr=subprocess.DEVNULL):
+    os.makedirs(history, exist_ok=True)
+    arguments = ["--target", str(target), *options]
+    for option, minutes in [("--deadline", 10), ("--start", 60), ("--end", 120)]:
+        arguments += [option, (began + datetime.timedelta(minutes=minutes)).isoformat()]
+    return launch(roster, name, history, *arguments, stderr=stderr)
 
 
 def finish(process, exit_code, timeout=300):
@@ -89,7 +93,7 @@ def a_call_goes_on_while_its_log_is_stalled():
     os.close(writer)
 
 
-def a_large_roster_is_filled(size=int(os.environ.get("SITES", 2000))):
+def a_large_roster_is_filled_and_then_released(size=int(os.environ.get("SITES", 2000))):
     kinds = ["mill"] * 8 + ["dairy", "foundry"]
     sites = [
         {"id": f"{kinds[n % 10]}-{n}", "capacity_kw": 10, "rest_minutes": 60, "reserve": n >= size / 2}
@@ -99,12 +103,17 @@ def a_large_roster_is_filled(size=int(os.environ.get("SITES", 2000))):
     report = finish(start("large.json", "large", "c", size * 5, "--patience", "3s"), 0)
     assert reported(report, "committed") == booked() and len(booked()) == size / 2
 
+    for need in [size, 0]:
+        report = finish(launch("large.json", "large", "c", "--release-to", str(need)), 0)
+        assert reported(report, "committed") == booked() and len(booked()) == need / 10
+        assert f"Released: {size * 5 - need} kW\n" in report
+
 
 for case in [
     reserves_fill_in_and_then_rest,
     a_signal_winds_down_even_if_nobody_reads_the_log,
     a_call_goes_on_while_its_log_is_stalled,
-    a_large_roster_is_filled,
+    a_large_roster_is_filled_and_then_released,
 ]:
     service.asked.clear()
     service.withdrawn.clear()
