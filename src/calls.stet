@@ -263,12 +263,46 @@ pub fn Call.shortfall_kw(self) -> i128 {
   max(i128(@terms.target_kw) - @committed_kw(), 0)
 }
 
+// Returns what's committed in these seats.
+pub spec fn Call.booked_kw(self, positions: [Size]) -> Int {
+  positions.sum(at => if at < @seats.size { @seats[at].committed_kw() } else { 0 })
+}
+
+// Says that this seat's booking, if it has one, is among the spare ones or is needed.
+spec fn Call.is_decided(self, at: Int, spare: [Size], standing_kw: Int) -> Bool {
+  @seats[at].status() is not some(:committed)
+    or spare.any(chosen => chosen == at)
+    or standing_kw - @seats[at].committed_kw() < @terms.target_kw
+}
+
 // Returns the seats whose bookings the target can do without: reserves first and then regular
 // sites, each from the bottom of the roster up.
 pub fn Call.spare_bookings(self) -> List<Size> {
+  claim result.is_empty() or @committed_kw() - @booked_kw(result) >= @terms.target_kw
+
+  // The target can't do without any booking that's kept.
+  claim every at in 0..@seats.size {
+    @is_decided(at, result, @committed_kw() - @booked_kw(result))
+  }
+
   var spare = List<Size>(), standing_kw = @committed_kw()
-  for is_reserve in [true, false] {
+  for pass, is_reserve in [true, false] {
+    invariant standing_kw == @committed_kw() - @booked_kw(spare)
+    invariant spare.is_empty() or standing_kw >= @terms.target_kw
+    invariant every at, seat in @seats {
+      if pass > 1 or (pass == 1 and seat.site.reserve) { @is_decided(at, spare, standing_kw) }
+    }
+
     for at, seat in reverse @seats {
+      invariant standing_kw == @committed_kw() - @booked_kw(spare)
+      invariant spare.is_empty() or standing_kw >= @terms.target_kw
+      invariant every other, passed in @seats {
+        if (other >= at and passed.site.reserve == is_reserve)
+            or (pass == 1 and passed.site.reserve) {
+          @is_decided(other, spare, standing_kw)
+        }
+      }
+
       if seat.site.reserve != is_reserve or seat.status() is not some(:committed) { continue }
       if standing_kw - seat.committed_kw() >= @terms.target_kw {
         standing_kw -= seat.committed_kw()
@@ -378,6 +412,7 @@ fn Call.reason_to_close(self, now: Now) -> Ending? {
 // Closes the call, unless it's closed already. What's left is to withdraw the open requests.
 pub fn Call.close(edit self, ending: Ending, now: Now) {
   claim @ending == (old @ending else ending) and @times_grace(old self, now)
+  claim @committed_kw() == (old self).committed_kw()
 
   if @ending is not none { return }
 
@@ -617,6 +652,12 @@ pub fn Call.hear(edit self, seat: Size, reply: Reply?, now: Now) {
     } else {
       other.record == (old @seats)[at].record
     }
+  }
+
+  // A released site that may have cut rests from no earlier than when its confirmation was heard.
+  claim if (old @seats)[seat].status() is some(:releasing)
+      and @seats[seat].request()?.told_at is some(told) {
+    told == now.date
   }
 
   // Only this site can be found silent, and only once its patience has run out.

@@ -19,17 +19,51 @@ pub fn now() -> Now { Now { date: Clock.now(), tick: Clock.monotonic() } }
 // Releases the bookings that the call can do without, and closes it, so that `carry_out` only tells
 // sites. Every release is saved first, so that none depends on the grace period lasting.
 pub fn release(take call: Call, history: History) -> Call {
-  with Backlog = progress.new_backlog() {
-    progress.show_during(() => {
-      for at in call.spare_bookings() { save_and_release(edit call, at, history) }
-    })
+  require call.ending is none
+  claim result.ending is some(:release) and result.terms == old call.terms
+
+  // A release is only made, and so only sent, once it has been saved in its own site's file.
+  claim before Call.release(earlier, at) {
+    last History.save(_, site, record) returned _
+      and site == earlier.seats[at].site.id
+      and earlier.seats[at].position is some(position)
+      and record.only_differs_at(position, earlier.seats[at].record)
+      and record.requests[position].status is :releasing
   }
 
+  // Whichever saves fail, the call keeps what it needs, or all that it had if that's less.
+  claim result.committed_kw() >= min(call.terms.target_kw, (old call).committed_kw())
+
+  with Backlog = progress.new_backlog() {
+    progress.show_during(() => release_spare(edit call, history))
+  }
+
+  prove call.committed_kw() >= min(call.terms.target_kw, (old call).committed_kw())
   call.close(:release, now())
   call
 }
 
+fn release_spare(edit call: Call, history: History) {
+  claim call.ending == old call.ending and call.terms == old call.terms
+  claim call.committed_kw() >= min(call.terms.target_kw, (old call).committed_kw())
+
+  spare = call.spare_bookings()
+  for done, at in spare {
+    invariant call.ending == old call.ending and call.terms == old call.terms
+    invariant call.seats.size == old call.seats.size
+    invariant every other, seat in call.seats {
+      seat.committed_kw() <= (old call).seats[other].committed_kw()
+    }
+
+    invariant call.committed_kw() >= (old call).committed_kw() - (old call).booked_kw(spare[..done])
+
+    save_and_release(edit call, at, history)
+  }
+}
+
 fn save_and_release(edit call: Call, at: Size, history: History) {
+  claim (Call.release called) != (Call.note_unsaved_release called)
+
   var seat = call.seat(at)
   seat.release()
   history.save(seat.site.id, seat.record) catch e {

@@ -144,6 +144,10 @@ fn run(options: Options) -> u8 {
       }
   }
 
+  claim before coordinator.carry_out(_, _, _, _) {
+    last Call.new returned fresh and if fresh.has_untold_release() { History.sync returned _ }
+  }
+
   // The exit code 2 comes from a failure here, and promises that nobody was contacted and nothing
   // was changed.
   claim if fails {
