@@ -5,7 +5,8 @@ honors each site's rest period.
 
 ## Try it
 
-This runs a call against a stand-in service, in about six seconds. It needs Python 3 and GNU date.
+This runs a call against a stand-in service, in about six seconds, and then lowers it. It needs
+Python 3 and GNU date.
 
     stet build
     python3 demo/service.py &
@@ -15,9 +16,10 @@ This runs a call against a stand-in service, in about six seconds. It needs Pyth
     tmp/main demo/roster.json --history tmp/history --name heat-wave --target 650 --patience 2s \
       --deadline "$(date -Iseconds -d '5 minutes')" \
       --start "$(date -Iseconds -d '1 hour')" --end "$(date -Iseconds -d '2 hours')"
+    tmp/main demo/roster.json --history tmp/history --name heat-wave --release-to 500
     kill $!
 
-Progress goes to standard error, and the report to standard output:
+Progress goes to standard error, and the reports to standard output. Here's the first:
 
     Call heat-wave closed because the target was met.
     Target: 650 kW
@@ -55,7 +57,7 @@ The roster is a JSON list of sites, each with an `id`, a `capacity_kw`, a `rest_
   of two rests: the one that the site had when it was asked for that one, and the one in today's
   roster. So a longer rest applies at once, and a shorter one only around reductions asked for
   since. **A mistyped long rest sticks:** once a site is booked with it, no roster or option
-  shortens it.
+  shortens it. It only goes if the booking is released, and the site is told before the start.
 - To resume a call after a stop, a crash or an outage, run it again with the same name, start and
   end. Its bookings and refusals stand. Its open requests are withdrawn, and those sites are asked
   afresh if they're needed and there's still time. **To tell sites without booking any more, give
@@ -65,8 +67,50 @@ The roster is a JSON list of sites, each with an `id`, a `capacity_kw`, a `rest_
 |-|-|
 | 0 | The target was met. |
 | 1 | There's a shortfall. |
-| 2 | The call couldn't start, and nobody was contacted. |
+| 2 | The run couldn't start. Nobody was contacted, and nothing was changed. |
 | 3 | Whatever the shortfall, a site wasn't told, the history wasn't saved or the report was lost. |
+
+### Calling it off, lowering it or ending it early
+
+    drcall ROSTER --history FOLDER --name NAME --release-to KW
+
+KW is what the call still needs, so 0 calls it off. The start and end come from the history. Nobody
+is asked, and any open request of the call is withdrawn. `--grace`, `--parallel` and signals act as
+when a call winds down, and the exit codes are those above, with KW as the target.
+
+    Release for call heat-wave.
+    Target: 500 kW
+    Committed: 550 kW
+    Unanswered: 150 kW
+    Shortfall: 0 kW
+    Released: 100 kW
+
+    mill        300 kW  committed
+    quarry      250 kW  committed
+    cold-store  100 kW  released, and told
+    foundry     150 kW  unanswered, and told that the call is over
+    dairy       200 kW  refused
+
+- It goes through the bookings once: reserves first and then regular sites, each from the bottom of
+  today's roster up. One is released if the others still standing add up to at least KW, by the
+  kilowatts that they were booked for. The same command again releases no more.
+- A release is saved, and then the site is told. Once saved, it's final. If it can't be saved, it
+  isn't sent, the site stays committed, the report names it, and the exit code is 3.
+- Running the call again, in either form, tells any site that wasn't told. The ordinary form can ask
+  a released site afresh, but only if it was told before the start.
+- It's refused if the history has no request of that name, if the booked end has been reached, with
+  `--target`, `--deadline`, `--start`, `--end` or `--patience`, or if an ordinary run would be.
+- Earlier versions can't read a history that has a release in it.
+
+A site is told when this command hears the service confirm it, and that decides its rest:
+
+| The report says | Its rest |
+|-|-|
+| released, and NOT TOLD | It rests as if it were booked. |
+| released, and told | It was told before the start, and is owed nothing for that booking. |
+| released, and may have cut until told | It counts from then, or from the booked end if earlier. |
+
+In the last case, the rest before the start stays as it was.
 
 ### When contacts are slow
 
@@ -108,7 +152,7 @@ A site is booked if it has accepted and its request isn't withdrawn.
 
 ## What's proved, and what's tested
 
-These go by the seven rules in NOTES.md. All of them rely on the service doing as described above,
+These go by the ten rules in NOTES.md. All of them rely on the service doing as described above,
 and on this machine's clock. The tests run the real program against a fake service, through lost and
 late replies, kills, power cuts and a full disk.
 
@@ -121,8 +165,8 @@ late replies, kills, power cuts and a full disk.
 - A site is only chosen if its record leaves room for those rests, and for the one in today's
   roster. If it does, the site counts as rested.
 - The call is made from the roster that was read, and each site starts it with the record that was
-  loaded for it. A record never loses a request, and all that can change is the status of this
-  call's open one.
+  loaded for it. A record never loses a request, and all that can change is where this call's
+  request stands, if it's open or is being released.
 - A reply only frees a site if it says that the site refused or that the request is withdrawn.
 - A new request only goes out after a synced save of its site's record has succeeded, and a failed
   read is never taken for an empty history.
@@ -161,11 +205,11 @@ When a poll or a retry falls due, and which withdrawal goes first, is only teste
 **5. The report.** It's proved that:
 - The committed total is the sum of the bookings, the shortfall is what they leave of `--target`,
   and the unanswered total is the sum of the requests that got no answer. The printed report begins
-  with those figures.
+  with those figures, and in a release with the sum of the released requests.
 - A site is only booked on the service's word, and a booking that the call counts isn't withdrawn.
 - The list that the table is made from has each site once, with its true outcome and kilowatts.
 - The code that's chosen after the report is 0, 1 or 3 just as the table of exit codes says. If the
-  run fails instead, it hasn't begun to contact sites.
+  run fails instead, it hasn't begun to release bookings or contact sites.
 
 It's only tested that HTTP replies are read rightly, that the report is of the workers' final state,
 how the table and the notes below it are worded, and that the program exits with the chosen code.
@@ -177,7 +221,7 @@ how the table and the notes below it are worded, and that the program exits with
 - A reserve is only asked if no regular site can be, and the regular sites that have accepted, are
   awaited, or are rested and unasked fall short of the target between them.
 - A site can be asked just if it's rested, and either has no request in this call, or had one in an
-  earlier run that was withdrawn in time or never sent.
+  earlier run that was withdrawn in time, never sent, or released and told before the start.
 - Each kind is asked in the roster's order. While an open call is short, a free worker is given a
   site that can be asked, unless a poll takes its turn or another worker still has one of them.
 
@@ -192,9 +236,32 @@ only tested. Nothing promises that a reserve is asked before the deadline.
 
 The order within each line is only tested, and so is that an acceptance is fetched in time.
 
-**Checked at run time:** that only a site that has a request is contacted, that a worker names a
-seat that exists, and that a call has closed before it's reported. It isn't proved that the program
-never panics, or that it ends.
+**8. A release is final.** It's proved that:
+- A booking is only released, and so only withdrawn, after a synced save of that release for its
+  site has succeeded. If the history has an untold release of the call, the folder is synced before
+  anybody is contacted.
+- No reply or step makes a released booking count again, and a run that releases asks nobody.
+
+It's only tested that a release outlasts a kill or a power cut, that a booking whose release wasn't
+saved still stands in the next run, and when a release is refused.
+
+**9. What a release leaves.** It's proved that:
+- Whichever saves fail, what's committed is at least KW, or all that it was if that's less.
+- Every booking that isn't chosen to go is one that KW can't do without.
+
+It's only tested that they're chosen in the order above, and that each one that's chosen is released
+if it can be saved.
+
+**10. A released site's rest.** It's proved that a released site is held as if it were booked until
+a reply says that its request is withdrawn, and is only freed if that reply is dated before the
+start. Otherwise rule 1 covers its reduction, up to that reply's date or the booked end.
+
+**Checked at run time:** that only a site that has a request is contacted, that only a booking is
+released, that a worker names a seat that exists, that the options are those of one form, and that a
+call has closed before it's reported. It isn't proved that the program never panics, or that it
+ends.
 
 Each step of a call looks through the whole roster, though not through the sites' histories. Against
 the demo service, a roster of 20,000 sites took about 20 s, and one of 50,000 took 95 s and 60 MB.
+Releases are saved one at a time, before any site is told. Releasing 10,000 bookings on a roster of
+20,000 took 17 s, of which 11 s went on saving them.
