@@ -108,7 +108,7 @@ A site is told when this command hears the service confirm it, and that decides 
 |-|-|
 | released, and NOT TOLD | It rests as if it were booked. |
 | released, and told | It was told before the start, and is owed nothing for that booking. |
-| released, and may have cut until told | It counts from then, or from the booked end if earlier. |
+| released, and may have cut until told | It counts from then, or the booked end if earlier. |
 
 In the last case, the rest before the start stays as it was.
 
