@@ -1,9 +1,9 @@
 # Notes
 
 ## Open questions
-- If a release can't be saved, should another booking go in its place? As built, it doesn't: the
-  sites are chosen before anything is saved. A save that fails may still have reached the disk, so
-  counting on that site could take the call below KW. The same command again finishes the job.
+- With `--rotate`, should a reserve that has had fewer turns go ahead of a regular site? As built,
+  it doesn't, since that would break rule 6. Regular sites rotate among themselves, and so do
+  reserves.
 
 ## Rules that must always hold
 1. A site is never booked during its rest, even if the target is missed or a run is killed. It gets
@@ -17,6 +17,8 @@
 8. A booking whose site may have been told of its release never counts again, even after a kill.
 9. Releasing never takes what's committed below KW, and releases nothing if it's already below.
 10. A released site that may have cut still gets all of its rest.
+11. With `--rotate` from an empty history, identical sites that are always rested and accept at once
+    stay within one turn of each other, through calls whose starts span up to 30 days.
 
 ## Other rules
 - It's the reduction that has to be clear of the rest. So a site may be asked while it rests, for a
@@ -48,8 +50,12 @@
 - A call that's run again may have another target, deadline or roster, but the roster has to list
   each site that the call may have booked. One that was released and told before the start may be
   left out, and then isn't in the report.
+- `--rotate` isn't saved with a call, so each run goes by its own command line. Turns are counted as
+  a run begins, so another call that's made or released between two runs can change the order.
 - All of a command's releases are saved before any site is told, and `--grace` counts from then. One
   that can't be saved doesn't stop the others, and nor does a signal.
+- If a release can't be saved, no other booking goes in its place. The same command again finishes
+  the job.
 - If a release's save fails after replacing the file, the booking is put back. If that fails too,
   the report lists the site as committed, and the call's next run finds an untold release.
 - A run that finds an untold release of its call can't start unless the folder can be synced.
