@@ -3,6 +3,9 @@ import json { Json }
 import ./requests { Period, Reply, Request }
 import ./roster { Minutes }
 
+// A turn counts for calls that start up to 30 days after it does.
+const turn_lifetime = 720h
+
 pub type Record { pub readonly requests: List<Request> }
   // Any two reductions that the site may make are apart by the rest that it was owed when it was
   // asked for the second. So it's never booked twice for the same time either.
@@ -92,6 +95,14 @@ pub fn Record.is_free(self, period: Period, rest_minutes: Minutes) -> Bool {
   @requests.all(other => {
     not other.status.holds
       or are_apart(span_of(other), whole(period), max(other.rest_minutes, rest_minutes))
+  })
+}
+
+// Returns how many turns count against the site in this call, whose reduction has this start. A
+// turn is a request in another call that the site is owed rest for.
+pub fn Record.turns(self, call: Str, start: Moment) -> Size {
+  @requests.count(other => {
+    other.call != call and other.status.holds and start - other.period.start <= turn_lifetime
   })
 }
 

@@ -91,3 +91,33 @@ test "a saved time of telling isn't read if it's before the start, or on a booki
   damaged = json.encode(told_at(at("12:20"))).replace(right, wrong)
   expect json.decode_saved<Record>(damaged) fails json.Error { .. }
 }
+
+// ## Turns
+
+test "a request in another call is a turn just if the site cut its use, will cut it or may have" {
+  status = each(Status.all)
+  is_turn = status is :asked | :committed | :declining | :declined_after_start
+    or status is :releasing | :released_after_start
+  expect record_with(status).turns("evening", at("18:00")) == if is_turn { 1 } else { 0 }
+  expect record_with(status).turns("noon", at("12:00")) == 0
+}
+
+test "a turn counts if it starts up to 720 hours before the call does, or at any later time" {
+  (age, turns) = each((720h + 1us, 0), (720h, 1), (0s, 1), (-721h, 1), (-24h * 2_000_000, 1))
+  expect record_with(:committed).turns("other", at("12:00") + age) == turns
+}
+
+test "each turn counts once, whatever its length, its kilowatts or its place in the record" {
+  var record = told_at(at("12:00"))
+  for (days, length, kw) in [(9, 1m, 1), (-40, 1h, 100), (-9, 72h, 5000)] {
+    start = at("12:00") + 24h * days
+    _ = record.add(Request {
+      ..noon_request(:committed),
+      call: "day {days}",
+      period: Period { start, end: start + length },
+      kw,
+    })
+  }
+
+  expect record.turns("evening", at("18:00")) == 3
+}
