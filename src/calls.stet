@@ -18,6 +18,8 @@ pub data Terms {
   patience: Duration?,
   // How long to keep trying to tell sites that they aren't booked, once the call has closed.
   grace: Duration,
+  // Whether the sites that have had the fewest turns are asked first.
+  rotates: Bool = false,
 }
 
 // Returns when a site that's asked now has been silent for too long. The default wait shrinks as
@@ -337,13 +339,22 @@ pub fn Call.note_unsaved_release(edit self, seat: Size) {
   @unreleased.push(@seats[seat].site.id)
 }
 
-// Returns the site to ask now, if one is needed. Regular sites go first, each kind in the roster's
-// order.
+// Returns the first site of this kind that can be asked. Ties go by the roster's order.
+fn Call.first_to_ask(self, is_reserve: Bool) -> Size? {
+  if not @terms.rotates {
+    return @seats.find_where(seat => seat.can_be_asked_as(is_reserve))
+  }
+
+  at = try @seats.find_min_by(seat => (not seat.can_be_asked_as(is_reserve), seat.turns))
+  if @seats[at].can_be_asked_as(is_reserve) { at } else { none }
+}
+
+// Returns the site to ask now, if one is needed. Regular sites go first, however many turns they've
+// had.
 fn Call.next_to_ask(self) -> Size? {
   if @expected_kw() >= @terms.target_kw { return none }
 
-  regular = @seats.find_where(seat => not seat.site.reserve and seat.can_be_asked())
-  at = try (regular else @seats.find_where(seat => seat.can_be_asked()))
+  at = try (@first_to_ask(is_reserve: false) else @first_to_ask(is_reserve: true))
 
   // If its last request is still being saved, it waits, so that two saves of one file never cross.
   if @seats[at].is_busy { none } else { at }

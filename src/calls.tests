@@ -67,7 +67,7 @@ test "resting sites with long histories don't slow a call down" {
 
   sites = List.filled_by(200, number => regular("site-{number}", 10))
   history = Map<SiteId, Record>.of(sites, site => (site.id, record))
-  var call = afternoon_call(100, sites + [reserve("r", 10)], history)
+  var call = afternoon_call(100, sites + [reserve("r", 10)], history, rotates: each(false, true))
   expect take_steps(edit call, 0s) == ["ask r"]
   for _ in 0..5000 { expect call.next_step(after(0s)) is :wait }
 }
@@ -250,6 +250,80 @@ test "polls of sites that can be reached take turns with all other contacts" (tu
     unasked.retain(id => id != errand.site)
     if turn.works { _ = reached.add(errand.site) } else { _ = reached.swap_remove(errand.site) }
   }
+}
+
+// ## Rotating
+
+// Returns a record with a booking on each of this many days before the afternoon call.
+fn record_with_turns(turns: Size) -> Record {
+  var record = Record.new()
+  for days_ago in 1..=turns { _ = record.add(request_on(-days_ago, :committed)) }
+  record
+}
+
+// Returns another call's request, which starts this many days after the afternoon call.
+fn request_on(day: Int, status: Status) -> Request {
+  start = at("14:00") + 24h * day
+  Request { ..noon_request(status), call: "day {day}", period: Period { start, end: start + 1h } }
+}
+
+test "a rotating call asks every regular site before any reserve, whatever their turns" {
+  sites = [reserve("r", 10), reserve("s", 10), regular("a", 10), regular("b", 10), regular("c", 10)]
+  turns: List<(SiteId, Size)> = [("r", 1), ("a", 3), ("b", 2), ("c", 2)]
+  history = Map<SiteId, Record>.of(turns, ((site, count)) => (site, record_with_turns(count)))
+  var call = afternoon_call(40, sites, history, rotates: true)
+  expect take_steps(edit call, 0s) == ["ask b", "ask c", "ask a", "ask s"]
+}
+
+test "a rotating call doesn't ask a resting site, even if it has had the fewest turns" {
+  history = Map<SiteId, Record>.of_pairs([
+    ("a", record_of(noon_request(:committed))),
+    ("b", record_with_turns(5)),
+  ])
+  var call = afternoon_call(200, [regular("a", 100), regular("b", 100)], history, rotates: true)
+  expect take_steps(edit call, 0s) == ["ask b"]
+}
+
+// A site, with where its request stands on each of `past_days`. One on day 0 may leave it resting.
+data Past { is_reserve: Bool, statuses: [Status?; 5] }
+type Pasts = List<Past> where it.size <= 8
+
+const past_days = [-1, 40, -31, 0, -30]
+
+// This is the rule in the ticket's words, with reserves last.
+fn model_order(pasts: [Past], rotates: Bool) -> List<Text> {
+  var queue = List<(Bool, Int, Int)>()
+  for number, past in pasts {
+    var cut_days = List<Int>()
+    for index, status in past.statuses {
+      if status is none | some(:refused | :withdrawn | :declined | :unsent | :released) { continue }
+      cut_days.push(past_days[index])
+    }
+
+    turns = if rotates { cut_days.count(day => day >= -30) } else { 0 }
+    if not cut_days.has(0) { queue.push((past.is_reserve, turns, number)) }
+  }
+
+  queue.sorted().map(((_, _, number)) => "ask site-{number}")
+}
+
+test "sites are asked in order of their turns, but only if the call rotates" (
+  pasts: Pasts,
+  rotates: Bool,
+) {
+  var sites = List<Site>(), history = Map<SiteId, Record>()
+  for number, past in pasts {
+    site = Site { ..regular("site-{number}", 10), reserve: past.is_reserve }
+    edit record = history.get_or_insert(site.id, Record.new())
+    for index, status in past.statuses {
+      if status is some(known) { _ = record.add(request_on(past_days[index], known)) }
+    }
+
+    sites.push(site)
+  }
+
+  var call = afternoon_call(1000, sites, history, rotates)
+  expect take_steps(edit call, 0s) == model_order(pasts, rotates)
 }
 
 // ## Releasing

@@ -64,6 +64,7 @@ pub fn afternoon_call(
   target_kw: Need,
   take sites: List<Site>,
   take history: Map<SiteId, Record> = Map(),
+  rotates: Bool = false,
 ) -> Call {
   terms = Terms {
     name: "afternoon",
@@ -72,6 +73,7 @@ pub fn afternoon_call(
     period: period("14:00", "15:00"),
     patience: 1m,
     grace: 30s,
+    rotates,
   }
 
   Call.new(terms, "run", Roster.new(sites), history, after(0s))

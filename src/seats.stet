@@ -20,6 +20,8 @@ pub type Seat {
   // When the call's reduction takes place, and whether the record leaves room for it.
   pub readonly period: Period,
   is_free: Bool,
+  // The site's turns in other calls. They're counted once, since this call can't change them.
+  pub readonly turns: Size,
   // Where this call's request is in the record, once there is one.
   pub readonly position: Size? = none,
   // The request was made by an earlier run of this call.
@@ -88,11 +90,13 @@ pub fn Seat.new(
 ) -> Seat {
   position = record.requests.find_last_where(request => request.call == call)
   is_free = record.is_free(period, site.rest_minutes)
+  turns = record.turns(call, period.start)
   Seat {
     site,
     record,
     period,
     is_free,
+    turns,
     position,
     is_inherited: position is not none,
     patience_ends,
@@ -151,6 +155,10 @@ pub fn Seat.can_be_asked(self) -> Bool {
 
   was_let_go = @is_inherited and @status() is some(:withdrawn | :declined | :unsent | :released)
   (@position is none or was_let_go) and @is_free
+}
+
+pub fn Seat.can_be_asked_as(self, is_reserve: Bool) -> Bool {
+  @site.reserve == is_reserve and @can_be_asked()
 }
 
 // Adds the site's request to its record, and begins the first contact.
