@@ -134,6 +134,9 @@ pub fn FakeService.asked_at(self, site: Str) -> MonotonicTime {
 // Returns the body of each request, in the order that they first came.
 pub fn FakeService.bodies(self) -> List<Text> { @orders.values().map(order => order.body) }
 
+// Returns the site of each request, in that same order.
+pub fn FakeService.asked_in_order(self) -> List<Text> { @orders.values().map(order => order.site) }
+
 // A contact counts until its reply is sent, even if the program has given up on it.
 pub fn FakeService.most_contacts_at_once(self) -> Int { @most_replies_due }
 

@@ -36,6 +36,7 @@ data Options {
   end: Timestamp?,  // when it ends
   release_to: Need?,  // release bookings, down to what the call still needs
   history: cli.File,  // the folder that keeps the rest history
+  rotate: Bool,  // ask the sites with the fewest turns in 30 days first, and reserves still last
   patience: Wait?,  // the wait for a silent site: a quarter of the time left when asked, up to 2m
   grace: Wait = 30s,  // how long to keep trying to tell sites that the call is over
   parallel: Count = 16,  // how many sites to contact at once
@@ -47,6 +48,8 @@ data Options {
     release_to is none
       or (target, deadline, start, end, patience) is (none, none, none, none, none),
     "--release-to can't be given with --target, --deadline, --start, --end or --patience",
+    release_to is none or not rotate,
+    "--rotate can't be given with --release-to, since a release asks nobody",
     if (deadline, start) is (some(last), some(first)) { last <= first },
     "--deadline is after --start",
     if (start, end) is (some(first), some(last)) { first.moment() < last.moment() },
@@ -85,7 +88,15 @@ fn Options.terms(self, history: Map<SiteId, Record>, now: Moment) -> Terms {
     else => panic("the options are those of a release or of a call")
   }
 
-  Terms { name: @name, target_kw, deadline, period, patience: @patience, grace: @grace }
+  Terms {
+    name: @name,
+    target_kw,
+    deadline,
+    period,
+    patience: @patience,
+    grace: @grace,
+    rotates: @rotate,
+  }
 }
 
 fn read_roster(path: Path) -> Roster {

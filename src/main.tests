@@ -2,6 +2,7 @@
 // Each begins on 2027-03-01 at 09:00 UTC.
 import json
 import tasks
+import time
 import unix
 import server/scenarios {
   CommandResult, PeerResponse, Peers, checkpoint, main_host, move_clock, peer_address, power_loss,
@@ -924,6 +925,189 @@ test "a release can't start while another run has the folder" {
     expect second.exit_code == 2 and second.stderr.contains("another run is using")
     expect first.wait_for_exit(5s) == 0 and Peers.booked() == ["dairy", "mill"]
   })
+}
+
+// ## Rotating
+// Days are counted from Monday, 1 March.
+
+const monday = 0
+const tuesday = 1
+const wednesday = 2
+const thursday = 3
+const friday = 4
+const saturday = 5
+
+fn write_equal_roster(ids: [SiteId]) {
+  sites = ids.map(id => Site { id, capacity_kw: 100, rest_minutes: 60 })
+  write_file("roster.json", json.encode(sites))
+}
+
+fn go_to(day: Int, time_of_day: Str) { move_clock(at(time_of_day) + 24h * day - Clock.now()) }
+
+fn with_equal_sites(scene: fn()) {
+  with_service(() => {
+    write_equal_roster(["quarry", "dairy", "mill", "foundry"])
+    Peers.set_rest(1h)
+    go_to(monday, "10:00")
+    scene()
+  })
+}
+
+fn command_on(
+  day: Int,
+  target: Int,
+  options: Str = "--rotate --parallel 1",
+  start: Str = "12:00",
+) -> Text {
+  later = 24h * day
+  "roster.json --history history --name day-{day} --target {target} {options}"
+    + " --deadline {time.format(at("11:00") + later)} --start {time.format(at(start) + later)}"
+    + " --end {time.format(at("13:00") + later)}"
+}
+
+fn release_monday_to(kw: Int) -> Text { release_to(kw).replace("heat", "day-{monday}") }
+
+// Runs a call that has to meet its target. Returns the sites that it asks, in order, and checks
+// that it books just those, apart from any that are to refuse or stay silent.
+fn asked_by(arguments: Str, unwilling: [Text] = []) -> List<Text> {
+  earlier = Peers.asked().size
+  run = run_command(arguments)
+  asked = Peers.asked_in_order()
+  expect run.exit_code == 0
+  expect reported(run.stdout, "committed")
+    == asked[earlier..].filter(site => not unwilling.has(site)).sorted()
+  asked[earlier..]
+}
+
+// Does the same for a day's rotating call, at 10:00 that day.
+fn asked_on(day: Int, target: Int, unwilling: [Text] = []) -> List<Text> {
+  go_to(day, "10:00")
+  asked_by(command_on(day, target), unwilling)
+}
+
+test "--rotate shares calls out, and the table stays in the roster's order" {
+  with_equal_sites(() => {
+    expect asked_on(monday, 300) == ["quarry", "dairy", "mill"]
+
+    go_to(tuesday, "10:00")
+    run = run_command(command_on(tuesday, 300))
+    expect run.exit_code == 0 and Peers.asked_in_order()[3..] == ["foundry", "quarry", "dairy"]
+    expect run.stdout == """
+      Call day-1 closed because the target was met.
+      Target: 300 kW
+      Committed: 300 kW
+      Unanswered: 0 kW
+      Shortfall: 0 kW
+
+      quarry   100 kW  committed
+      dairy    100 kW  committed
+      foundry  100 kW  committed
+      mill     100 kW  not asked
+
+      """
+
+    expect asked_on(wednesday, 300) == ["mill", "foundry", "quarry"]
+    expect asked_on(thursday, 300) == ["dairy", "mill", "foundry"]
+  })
+}
+
+test "calls without --rotate go by the roster, and still count as turns" {
+  with_equal_sites(() => {
+    for day in monday..=thursday {
+      go_to(day, "10:00")
+      expect asked_by(command_on(day, 300, "--parallel 1")) == ["quarry", "dairy", "mill"]
+    }
+
+    expect asked_on(friday, 100) == ["foundry"]
+    expect asked_on(saturday, 100) == ["foundry"]
+  })
+}
+
+test "a refusal isn't a turn, and nor is silence" {
+  with_equal_sites(() => {
+    Peers.set_habit("quarry", each(Habit.refuses(0s), Habit.ignores))
+    expect asked_on(monday, 100, unwilling: ["quarry"]) == ["quarry", "dairy"]
+
+    Peers.set_habit("quarry", :accepts(0s))
+    expect asked_on(tuesday, 200) == ["quarry", "mill"]
+  })
+}
+
+test "a released booking is a turn unless its site was told before the start" {
+  with_equal_sites(() => {
+    (released_at, is_told, next) =
+      each(("10:30", true, "dairy"), ("12:20", true, "mill"), ("10:30", false, "mill"))
+    expect asked_on(monday, 200) == ["quarry", "dairy"]
+
+    go_to(monday, released_at)
+    if not is_told { Peers.set_broken_site("dairy") }
+    release = run_command(release_monday_to(100))
+    expect release.exit_code == if is_told { 0 } else { 3 }
+    expect reported(release.stdout, "released") == ["dairy"]
+
+    Peers.set_broken_site(none)
+    expect asked_on(tuesday, 100) == [next]
+  })
+}
+
+test "a turn counts for a call that starts up to 30 days after it" {
+  with_equal_sites(() => {
+    (start, site) = each(("12:00", "dairy"), ("12:01", "quarry"))
+    expect asked_on(monday, 100) == ["quarry"]
+
+    go_to(30, "10:00")
+    expect asked_by(command_on(30, 100, start: start)) == [site]
+  })
+}
+
+test "a booking for a later day is already a turn" {
+  with_equal_sites(() => {
+    expect asked_by(command_on(friday, 100)) == ["quarry"]
+    expect asked_on(tuesday, 100) == ["dairy"]
+  })
+}
+
+test "a rotating call that was killed goes back to the same site" {
+  with_equal_sites(() => {
+    expect asked_on(monday, 100) == ["quarry"]
+
+    go_to(tuesday, "10:00")
+    arguments = command_on(tuesday, 100, each("--rotate --parallel 1", "--rotate"))
+    Peers.set_habit("dairy", :ignores)
+    process = start_command(arguments)
+    wait(5s)
+    process.signal(:kill)
+    wait(1s)
+    expect Peers.asked_in_order() == ["quarry", "dairy"]
+
+    Peers.set_habit("dairy", :accepts(0s))
+    since = checkpoint()
+    expect asked_by(arguments) == ["dairy"] and Peers.told() == ["dairy"]
+    expect since.outgoing_calls("").size == 2 and Peers.booked() == ["dairy", "quarry"]
+  })
+}
+
+test "--rotate is refused with --release-to" {
+  with_equal_sites(() => {
+    expect asked_on(monday, 200) == ["quarry", "dairy"]
+
+    run = run_idle(release_monday_to(0) + " --rotate")
+    expect run.exit_code == 2 and run.stdout.is_empty()
+    expect run.stderr.contains("--rotate can't be given with --release-to, since a release asks")
+    expect Peers.booked() == ["dairy", "quarry"]
+  })
+}
+
+test "a call that rotated is still released from the bottom of the roster up" {
+  with_equal_sites(() => {
+    expect asked_by(command_on(friday, 300)) == ["quarry", "dairy", "mill"]
+    expect asked_by(command_on(monday, 200)) == ["foundry", "quarry"]
+    expect run_command(release_monday_to(100)).exit_code == 0 and Peers.told() == ["foundry"]
+  })
+}
+
+test "--help gives --rotate" {
+  with_service(() => { expect run_command("--help").stdout.contains("--rotate") })
 }
 
 // ## Whatever fails
