@@ -1376,3 +1376,57 @@ test "sites whose contacts hang never cost the call one that accepts in good tim
     expect reported(run.stdout, "committed") == ["mill"]
   })
 }
+
+test "whatever fails in a rotating call, the next one starts with a site that has had no turn" {
+  set_time_limit(120s)
+  with_equal_sites(() => {
+    _ = simulate(() => run_command(command_on(monday, 100) + " --grace 2s"))
+    power_loss()
+    standing = Peers.standing()
+
+    // A new site comes last, so that there's always one with no turn.
+    write_equal_roster(["quarry", "dairy", "mill", "foundry", "rink"])
+    expect asked_on(tuesday, 100) is [site] and not standing.has(site)
+  })
+}
+
+test "two rotating calls at once don't give one site both turns" {
+  with_equal_sites(() => {
+    days = [monday, tuesday]
+    runs = simulate(only: [], () => tasks.map(days, day => run_command(command_on(day, 100))))
+    expect runs.all(run => run.exit_code is 0 | 2)
+    expect Peers.asked_in_order().join(" ")
+      == if runs.all(run => run.exit_code == 0) { "quarry dairy" } else { "quarry" }
+  })
+}
+
+// Runs a rotating call each day on sites of 100 kW, and checks their bookings after each.
+fn expect_fair_shares(site_count: Size, targets: [Int], options: Str) {
+  ids: List<SiteId> = List.filled_by(site_count, number => "site-{number}")
+  write_equal_roster(ids)
+  for day, target in targets {
+    go_to(day, "10:00")
+    expect asked_by(command_on(day, target, options)).size == target.ceil_div(100)
+
+    booked = Peers.booked()
+    turns = ids.map(id => booked.count(site => site == id))
+    expect turns.all(most => turns.all(fewest => most - fewest <= 1))
+  }
+}
+
+test "ten sites share 30 days of calls for three of them" {
+  with_equal_sites(() => expect_fair_shares(10, List.filled(31, 300), "--rotate"))
+}
+
+type SiteCount = Int where 1 <= it <= 6
+type Percent = Int where 1 <= it <= 100
+
+test "identical sites stay within one turn of each other through 30 days of rotating calls" (
+  site_count: SiteCount,
+  percents_needed: [Percent; 31],
+  workers: Workers,
+) {
+  set_time_limit(120s)
+  targets: List<Int> = percents_needed.map(percent => percent * site_count)
+  with_equal_sites(() => expect_fair_shares(site_count, targets, "--rotate --parallel {workers}"))
+}

@@ -27,11 +27,11 @@ def launch(roster, name, history, *options, stderr=subprocess.DEVNULL):
     )
 
 
-def start(roster, name, history, target, *options, stderr=subprocess.DEVNULL):
+def start(roster, name, history, target, *options, day=0, stderr=subprocess.DEVNULL):
     os.makedirs(history, exist_ok=True)
     arguments = ["--target", str(target), *options]
     for option, minutes in [("--deadline", 10), ("--start", 60), ("--end", 120)]:
-        arguments += [option, (began + datetime.timedelta(minutes=minutes)).isoformat()]
+        arguments += [option, (began + datetime.timedelta(days=day, minutes=minutes)).isoformat()]
     return launch(roster, name, history, *arguments, stderr=stderr)
 
 
@@ -109,11 +109,22 @@ def a_large_roster_is_filled_and_then_released(size=int(os.environ.get("SITES", 
         assert f"Released: {size * 5 - need} kW\n" in report
 
 
+def a_large_roster_shares_its_calls_out(size=int(os.environ.get("SITES", 2000))):
+    ids = [f"mill-{n}" for n in range(size)]
+    sites = [{"id": site, "capacity_kw": 10, "rest_minutes": 60} for site in ids]
+    pathlib.Path("equal.json").write_text(json.dumps(sites))
+    for day, half in enumerate([ids[: size // 2], ids[size // 2 :]]):
+        report = finish(start("equal.json", f"day-{day}", "e", len(half) * 10, "--rotate", day=day), 0)
+        assert reported(report, "committed") == sorted(half)
+    assert booked() == sorted(ids)
+
+
 for case in [
     reserves_fill_in_and_then_rest,
     a_signal_winds_down_even_if_nobody_reads_the_log,
     a_call_goes_on_while_its_log_is_stalled,
     a_large_roster_is_filled_and_then_released,
+    a_large_roster_shares_its_calls_out,
 ]:
     service.asked.clear()
     service.withdrawn.clear()
