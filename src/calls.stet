@@ -214,6 +214,12 @@ pub fn Call.new(
   }
 
   claim if succeeds {
+    every seat in result.seats {
+      seat.turns == seat.record.turns(terms.name, terms.period.start)
+    }
+  }
+
+  claim if succeeds {
     result.ending is none and every seat in result.seats { not seat.is_silent and not seat.is_busy }
   }
 
@@ -469,6 +475,37 @@ spec fn Step.is_poll(self, seats: [Seat]) -> Bool {
   self is :ask_again(errand) and errand.seat < seats.size and is_reached(seats[errand.seat])
 }
 
+// Says that every other site of this one's kind that can be asked has had more turns, or has had as
+// many and is lower on the roster.
+spec fn is_next_in_rotation(seats: [Seat], chosen: Size) -> Bool {
+  chosen < seats.size and every at, seat in seats {
+    if seat.site.reserve == seats[chosen].site.reserve and seat.can_be_asked() {
+      seats[chosen].turns < seat.turns or (seats[chosen].turns == seat.turns and chosen <= at)
+    }
+  }
+}
+
+// Says that the sites are all of one kind, came to the call within one turn of each other, and can
+// be asked unless they have been.
+spec fn began_level(seats: [Seat]) -> Bool {
+  every seat in seats {
+    (seat.position is none) == seat.can_be_asked() and every other in seats {
+      seat.site.reserve == other.site.reserve and seat.turns <= other.turns + 1
+    }
+  }
+}
+
+// Says that the sites will be within one turn of each other if all that have been asked accept.
+spec fn are_level(seats: [Seat]) -> Bool {
+  every seat in seats {
+    every other in seats { turns_if_booked(seat) <= turns_if_booked(other) + 1 }
+  }
+}
+
+spec fn turns_if_booked(seat: Seat) -> Int {
+  seat.turns + if seat.position is none { 0 } else { 1 }
+}
+
 // Gives a worker its next step.
 pub fn Call.next_step(edit self, now: Now) -> Step {
   claim same_bookings(@seats, old @seats)
@@ -530,12 +567,22 @@ pub fn Call.next_step(edit self, now: Now) -> Step {
     (old @seats).sum(seat => regular_offer_kw(seat, @terms.period)) < @terms.target_kw
   }
 
-  // Each kind of site is asked in the roster's order.
-  claim if result is :ask(errand) {
+  // Each kind of site is asked in the roster's order, unless the call rotates.
+  claim if result is :ask(errand) and not @terms.rotates {
     every at in 0..errand.seat {
       @seats[at].site.reserve != @seats[errand.seat].site.reserve
         or not (old @seats)[at].can_be_asked()
     }
+  }
+
+  // If it does, the fewest turns go first, and only ties go by the roster.
+  claim if result is :ask(errand) and @terms.rotates {
+    is_next_in_rotation(old @seats, errand.seat)
+  }
+
+  // Among rested sites of one kind that began within one turn, rotating never puts one two ahead.
+  claim if @terms.rotates and began_level(old @seats) and are_level(old @seats) {
+    are_level(@seats)
   }
 
   // While an open call is short, a site that can be asked is, unless a poll takes its turn or a

@@ -124,6 +124,7 @@ fn run(options: Options) -> u8 {
     terms.name == options.name
       and terms.grace == options.grace
       and terms.patience == options.patience
+      and terms.rotates == options.rotate
       and if options.release_to is some(need) {
         terms.target_kw == need
       } else {

@@ -101,6 +101,12 @@ pub fn Record.is_free(self, period: Period, rest_minutes: Minutes) -> Bool {
 // Returns how many turns count against the site in this call, whose reduction has this start. A
 // turn is a request in another call that the site is owed rest for.
 pub fn Record.turns(self, call: Str, start: Moment) -> Size {
+  claim result == @requests.count(other => {
+    other.call != call
+      and other.status is not :refused | :withdrawn | :declined | :unsent | :released
+      and other.period.start.micros() >= start.micros() - 30 * 86_400_000_000
+  })
+
   @requests.count(other => {
     other.call != call and other.status.holds and start - other.period.start <= turn_lifetime
   })

@@ -48,6 +48,7 @@ pub type Seat {
 pub spec fn Seat.continues(self, earlier: Seat) -> Bool {
   @site == earlier.site
     and @period == earlier.period
+    and @turns == earlier.turns
     and @record.remembers(earlier.record)
     and every at, request in earlier.record.requests {
       earlier.position == at or @record.requests[at] == request
