@@ -39,7 +39,7 @@ The roster is a JSON list of sites, each with an `id`, a `capacity_kw`, a `rest_
 `"reserve": true`. `--help` lists the options.
 
 - It asks just enough rested sites to cover the target, 16 at a time (`--parallel`). Regular sites
-  go first and then reserves, each in the roster's order.
+  go first and then reserves, each in the roster's order unless you give `--rotate`.
 - It asks the next site when one refuses, or has been silent for `--patience`. Without that option,
   each site gets a quarter of the time that's left to the deadline when it's asked, or two minutes
   if that's less. A silent site can still accept.
@@ -70,6 +70,23 @@ The roster is a JSON list of sites, each with an `id`, a `capacity_kw`, a `rest_
 | 2 | The run couldn't start. Nobody was contacted, and nothing was changed. |
 | 3 | Whatever the shortfall, a site wasn't told, the history wasn't saved or the report was lost. |
 
+### Sharing calls out among the sites
+
+With `--rotate`, the site that has had the fewest turns is asked first, and ties go by the roster's
+order. Regular sites still go before reserves, so each kind rotates by itself. The report's table
+and the choice of bookings to release still go by the roster.
+
+- A turn is a request in another call that the site is owed rest for, because it cut its use, will
+  cut it or may have. Each counts once, whatever its length or kilowatts, and whether or not its
+  call had `--rotate`. That includes a request that was never withdrawn, and an untold release.
+- A refusal isn't a turn. Nor is an unanswered request that was withdrawn, or an acceptance that was
+  declined or released if the site was told before the start.
+- A turn counts if it starts no more than 30 days (720 hours) before this call's start, or at any
+  later time. A call's own requests never count, so running it again gives the same order.
+
+**A site that always refuses or stays silent keeps being asked early,** since it gains no turns, and
+a silent one uses up its patience each time. A new site is asked early too, until it has caught up.
+
 ### Calling it off, lowering it or ending it early
 
     drcall ROSTER --history FOLDER --name NAME --release-to KW
@@ -99,7 +116,8 @@ when a call winds down, and the exit codes are those above, with KW as the targe
 - Running the call again, in either form, tells any site that wasn't told. The ordinary form can ask
   a released site afresh, but only if it was told before the start.
 - It's refused if the history has no request of that name, if the booked end has been reached, with
-  `--target`, `--deadline`, `--start`, `--end` or `--patience`, or if an ordinary run would be.
+  `--target`, `--deadline`, `--start`, `--end`, `--patience` or `--rotate`, or if an ordinary run
+  would be.
 - Earlier versions can't read a history that has a release in it.
 
 A site is told when this command hears the service confirm it, and that decides its rest:
@@ -152,7 +170,7 @@ A site is booked if it has accepted and its request isn't withdrawn.
 
 ## What's proved, and what's tested
 
-These go by the ten rules in NOTES.md. All of them rely on the service doing as described above,
+These go by the 11 rules in NOTES.md. All of them rely on the service doing as described above,
 and on this machine's clock. The tests run the real program against a fake service, through lost and
 late replies, kills, power cuts and a full disk.
 
@@ -222,8 +240,9 @@ how the table and the notes below it are worded, and that the program exits with
   awaited, or are rested and unasked fall short of the target between them.
 - A site can be asked just if it's rested, and either has no request in this call, or had one in an
   earlier run that was withdrawn in time, never sent, or released and told before the start.
-- Each kind is asked in the roster's order. While an open call is short, a free worker is given a
-  site that can be asked, unless a poll takes its turn or another worker still has one of them.
+- Without `--rotate`, each kind is asked in the roster's order.
+- While an open call is short, a free worker is given a site that can be asked, unless a poll takes
+  its turn or another worker still has one of them.
 
 The bound that `--parallel` puts on contacts, and the delays under "When contacts are slow", are
 only tested. Nothing promises that a reserve is asked before the deadline.
@@ -256,6 +275,18 @@ if it can be saved.
 a reply says that its request is withdrawn, and is only freed if that reply is dated before the
 start. Otherwise rule 1 covers its reduction, up to that reply's date or the booked end.
 
+**11. Rotation.** It's proved that:
+- A site's turns are counted as above, from the record that was loaded for it, and don't change
+  while sites are being asked.
+- With `--rotate`, the site that's asked has had the fewest turns of those of its kind that can be,
+  and is the highest on the roster of any that tie.
+- Take a rotating call whose sites are all of one kind, came to it within one turn of each other,
+  and either have been asked or can be. If each request counts as a turn, no step takes them from
+  within one turn to further apart.
+
+It's only tested that they stay within one turn from call to call for 30 days, that a call that's
+run again keeps its order, and that `--rotate` is refused with `--release-to`.
+
 **Checked at run time:** that only a site that has a request is contacted, that only a booking is
 released, that a worker names a seat that exists, that the options are those of one form, and that a
 call has closed before it's reported. It isn't proved that the program never panics, or that it
@@ -265,3 +296,4 @@ Each step of a call looks through the whole roster, though not through the sites
 the demo service, a roster of 20,000 sites took about 20 s, and one of 50,000 took 95 s and 60 MB.
 Releases are saved one at a time, before any site is told. Releasing 10,000 bookings on a roster of
 20,000 took 17 s, of which 11 s went on saving them.
+`--rotate` made no difference to the time that a call took, on either roster.
