@@ -296,4 +296,4 @@ Each step of a call looks through the whole roster, though not through the sites
 the demo service, a roster of 20,000 sites took about 20 s, and one of 50,000 took 95 s and 60 MB.
 Releases are saved one at a time, before any site is told. Releasing 10,000 bookings on a roster of
 20,000 took 17 s, of which 11 s went on saving them.
-`--rotate` made no difference to the time that a call took, on either roster.
+With 20,000 or 50,000 sites, a call took about as long with `--rotate` as without it.
