@@ -1,0 +1,94 @@
+# Reviews
+
+## 2027-01-06, at e19c327
+
+I ran the built program against a stand-in service over real sockets, on four cores.
+
+### Bugs, worst first
+
+**1. On a large roster, a high `--parallel` loses a call that every site accepts.** README.md says,
+in bold, to raise it above the number of sites that might hang when the deadline is close.
+
+- Input: an empty history, and regular sites of 10 kW that each accept 3 s after they're asked. The
+  service replies at once. `--target 1000`, so only 100 sites are needed.
+- Right answer: 1,000 kW committed in about 3 s, and exit code 0. SPEC.md has the target filled from
+  sites that accept before the deadline, and spare places shouldn't cost anything.
+- What it did, with a core busy throughout each slow run:
+
+| Sites | `--parallel` | Deadline | Took | Result |
+|-|-|-|-|-|
+| 20,000 | 16 | 20 s | 3.4 s | Right. |
+| 20,000 | 10001 | 20 s | 17 s | Met, but 100 more sites were asked and then withdrawn. |
+| 20,000 | 20001 | 20 s | 32 s | Nothing committed, exit 1. It declined 100 sites that accepted. |
+| 20,000 | 20001 | 60 s | 38 s | Met, but 100 more sites were asked, accepted and were declined. |
+| 50,000 | 16 | 60 s | 3.5 s | Right. |
+| 50,000 | 50001 | 60 s | 90 s | Nothing committed, exit 3. 100 sites were NOT TOLD. |
+
+With 5,000 sites and `--parallel 5001` it was right, in 4.2 s.
+
+**2. If the history folder is replaced during a call, a site can be booked twice for the same hour,
+and one booking is lost from the history.** It takes something like a restore or a move at the wrong
+moment, so it should be rare, but nothing warns of it.
+
+- Input: `mute`, which never answers, and then `a`, which accepts at once. Each has 100 kW and a
+  rest of 60. Start call `one` for 100 kW with `--history h --patience 3s`. After 1 s, run
+  `mv h h.old && cp -r h.old h`. Then run call `two` for the same hour, with `--history h` and a
+  roster of just `a`.
+- Right answer: one of the runs refuses or stops, and `a` is booked once. That's rule 1, and
+  NOTES.md says that only one run at a time can use the folder.
+- What it did: both reported `a` as committed and exited 0, and the service had both bookings.
+  `h/a.json` was left with only call `one`.
+- Likewise, if `--history` is a link that's pointed at another folder during a call, the call exits
+  0 with its booking saved only in a folder that it never read or locked.
+
+**3. A signal that comes while the history is being read ends the run with no report.** Nobody is
+contacted and nothing is lost. Reading took about 1.5 s for 1,000 sites with a year of daily calls,
+and 7 s for 5,000.
+
+- Input: that history of 1,000 sites. Kill a call that has one booking and one open request. Run it
+  again, and send SIGTERM or SIGINT after 0.5 s.
+- Right answer: it withdraws the open request and reports. SPEC.md says that it winds down and
+  reports on being stopped, and NOTES.md that the exit code after a signal is still the report's.
+- What it did: it died of the signal, printed no report, and left the request open.
+
+### For the owner to decide
+
+README.md or NOTES.md names each of these. I saw each happen, and each could hurt.
+
+- **A release can take a call below KW after a failed save.** A call reported 200 kW committed, with
+  one booking unsaved and exit code 3. `--release-to 200` then declined that site, and left 100 kW.
+  The warning in the first report only speaks of running the call again.
+- **A call can't be called off while another is running.** The release exits 2, since the folder is
+  in use. The operator has to stop the other call, or wait until it closes.
+- **Running a called-off call's first command again books its sites again,** with no warning, if its
+  deadline hasn't passed. A scheduler's retry would do that.
+- **A wrong token leaves the sites resting.** Every contact got a 401. A call under a new name, with
+  a working token, then found all three sites resting. Only the first call, run again, frees them.
+- **An acceptance in the last second can be declined.** One that reached the service 0.5 s before
+  the deadline wasn't polled in time, and the call fell short.
+- **A willing site may never be asked.** That happened to a reserve behind 64 hanging contacts with
+  20 s to go, and to a site behind a silent one whose `--patience` outlasted the deadline.
+- **A mistyped long rest sticks.** A site booked with 600,000 minutes was still resting for a call
+  30 days later, after the roster was corrected.
+
+### Tried, and found right
+
+- 350 random runs of overlapping calls, resumes and releases, with kills, SIGTERM and 503s. Checked
+  against the service, no rest was broken, and no report counted or hid a booking wrongly.
+- `--rotate` over 30 days of calls made out of order, with random targets. Ending a reduction early.
+- Times with offsets, nanoseconds or the year 9999, the largest numbers, ids of 200 characters, odd
+  names, and rosters that are empty, piped in, malformed or begin with a byte order mark.
+- History files that are cut short, empty or links out of the folder, a linked folder, a roster kept
+  in the folder, and two runs at once. 200 sites with ten years of daily calls took 10 s, and 5,000
+  with one year took 7 s and 1 GB.
+- Closed, full and shared outputs, `nohup`, repeated signals, redirects, a path in `DISPATCH_URL`,
+  and 2,000 hanging contacts with `--parallel 2001`.
+
+### What's called proved
+
+In a scratch copy, `stet prove` still passed with all three of these slips. The committed code has
+none of them, and README.md now says that these jobs are only tested.
+
+- `Seat.new` takes an earlier run's request for this run's, so it can be sent again and count.
+- `Call.has_untold_release` overlooks an untold release, so the folder isn't synced.
+- `Worker.run` skips some of the withdrawals that it's given.
