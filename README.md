@@ -170,9 +170,17 @@ A site is booked if it has accepted and its request isn't withdrawn.
 
 ## What's proved, and what's tested
 
-These go by the 11 rules in NOTES.md. All of them rely on the service doing as described above,
-and on this machine's clock. The tests run the real program against a fake service, through lost and
-late replies, kills, power cuts and a full disk.
+These go by the 11 rules in NOTES.md. A *run* is one use of the command, a site's *record* is its
+history, and a *worker* makes the contacts for one `--parallel` place. The tests run the real
+program against a fake service, through lost and late replies, kills, power cuts and a full disk.
+
+The rules share these gaps:
+- They rely on the service doing as described above, on this machine's clock, and on nobody changing
+  or replacing the history folder during a run.
+- The proofs say which contact a worker is given, and that it sends no other. That it does make each
+  one is only tested, and nothing is proved about how soon.
+- Telling an earlier run's requests from this run's, as a call is resumed, is only tested. The
+  proofs of rules 2, 3, 6 and 7 take that as done rightly.
 
 **1. A site's rest.** It's proved that:
 - In a site's record, no two reductions that it may make overlap, or are closer than the rest that
@@ -180,11 +188,10 @@ late replies, kills, power cuts and a full disk.
 - A request records the rest that the roster gives its site. No request is added whose period
   reaches into that rest, on either side of a reduction that the site may make. A file isn't checked
   for this, since earlier versions could break it.
-- A site is only chosen if its record leaves room for those rests, and for the one in today's
-  roster. If it does, the site counts as rested.
-- The call is made from the roster that was read, and each site starts it with the record that was
-  loaded for it. A record never loses a request, and all that can change is where this call's
-  request stands, if it's open or is being released.
+- Only a rested site is asked. A site is rested just if its record leaves room for those rests, and
+  for the one in today's roster.
+- A run uses the roster and the records that it read, and never drops a request from a record. It
+  only adds or updates this call's request.
 - A reply only frees a site if it says that the site refused or that the request is withdrawn.
 - A new request only goes out after a synced save of its site's record has succeeded, and a failed
   read is never taken for an empty history.
@@ -195,16 +202,17 @@ and comes back the same, even after a crash, and that two runs can't use the fol
 **2. No second booking.** It's proved that:
 - A site gets at most one new request in a run. A retry or a withdrawal carries the request that
   was first sent, and the call never gives a site to a worker while another has it.
-- An earlier run's open request is never sent again, and never counts.
+- An open request that's recognized as an earlier run's is never sent again, and never counts.
 - However many runs a call takes, a site's record never has two of its requests that it may act on.
 
 It's only tested that a request has the same HTTP address and body each time, and that each run has
 a new id.
 
 **3. The deadline.** It's proved that:
-- No booking is made by a reply that's dated after `--deadline`. Once a call has closed, none is
-  made or lost.
-- While a call is open and short of its target, a timely acceptance of this run's request counts.
+- No booking is made by a reply that's dated after `--deadline`. Once a call has closed, that run
+  makes and loses no booking.
+- While a call is open and short of its target, an acceptance of this run's request counts if this
+  command hears of it by the deadline. It isn't enough that the site accepted by then.
 - Before each step or reply is dealt with, the call closes if the target is met, the deadline has
   passed or nobody is left, and it only gives such a reason if it's true. A failed save closes it.
 
@@ -224,10 +232,10 @@ When a poll or a retry falls due, and which withdrawal goes first, is only teste
 - The committed total is the sum of the bookings, the shortfall is what they leave of `--target`,
   and the unanswered total is the sum of the requests that got no answer. The printed report begins
   with those figures, and in a release with the sum of the released requests.
-- A site is only booked on the service's word, and a booking that the call counts isn't withdrawn.
+- A site is only booked on the service's word, and no run withdraws a booking that it counts.
 - The list that the table is made from has each site once, with its true outcome and kilowatts.
-- The code that's chosen after the report is 0, 1 or 3 just as the table of exit codes says. If the
-  run fails instead, it hasn't begun to release bookings or contact sites.
+- The exit code that's chosen after the report is 0, 1 or 3 just as the table above says. A run that
+  can't start (code 2) has released no booking and contacted nobody.
 
 It's only tested that HTTP replies are read rightly, that the report is of the workers' final state,
 how the table and the notes below it are worded, and that the program exits with the chosen code.
@@ -247,9 +255,9 @@ how the table and the notes below it are worded, and that the program exits with
 The bound that `--parallel` puts on contacts, and the delays under "When contacts are slow", are
 only tested. Nothing promises that a reserve is asked before the deadline.
 
-**7. Taking turns.** It's proved that:
-- While a call is open, a line only gets two places in a row if nothing in the other is due. Nor do
-  polls while a site is needed and can be asked, unless a worker still has such a site.
+**7. The two lines of contacts.** It's proved that:
+- While a call is open, a line only gets two places in a row if nothing in the other is due. A new
+  request is due if it's needed, unless a worker is still busy with a site that can be asked.
 - A contact is in the line of polls just if its site was asked in this run and its last contact got
   a reply.
 
@@ -257,15 +265,18 @@ The order within each line is only tested, and so is that an acceptance is fetch
 
 **8. A release is final.** It's proved that:
 - A booking is only released, and so only withdrawn, after a synced save of that release for its
-  site has succeeded. If the history has an untold release of the call, the folder is synced before
+  site has succeeded. If a run finds an untold release of its call, it syncs the folder before
   anybody is contacted.
 - No reply or step makes a released booking count again, and a run that releases asks nobody.
 
-It's only tested that a release outlasts a kill or a power cut, that a booking whose release wasn't
-saved still stands in the next run, and when a release is refused.
+It's only tested that a run finds its call's untold releases, that a release outlasts a kill or a
+power cut, that a booking whose release wasn't saved still stands in the next run, and when a
+release is refused.
 
 **9. What a release leaves.** It's proved that:
-- Whichever saves fail, what's committed is at least KW, or all that it was if that's less.
+- Whichever releases can't be saved, at least KW stays committed, or all of it if there was less.
+  That goes by the bookings in the history. One that an earlier run couldn't save is withdrawn, even
+  if that leaves less than KW.
 - Every booking that isn't chosen to go is one that KW can't do without.
 
 It's only tested that they're chosen in the order above, and that each one that's chosen is released
@@ -280,9 +291,8 @@ start. Otherwise rule 1 covers its reduction, up to that reply's date or the boo
   while sites are being asked.
 - With `--rotate`, the site that's asked has had the fewest turns of those of its kind that can be,
   and is the highest on the roster of any that tie.
-- Take a rotating call whose sites are all of one kind, came to it within one turn of each other,
-  and either have been asked or can be. If each request counts as a turn, no step takes them from
-  within one turn to further apart.
+- Suppose that a new rotating call's sites are all of one kind, rested, and within one turn of each
+  other. Then asking the next site never puts it two turns ahead, counting each request as a turn.
 
 It's only tested that they stay within one turn from call to call for 30 days, that a call that's
 run again keeps its order, and that `--rotate` is refused with `--release-to`.
