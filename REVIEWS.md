@@ -92,3 +92,56 @@ none of them, and README.md now says that these jobs are only tested.
 - `Seat.new` takes an earlier run's request for this run's, so it can be sent again and count.
 - `Call.has_untold_release` overlooks an untold release, so the folder isn't synced.
 - `Worker.run` skips some of the withdrawals that it's given.
+
+## 2027-01-06, at 5874868
+
+A second look at the same code, where the review above didn't look. I ran the built program against
+stand-in services over http and https. I didn't retry the three bugs above.
+
+### Bug
+
+**4. A reachable site behind 96 hanging ones is never told of its release, however often the command
+is run again.** README.md says that withdrawals queue, but also that running the call again "tells
+any site that wasn't told", and the report gives that advice. It takes a wide outage to happen.
+
+- Input: an empty history, and a roster of 96 sites and then `mill`, each of 100 kW. Book them all
+  with `--target 9700`. Then let every contact with the 96 time out, while `mill`'s still work. Run
+  `--release-to 0` three times, with the default options.
+- Right answer: `mill` is told, by the second run at the latest, since it can be reached throughout.
+  Otherwise it cuts its use for a call that's off, and is kept resting.
+- What it did: each run took 30 s, never contacted `mill`, listed it as "released, and NOT TOLD",
+  said "To tell them, run this again." and exited 3. The report doesn't show that it wasn't tried.
+- Likewise, kill a call while those 97 requests are open, and let `mill` accept. Three runs with a
+  `--deadline` that had passed never contacted it, and the service still had it booked.
+- `mill` was told with 95 hanging sites, with `--grace 40s`, or with `--parallel 97`.
+
+### For the owner to decide
+
+README.md names each of these. I saw each happen, and each lost a willing site.
+
+- **With `--rotate`, silent sites can lose one call after another.** The roster had a willing `mill`
+  and then 13 silent sites, each of 100 kW, and each call was for 100 kW with 60 s to go. The first
+  booked `mill`. The next two never asked it, and committed nothing. Without `--rotate`, the second
+  call booked it at once.
+- **Resuming declines an acceptance that's in time and needed.** A site takes 10 s to accept, and
+  the deadline is 20 s away. The run was killed at 5 s, and run again at 12 s. It declined the site,
+  asked it afresh, ran out of time and committed nothing.
+- **A `--parallel` that's too high for the limit on open files closes the call,** and isn't refused
+  at the start. With a limit of 1,024, `--parallel 1100` and 1,000 willing sites, all needed, it
+  declined 506 acceptances, committed nothing and exited 3. The default met the target.
+- **One 503 can lose an acceptance.** A site accepted at once, but that reply was a 503. Its retry
+  waited behind 64 new requests that hung, past a deadline 19 s away, and it was declined.
+
+### Tried, and found right
+
+- 1,200 random calls, resumes and releases against a separate model, with the roster's order, kinds,
+  capacities and rests changing each time. They agreed on who's asked and in what order, with and
+  without `--rotate`, who's released, the committed total and the exit code.
+- https, with an untrusted certificate, 2,000 contacts at once, signals to the whole process group,
+  and a terminal that's closed. Polling 500 silent sites for four minutes stayed at 5 MB.
+- Replies that are chunked, HTTP/1.0, dripped, endless, compressed, empty or HTML, that have extra
+  or missing fields, or that close the connection unannounced. Each was read or taken as a failure.
+- Options in any order, odd paths, tokens and addresses, impossible dates, rosters with repeated
+  fields, fractions or nulls, and history files of the wrong shape. Each worked or exited 2.
+- A failure of each sync in a booking, a run that's suspended past its deadline, and a log that goes
+  to a pipe, socket or terminal that nobody reads.
