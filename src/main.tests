@@ -1,12 +1,14 @@
 // These tests run the real main against a fake service, on a simulated network, disk and clock.
 // Each begins on 2027-03-01 at 09:00 UTC.
+import file_details
+import io
 import json
 import tasks
 import time
 import unix
 import server/scenarios {
-  CommandResult, PeerResponse, Peers, checkpoint, main_host, move_clock, peer_address, power_loss,
-  read_file, run_command, set_disk_fault, set_peer, start_command, wait, write_file,
+  CommandResult, HostProcess, PeerResponse, Peers, checkpoint, main_host, move_clock, peer_address,
+  power_loss, read_file, run_command, set_disk_fault, set_peer, start_command, wait, write_file,
 }
 import ./fake_service { FakeService, Habit }
 import ./requests { Reply }
@@ -1108,6 +1110,88 @@ test "a call that rotated is still released from the bottom of the roster up" {
 
 test "--help gives --rotate" {
   with_service(() => { expect run_command("--help").stdout.contains("--rotate") })
+}
+
+// ## A history folder that's replaced
+
+// The scene begins at 10:00, with regular sites that each have 100 kW and an hour's rest.
+fn with_sites(ids: [SiteId], scene: fn()) {
+  with_equal_sites(() => {
+    write_equal_roster(ids)
+    scene()
+  })
+}
+
+// Returns the command line for a call from 12:00 to 13:00 that has this long to go.
+fn call_now(name: Str, target: Int, time_left: Duration = 20s) -> Text {
+  command(name, target).replace("2027-03-01T09:01:00Z", time.format(Clock.now() + time_left))
+}
+
+// Returns the name and the contents of each file in the folder.
+fn files_in(folder: Path) -> List<(Text, Text)> {
+  main_host().run_function(() => {
+    io.list_names(folder).map(name => (name, io.read_text("{folder}/{name}")))
+  })
+}
+
+// Moves the history to history.old, and leaves a link to it.
+fn link_history() {
+  main_host().run_function(() => {
+    io.rename("history", "history.old")
+    file_details.make_symlink("history.old", "history")
+  })
+}
+
+fn point_link_at_empty_folder() {
+  main_host().run_function(() => {
+    io.make_folders("empty")
+    io.remove("history")
+    file_details.make_symlink("empty", "history")
+  })
+}
+
+// Moves the history to history.old, and puts a copy in its place.
+fn replace_history_by_copy() {
+  files = files_in("history")
+  main_host().run_function(() => io.rename("history", "history.old"))
+  for (name, contents) in files { write_file("history/{name}", contents) }
+}
+
+// Starts a call that turns to the mill after 3 s, and returns after 1 s.
+fn start_behind_mute() -> HostProcess {
+  Peers.set_habit("mute", :ignores)
+  process = start_command(call_now("one", 100) + " --patience 3s")
+  wait(1s)
+  write_equal_roster(["mill"])
+  process
+}
+
+test "a call whose folder is replaced asks nobody else, and leaves the new folder alone" {
+  with_sites(["mute", "mill"], () => {
+    is_link = each(false, true)
+    if is_link { link_history() }
+    one = start_behind_mute()
+    if is_link { point_link_at_empty_folder() } else { replace_history_by_copy() }
+
+    expect run_command(call_now("two", 100)).exit_code == 0
+    files = files_in("history")
+    since = checkpoint()
+    expect one.wait_for_exit(5s) == 3 and files_in("history") == files
+    expect one.stdout().starts_with("Call one closed because the history couldn't be saved.")
+    expect one.stdout().contains("Committed: 0 kW\n")
+    expect one.stderr().contains("--history no longer leads to the folder that this run read")
+    expect not since.outgoing_calls("").any(call => call.contains("/sites/mill/"))
+    expect Peers.told() == ["mute"] and Peers.booked() == ["mill"]
+  })
+}
+
+test "a link to the history that stays put works, and keeps a second run out" {
+  with_sites(["mute", "mill"], () => {
+    link_history()
+    one = start_behind_mute()
+    expect run_command(call_now("two", 100)).exit_code == 2
+    expect one.wait_for_exit(5s) == 0 and Peers.booked() == ["mill"]
+  })
 }
 
 // ## Whatever fails
