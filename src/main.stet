@@ -23,6 +23,11 @@ claim never uses Service.ask except [coordinator.Worker.run]
 claim never uses Service.withdraw except [coordinator.Worker.run]
 claim never uses History.save except [coordinator.Worker.run, coordinator.save_and_release]
 
+// A name can come to mean another folder, so files are only changed through an open one.
+claim never uses files except [
+  files.read, io.Folder.open_to_edit, io.Folder.lock, io.Folder.save, io.Folder.sync,
+]
+
 // Asks the sites on a roster to cut their electricity use, through the service at DISPATCH_URL,
 // whose token is in DISPATCH_TOKEN. Times are written as in 2027-03-01T14:00:00Z.
 // A call needs --target, --deadline, --start and --end. To call it off, lower it or end it early,

@@ -1152,9 +1152,8 @@ fn point_link_at_empty_folder() {
 
 // Moves the history to history.old, and puts a copy in its place.
 fn replace_history_by_copy() {
-  files = files_in("history")
   main_host().run_function(() => io.rename("history", "history.old"))
-  for (name, contents) in files { write_file("history/{name}", contents) }
+  for (name, contents) in files_in("history.old") { write_file("history/{name}", contents) }
 }
 
 // Starts a call that turns to the mill after 3 s, and returns after 1 s.
@@ -1191,6 +1190,44 @@ test "a link to the history that stays put works, and keeps a second run out" {
     one = start_behind_mute()
     expect run_command(call_now("two", 100)).exit_code == 2
     expect one.wait_for_exit(5s) == 0 and Peers.booked() == ["mill"]
+  })
+}
+
+type Milliseconds = Int where 0 <= it <= 500
+
+test "whenever the folder is replaced, all that goes out was saved in the one that was read" (
+  is_link: Bool,
+  is_release: Bool,
+  after_ms: Milliseconds,
+) {
+  set_time_limit(120s)
+  ids: List<SiteId> = ["dairy", "mill", "quarry"]
+  with_sites(ids, () => {
+    if is_link { link_history() }
+    if is_release { expect run_command(call_now("heat", 300)).exit_code == 0 }
+
+    // A slow disk lets the change fall inside a save.
+    set_disk_fault(:slow(30ms), optional: true)
+    arguments = if is_release { release_to(0) } else { call_now("heat", 300) }
+    process = start_command(arguments + " --parallel 2")
+    wait(10ms + 1ms * after_ms)
+    set_disk_fault(:ok)
+    if is_link { point_link_at_empty_folder() } else { replace_history_by_copy() }
+
+    files = files_in("history")
+    expect process.wait_for_exit(5s) is some(0 | 3) and files_in("history") == files
+    for site in Peers.asked() {
+      saved = read_file("history.old/{site}.json") else ""
+      expect saved.contains(`"heat"`)
+      if is_release and Peers.told().has(site) { expect saved.contains(`"status": "releas`) }
+    }
+
+    // A copy that was taken after the move knows of all that went out.
+    if not is_link {
+      expect run_command(call_now("next", 300)).exit_code is 0 | 1
+      report = run_command(release_to(1000)).stdout
+      expect reported(report, "committed").all(site => Peers.booked().has(site))
+    }
   })
 }
 
