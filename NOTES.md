@@ -19,6 +19,7 @@
 10. A released site that may have cut still gets all of its rest.
 11. With `--rotate` from an empty history, identical sites that are always rested and accept at once
     stay within one turn of each other, through calls whose starts span up to 30 days.
+12. No request or release goes out unless it was saved in the folder that the run read.
 
 ## Other rules
 - It's the reduction that has to be clear of the rest. So a site may be asked while it rests, for a
@@ -47,6 +48,8 @@
 - The history folder has to exist, and only one run at a time can use it. A damaged file in it
   stops any call from starting. Nothing is ever removed from it.
 - A failed save closes the call. A booking that wasn't saved is withdrawn if the call is run again.
+- `--history` is checked before and after each save. If it's led back to the folder that the run
+  read, saves work again, though a call that has closed stays closed.
 - A call that's run again may have another target, deadline or roster, but the roster has to list
   each site that the call may have booked. One that was released and told before the start may be
   left out, and then isn't in the report.

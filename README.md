@@ -130,6 +130,23 @@ A site is told when this command hears the service confirm it, and that decides 
 
 In the last case, the rest before the start stays as it was.
 
+### Moving or restoring the history
+
+A run only saves in the folder that it read. `--history` may be a link, but once it no longer leads
+to that folder, each save counts as failed and the log says why. So a call closes, a release that
+isn't saved yet isn't sent, and the exit code is 3. That leaves these limits:
+
+- **A restored copy can't know of requests made after it was taken,** and an empty folder knows of
+  none. A call that uses one can book those sites again, or during their rest.
+- Nor can a copy know of later answers and releases. It keeps a site resting for a request that has
+  since been withdrawn, and **counts a booking that has since been released.**
+- The lock stays with the old folder, so a second run can start in the new one. The first only
+  notices at its next save, and until then it polls its open requests, which may still be accepted.
+- Files that are changed or restored *inside* the folder during a run aren't noticed, and may be
+  saved over.
+
+So stop any run before you move or copy the folder.
+
 ### When contacts are slow
 
 A site that's slow to *answer* takes up no place, but it's counted on for all of its patience. By
@@ -170,13 +187,13 @@ A site is booked if it has accepted and its request isn't withdrawn.
 
 ## What's proved, and what's tested
 
-These go by the 11 rules in NOTES.md. A *run* is one use of the command, a site's *record* is its
+These go by the 12 rules in NOTES.md. A *run* is one use of the command, a site's *record* is its
 history, and a *worker* makes the contacts for one `--parallel` place. The tests run the real
 program against a fake service, through lost and late replies, kills, power cuts and a full disk.
 
 The rules share these gaps:
-- They rely on the service doing as described above, on this machine's clock, and on nobody changing
-  or replacing the history folder during a run.
+- They rely on the service doing as described above, on this machine's clock, and on nobody else
+  changing the files in the history folder.
 - The proofs say which contact a worker is given, and that it sends no other. That it does make each
   one is only tested, and nothing is proved about how soon.
 - Telling an earlier run's requests from this run's, as a call is resumed, is only tested. The
@@ -296,6 +313,13 @@ start. Otherwise rule 1 covers its reduction, up to that reply's date or the boo
 
 It's only tested that they stay within one turn from call to call for 30 days, that a call that's
 run again keeps its order, and that `--rotate` is refused with `--release-to`.
+
+**12. The folder that was read.** It's proved that files are only changed through an open folder,
+and that a save only succeeds if `--history` was checked both before and after it. Rules 1 and 8
+say that a request or a release only goes out after such a save.
+
+It's only tested that this is the folder that was locked and read, and that the check notices when
+it has been moved or replaced.
 
 **Checked at run time:** that only a site that has a request is contacted, that only a booking is
 released, that a worker names a seat that exists, that the options are those of one form, and that a

@@ -1,5 +1,4 @@
 // Carries a call out. Each worker takes a step from the call, does it, and says how it went.
-import io
 import tasks
 import ./calls { Call, Errand }
 import ./dispatch { Service }
@@ -185,7 +184,7 @@ fn Worker.save_and_ask(self, errand: Errand) {
   }
 
   @history.save(errand.site, Board.seat(errand.seat).record) catch e {
-    return note_failed_save(errand, e)
+    return note_failed_save(errand, "{e}")
   }
 
   progress.note("{errand.site}: asking for {errand.request.kw} kW")
@@ -248,12 +247,12 @@ fn Worker.note_reply(self, errand: Errand, reply: Reply) {
   Board.hear(errand.seat, reply, now())
   seat = Board.seat(errand.seat)
   if seat.status() is some(status) and status.is_settled {
-    @history.save(errand.site, seat.record) catch e { note_failed_save(errand, e) }
+    @history.save(errand.site, seat.record) catch e { note_failed_save(errand, "{e}") }
     progress.note("{errand.site}: {status}")
   }
 }
 
-fn note_failed_save(errand: Errand, problem: io.Error) {
+fn note_failed_save(errand: Errand, problem: LogLine) {
   Board.note_failed_save(errand.seat, now())
   progress.note("{errand.site}: can't save the history: {problem}")
 }

@@ -1,3 +1,4 @@
+import file_details
 import system { FakeDisk }
 import ./requests { Period, Request }
 import ./samples { at, noon_request, record_of }
@@ -59,4 +60,27 @@ test "one run at a time uses a folder" {
 
   _ = take first
   _ = History.open("history")
+}
+
+test "a file that's a link to another is read, and isn't saved over" {
+  history = new_history()
+  record = record_of(noon_request(:committed))
+  history.save("mill", record)
+  file_details.make_symlink("mill.json", "history/old-mill.json")
+  expect history.save("old-mill", Record.new()) fails io.Error { .. }
+  expect history.load() == Map<SiteId, Record>.of_pairs([("mill", record), ("old-mill", record)])
+}
+
+test "a folder that's been moved is still the one that's read, and is only saved in once it's back" {
+  history = new_history()
+  record = record_of(noon_request(:committed))
+  history.save("mill", record)
+  io.rename("history", "moved")
+  if each(false, true) { io.make_folders("history") }
+  expect history.save("mill", Record.new()) fails Replaced {}
+  expect history.load() == Map<SiteId, Record>.of_pairs([("mill", record)])
+
+  io.remove("history")
+  io.rename("moved", "history")
+  history.save("mill", Record.new())
 }

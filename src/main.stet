@@ -25,7 +25,11 @@ claim never uses History.save except [coordinator.Worker.run, coordinator.save_a
 
 // A name can come to mean another folder, so files are only changed through an open one.
 claim never uses files except [
-  files.read, io.Folder.open_to_edit, io.Folder.lock, io.Folder.save, io.Folder.sync,
+  files.read,
+  io.Folder.open_to_edit,
+  io.Folder.lock,
+  io.Folder.save,
+  io.Folder.sync,
 ]
 
 // Asks the sites on a roster to cut their electricity use, through the service at DISPATCH_URL,

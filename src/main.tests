@@ -1152,8 +1152,15 @@ fn point_link_at_empty_folder() {
 
 // Moves the history to history.old, and puts a copy in its place.
 fn replace_history_by_copy() {
-  main_host().run_function(() => io.rename("history", "history.old"))
-  for (name, contents) in files_in("history.old") { write_file("history/{name}", contents) }
+  main_host().run_function(() => {
+    io.rename("history", "history.old")
+    io.make_folders("history")
+
+    // A save's hidden file may be gone by the time that it would be read.
+    for name in io.list_names("history.old").filter(name => not name.starts_with(".")) {
+      io.save("history/{name}", io.read("history.old/{name}"))
+    }
+  })
 }
 
 // Starts a call that turns to the mill after 3 s, and returns after 1 s.
