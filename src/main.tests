@@ -1238,6 +1238,68 @@ test "whenever the folder is replaced, all that goes out was saved in the one th
   })
 }
 
+// ## Taking up where the last run left off
+
+// Runs a command that leaves a site untold. Returns its report, and each contact's site in order.
+fn run_untold(arguments: Str) -> (Text, List<Text>) {
+  since = checkpoint()
+  began = Clock.monotonic()
+  run = run_command(arguments)
+  expect run.exit_code == 3 and Clock.monotonic() - began < 36s
+  (run.stdout, since.outgoing_calls("").map(call => Text(call.text.split('/').get(2) else "")))
+}
+
+fn numbered_ids(count: Size) -> List<SiteId> { List.filled_by(count, number => "site-{number}") }
+
+test "a released site behind 96 that hang is told by the second run" {
+  set_time_limit(120s)
+  others = numbered_ids(96)
+  with_sites(others + ["mill"], () => {
+    expect run_command(call_now("heat", 9700)).exit_code == 0
+    for site in others { Peers.set_lag(site, 6s) }
+
+    _ = run_untold(release_to(0))
+    (report, _) = run_untold(release_to(0))
+    expect reported(report, "released, and told") == ["mill"]
+    expect reported(report, "released, and NOT TOLD").size == 96
+    expect reported(run_command(call_now("next", 100)).stdout, "committed") == ["mill"]
+  })
+}
+
+test "a killed call's site behind 96 that hang is told by the second run" {
+  set_time_limit(120s)
+  others = numbered_ids(96)
+  with_sites(others + ["mill"], () => {
+    for site in others { Peers.set_habit(site, :ignores) }
+    Peers.set_habit("mill", :accepts(2s))
+    process = start_command(call_now("heat", 9700))
+    wait(900ms)
+    process.signal(:kill)
+    wait(2s)
+    expect Peers.asked().size == 97 and Peers.booked() == ["mill"]
+    for site in others { Peers.set_lag(site, 6s) }
+
+    _ = run_untold(call_now("heat", 9700, time_left: -1s))
+    (report, _) = run_untold(call_now("heat", 9700, time_left: -1s))
+    expect reported(report, "accepted but not counted, and told that it's declined") == ["mill"]
+  })
+}
+
+test "each run starts with the site that was tried longest ago" {
+  ids: List<SiteId> = ["mill", "dairy", "quarry"]
+  with_sites(ids, () => {
+    expect run_command(call_now("heat", 300)).exit_code == 0
+    for site in ids { Peers.set_lag(site, 6s) }
+
+    arguments = release_to(0) + " --parallel 1 --grace 2s"
+    for site in ["mill", "dairy", "quarry", "mill"] { expect run_untold(arguments).1 == [site] }
+
+    Peers.set_lag("dairy", 0s)
+    (report, contacted) = run_untold(arguments)
+    expect contacted == ["dairy", "quarry"] and reported(report, "released, and told") == ["dairy"]
+  })
+}
+
 // ## Whatever fails
 // The fake service checks at each request that no site is asked twice at once, or during its rest.
 
@@ -1530,7 +1592,7 @@ test "two rotating calls at once don't give one site both turns" {
 
 // Runs a rotating call each day on sites of 100 kW, and checks their bookings after each.
 fn expect_fair_shares(site_count: Size, targets: [Int], options: Str) {
-  ids: List<SiteId> = List.filled_by(site_count, number => "site-{number}")
+  ids = numbered_ids(site_count)
   write_equal_roster(ids)
   for day, target in targets {
     go_to(day, "10:00")
