@@ -11,9 +11,9 @@ import server/scenarios {
   power_loss, read_file, run_command, set_disk_fault, set_peer, start_command, wait, write_file,
 }
 import ./fake_service { FakeService, Habit }
-import ./requests { Reply }
+import ./requests { Reply, Request, Status }
 import ./roster { Minutes, Site }
-import ./samples { at, regular, reserve }
+import ./samples { at, noon_request, record_of, regular, reserve }
 
 with scenarios, Peers = FakeService.new()
 
@@ -1297,6 +1297,80 @@ test "each run starts with the site that was tried longest ago" {
     Peers.set_lag("dairy", 0s)
     (report, contacted) = run_untold(arguments)
     expect contacted == ["dairy", "quarry"] and reported(report, "released, and told") == ["dairy"]
+  })
+}
+
+// Leaves a request open with each site, or else an untold release. Nothing has tried to tell them.
+fn leave_untold(ids: [SiteId], is_released: Bool) {
+  status = if is_released { Status.releasing } else { Status.asked }
+  record = record_of(Request { ..noon_request(status), call: "heat" })
+  for site in ids { write_file("history/{site}.json", json.encode(record)) }
+}
+
+type Form = release | past_deadline | still_open
+type Grace = Int where 1 <= it <= 16
+
+// The date may have been set back or forward since the last run.
+data Rerun { form: Form, minutes_past_nine: Seconds }
+type Reruns = List<(Rerun, Grace, Bool)> where it.size <= 5
+
+// Sets the date, and returns the command line.
+fn Rerun.prepare(self) -> Text {
+  move_clock(at("09:00") + 1m * @minutes_past_nine - Clock.now())
+  match @form {
+    :release => release_to(0)
+    :past_deadline => call_now("heat", 100, time_left: -1s)
+    :still_open => call_now("heat", 100, time_left: 3s)
+  }
+}
+
+test "a run tries each site once before it retries any, starting with those tried longest ago" (
+  site_count: SiteCount,
+  is_released: Bool,
+  reruns: Reruns,
+) {
+  set_time_limit(120s)
+  ids = numbered_ids(site_count)
+  with_sites(ids, () => {
+    leave_untold(ids, is_released)
+    for site in ids { Peers.set_lag(site, 6s) }
+
+    var waiting: List<Text> = ids.map(site => Text(site))
+    for (rerun, grace_seconds, is_disk_full) in reruns {
+      set_disk_fault(if is_disk_full { :full } else { :ok }, optional: true)
+      (report, contacted) = run_untold(rerun.prepare() + " --parallel 1 --grace {grace_seconds}s")
+      expect not contacted.is_empty() and not report.contains("history")
+      expect contacted.first_items(site_count) == waiting.first_items(contacted.size)
+      if is_disk_full { continue }
+
+      for site in contacted { waiting = waiting.filter(other => other != site) + [site] }
+    }
+  })
+}
+
+test "running a command again sooner or later tells every site that can be reached" (
+  hangs: [Bool; 5],
+  is_released: Bool,
+  workers: Workers,
+  reruns: [Rerun; 5],
+) {
+  set_time_limit(120s)
+  ids = numbered_ids(hangs.size)
+  with_sites(ids, () => {
+    leave_untold(ids, is_released)
+    for number, site in ids {
+      Peers.set_habit(site, :refuses(0s))
+      if hangs[number] { Peers.set_lag(site, 6s) }
+    }
+
+    var report = ""
+    for rerun in reruns {
+      report = run_command(rerun.prepare() + " --parallel {workers} --grace 1s").stdout
+    }
+
+    for number, site in ids {
+      expect reported(report, "NOT TOLD").has(site) == hangs[number]
+    }
   })
 }
 
