@@ -20,6 +20,8 @@
 11. With `--rotate` from an empty history, identical sites that are always rested and accept at once
     stay within one turn of each other, through calls whose starts span up to 30 days.
 12. No request or release goes out unless it was saved in the folder that the run read.
+13. Running a command again, as its report advises, sooner or later tries every site that wasn't
+    told.
 
 ## Other rules
 - It's the reduction that has to be clear of the rest. So a site may be asked while it rests, for a
@@ -39,6 +41,10 @@
   own call, run again in either form, frees it.
 - An open request is polled every second. A contact fails after 5 s, and is retried after 1, 2, 4
   and then every 8 s. That includes a 401, so a wrong token shows in the log and as silence.
+- Once a call has closed, each withdrawal is tried before any is retried. Tries go by when they
+  began, and keep that order if the clock is set back.
+- A try is saved when it ends. If that fails, even because the folder was replaced, it's only
+  logged. It doesn't close the call, and the report doesn't name it.
 - A request that's being saved as the call closes still goes out, and is then withdrawn.
 - A contact that's under way may outlast the deadline or the grace period by those 5 s.
 - A log that isn't read doesn't hold the call up. Its lines are dropped once 100,000 are waiting, or

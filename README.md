@@ -50,7 +50,8 @@ The roster is a JSON list of sites, each with an `id`, a `capacity_kw`, a `rest_
 - The call closes when the target is met, the deadline passes, nobody is left to ask, or SIGINT,
   SIGTERM or SIGHUP arrives. Bookings stand. Every other open request is withdrawn, and an
   acceptance is declined from then on. It keeps trying to tell those sites for `--grace`, or 30 s.
-  Sites whose last contact worked are told first, beginning with any that have accepted.
+  Sites whose last contact worked are told first, beginning with any that have accepted, unless an
+  earlier run has tried to tell them.
 - The history folder has a JSON file for each site. A request is saved there before it's sent, and
   a site that may have cut its use rests as if it had. Use the same folder for every call.
 - A new reduction has to be clear of each one that holds the site, before or after it, by the longer
@@ -62,6 +63,10 @@ The roster is a JSON list of sites, each with an `id`, a `capacity_kw`, a `rest_
   end. Its bookings and refusals stand. Its open requests are withdrawn, and those sites are asked
   afresh if they're needed and there's still time. **To tell sites without booking any more, give
   a `--deadline` that has passed.**
+- A call that's run again, in either form, takes up where the last run left off. Withdrawals that no
+  run has tried go first, and then those tried longest ago. So if the grace period doesn't last for
+  every site, running it again sooner or later tries them all. A try that a kill or a full disk
+  loses counts as not made, so while the disk stays full, each run starts in the same place.
 
 | Exit code | Meaning |
 |-|-|
@@ -159,7 +164,7 @@ until every rested regular site has been. So each 16 sites whose contacts hang d
 5 s. Polls get every other place that comes free, so one may wait 5 s, or longer behind other polls.
 Slow polls delay new requests in the same way. A site whose last contact failed is retried behind
 all new requests, and an acceptance that isn't fetched by the deadline doesn't count. Withdrawals
-queue too, behind sites that this run hasn't yet seen fail.
+queue too, so in a wide outage it can take several runs to try every site.
 
 For example, take 64 regular sites of 10 kW whose contacts all time out, a willing reserve of
 640 kW, and a target of 640 kW. With the deadline 20 s away, the reserve is never asked, and the
@@ -187,7 +192,7 @@ A site is booked if it has accepted and its request isn't withdrawn.
 
 ## What's proved, and what's tested
 
-These go by the 12 rules in NOTES.md. A *run* is one use of the command, a site's *record* is its
+These go by the 13 rules in NOTES.md. A *run* is one use of the command, a site's *record* is its
 history, and a *worker* makes the contacts for one `--parallel` place. The tests run the real
 program against a fake service, through lost and late replies, kills, power cuts and a full disk.
 
@@ -243,7 +248,7 @@ a signal closes the call, and that a call goes on while nobody reads its log.
   free worker, and for any contact with that site that's under way.
 - A request only becomes withdrawn or declined-and-told when the service's reply says so.
 
-When a poll or a retry falls due, and which withdrawal goes first, is only tested.
+When a poll or a retry falls due is only tested. Rule 13 covers which withdrawal goes first.
 
 **5. The report.** It's proved that:
 - The committed total is the sum of the bookings, the shortfall is what they leave of `--target`,
@@ -320,6 +325,15 @@ say that a request or a release only goes out after such a save.
 
 It's only tested that this is the folder that was locked and read, and that the check notices when
 it has been moved or replaced.
+
+**13. Trying every site.** It's proved that:
+- In choosing the next withdrawal of a closed call, a due one that this run hasn't tried is only
+  passed over for another such, which no earlier run tried more recently.
+- Saving a try changes no other request in the site's record, leaves its own open and holding the
+  site, and never closes the call.
+
+It's only tested that each try is saved and dated in order, how ties and retries go, the order while
+a call is open, and so that running a command again does reach every site.
 
 **Checked at run time:** that only a site that has a request is contacted, that only a booking is
 released, that a worker names a seat that exists, that the options are those of one form, and that a

@@ -2,7 +2,7 @@
 import ./records { Record }
 import ./requests { Period, Reply, Request }
 import ./roster { Roster, SiteId }
-import ./seats { Line, Now, Seat }
+import ./seats { Line, Now, Seat, never_tried }
 
 const longest_default_patience = 2m
 
@@ -50,6 +50,8 @@ pub type Call {
   grace_ends: MonotonicTime = MonotonicTime.distant_future(),
   // The line that was last given a worker.
   last_line: Line = :others,
+  // The date of the call's latest withdrawal, in this run or an earlier one.
+  last_try: Moment,
 }
   // No site has two seats.
   claim every second, seat in @seats {
@@ -242,7 +244,8 @@ pub fn Call.new(
     seats.push(Seat.new(site, record, terms.name, terms.period, terms.patience_ends(now)))
   }
 
-  Call { terms, run_id, seats }
+  last_try = seats.map(seat => seat.earlier_try()).max() else never_tried
+  Call { terms, run_id, seats, last_try }
 }
 
 // These give copies to workers, which share the call and so can't borrow from it.
@@ -366,7 +369,8 @@ fn Call.next_to_ask(self) -> Size? {
   if @seats[at].is_busy { none } else { at }
 }
 
-// Returns the site in this line whose contact has been due the longest.
+// Returns the site in this line whose contact has been due the longest. An earlier run's
+// withdrawals are all due from the start, and the one that was tried longest ago goes first.
 fn Call.longest_due(self, line: Line, now: Now) -> Size? {
   claim if result is some(at) {
     at < @seats.size and @seats[at].line() == line and @seats[at].is_due(now)
@@ -374,7 +378,11 @@ fn Call.longest_due(self, line: Line, now: Now) -> Size? {
     every seat in @seats { not (seat.line() == line and seat.is_due(now)) }
   }
 
-  at = try @seats.find_min_by(seat => seat.due_in(line) else MonotonicTime.distant_future())
+  at = try @seats.find_min_by(seat => match seat.due_in(line) {
+    some(due) => (due, seat.earlier_try())
+    none => (MonotonicTime.distant_future(), never_tried)
+  })
+
   if @seats[at].due_in(line) is some(due) and due <= now.tick { at } else { none }
 }
 
@@ -406,14 +414,36 @@ fn Call.next_in_turn(self, now: Now) -> Size? {
   }
 }
 
-// The grace period may not last for every site, so those that can be reached are told first, and
-// first of all any that have accepted. That leaves the failing ones, which are all in `others`.
+// Returns the first of the withdrawals that this run hasn't tried. It takes up where the last run
+// left off, and ties go to sites that can be reached, and first of all to any that have accepted.
+fn Call.first_untried(self, now: Now) -> Size? {
+  at = try @seats.find_min_by(seat => if seat.is_untried(now) {
+    (false, seat.earlier_try(), seat.is_failing, seat.is_failing or not seat.has_accepted())
+  } else {
+    (true, never_tried, true, true)
+  })
+
+  if @seats[at].is_untried(now) { at } else { none }
+}
+
+// The grace period may not last for every site, so each is tried before any is retried. Retries go
+// to those that can be reached first. That leaves the failing ones, which are all in `others`.
 fn Call.next_to_tell(self, now: Now) -> Size? {
   claim if result is some(at) { at < @seats.size and @seats[at].is_due(now) }
 
-  @seats.find_where(
-    seat => seat.can_be_told(now) and seat.status() is some(:declining | :releasing)
-  )
+  // A withdrawal that this run hasn't tried is only passed over for another such, which no earlier
+  // run tried more recently.
+  claim every seat in @seats {
+    if seat.is_due(now) and seat.tried_at is none {
+      result is some(at)
+        and @seats[at].tried_at is none
+        and (@seats[at].request()?.tried_at else never_tried)
+          <= (seat.request()?.tried_at else never_tried)
+    }
+  }
+
+  @first_untried(now)
+    else @seats.find_where(seat => seat.can_be_told(now) and seat.has_accepted())
     else @seats.find_where(seat => seat.can_be_told(now))
     else @longest_due(:others, now)
 }
@@ -691,8 +721,12 @@ pub fn Call.next_step(edit self, now: Now) -> Step {
   prove every other, seat in @seats { seat.is_busy == (other == at or (old @seats)[other].is_busy) }
 
   // An earlier run's withdrawal may still be on its way, so its open requests can never count.
-  is_wanted = @ending is none and not @seats[at].is_inherited
-  if is_wanted { :ask_again(@errand(at)) } else { :withdraw(@errand(at)) }
+  if @ending is none and not @seats[at].is_inherited { return :ask_again(@errand(at)) }
+
+  // Tries keep their order, even if the clock has been set back.
+  @last_try = max(now.date, @last_try + 1us)
+  @seats[at].note_try(@last_try)
+  :withdraw(@errand(at))
 }
 
 // Takes in how an errand ended. `reply` is none if the contact failed.

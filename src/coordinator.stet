@@ -126,14 +126,20 @@ fn Worker.run(self) {
     }
   }
 
-  // What's saved in a site's file is the record that the call has for the errand's seat.
+  // What's saved in a site's file is the record that the call has for the errand's seat. A
+  // withdrawal that leaves the request open adds its date.
   claim before History.save(_, site, record) {
     last Board.next_step returned step
       and step is :ask(errand) | :ask_again(errand) | :withdraw(errand)
       and site == errand.site
       and last Board.seat(at) returned seat
       and at == errand.seat
-      and record == seat.record
+      and record
+        == if step is :withdraw(_) and seat.is_unsettled() {
+          seat.record_with_try()
+        } else {
+          some(seat.record)
+        }
   }
 
   // Each step goes by the time at which it's taken.
@@ -164,6 +170,7 @@ fn Worker.run(self) {
       }
       :withdraw(errand) => {
         @withdraw(errand)
+        @save_try(errand)
         Board.finish(errand.seat)
       }
       :wait => _ = tasks.sleep(idle_time)
@@ -227,13 +234,27 @@ fn Worker.withdraw(self, errand: Errand) {
   @note_reply(errand, reply)
 }
 
+// Lets the next run take up where this one leaves off. A try that can't be saved counts as not
+// made, and changes nothing else.
+fn Worker.save_try(self, errand: Errand) {
+  claim Board.note_failed_save never called
+
+  seat = Board.seat(errand.seat)
+  record = seat.record_with_try() else return
+  @history.save(errand.site, record) catch e {
+    if seat.failures <= 1 {
+      progress.note("{errand.site}: can't save that it was tried: {e}")
+    }
+  }
+}
+
 // Only the first failure in a row is logged, since an outage would otherwise flood the log.
 fn note_failure(errand: Errand, problem: LogLine) {
   Board.hear(errand.seat, none, now())
   if Board.seat(errand.seat).failures == 1 { progress.note("{errand.site}: {problem}") }
 }
 
-// A request is only saved again once it's settled. Until then, its first save holds the site.
+// An answer is only saved once its request is settled. Until then, the first save holds the site.
 fn Worker.note_reply(self, errand: Errand, reply: Reply) {
   // A reply is dated when it arrives, and not when its contact began.
   claim before Board.hear(_, _, heard_at) { last Clock.now returned date and heard_at.date == date }

@@ -35,7 +35,8 @@ test "each site gets back the last record that was saved for it, to the microsec
     // Generated times could be outside the years 0 to 9999, which the command line refuses.
     start = at("12:00") + 1us * micros
     told_at = request.told_at.map(_ => start + 1us * micros)
-    dated = Request { ..request, period: Period { start, end: start + 1h }, told_at }
+    tried_at = request.tried_at.map(_ => start - 1us * micros)
+    dated = Request { ..request, period: Period { start, end: start + 1h }, told_at, tried_at }
     edit record = records.get_or_insert(place.id, Record.new())
     if record.is_free(dated.period, dated.rest_minutes) { _ = record.add(dated) }
     history.save(place.id, record)

@@ -1300,6 +1300,19 @@ test "each run starts with the site that was tried longest ago" {
   })
 }
 
+test "a try that's saved doesn't change what the next run reports" {
+  with_sites(["mill"], () => {
+    Peers.set_lag("mill", 3s)
+    process = start_command(call_now("heat", 100, time_left: 2s) + " --grace 2s")
+    wait(1s)
+    Peers.set_lag("mill", 6s)
+    expect process.wait_for_exit(10s) == 3 and process.stdout().contains("accepted but not counted")
+
+    (report, _) = run_untold(call_now("heat", 100, time_left: -1s) + " --grace 2s")
+    expect reported(report, "unanswered, and NOT TOLD") == ["mill"]
+  })
+}
+
 // Leaves a request open with each site, or else an untold release. Nothing has tried to tell them.
 fn leave_untold(ids: [SiteId], is_released: Bool) {
   status = if is_released { Status.releasing } else { Status.asked }

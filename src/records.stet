@@ -141,6 +141,23 @@ pub fn Record.hear(edit self, at: Size, reply: Reply, now: Moment, is_call_open:
   request = Request { ..request, status, told_at }
 }
 
+// Returns what to save after a withdrawal has left this request open. Only the date is new, since
+// an answer isn't saved until its request is settled.
+pub fn Record.with_try(self, at: Size, date: Moment) -> Record {
+  require at < @requests.size and not @requests[at].status.is_settled
+  claim result.only_differs_at(at, self)
+  claim result.requests[at] == Request {
+    ..@requests[at],
+    status: if @requests[at].status is :releasing { :releasing } else { :asked },
+    tried_at: date,
+  }
+
+  var requests = @requests
+  if requests[at].status is :declining { requests[at].status = :asked }
+  requests[at].tried_at = date
+  Record { requests }
+}
+
 pub fn Record.mark_unsent(edit self, at: Size) {
   require at < @requests.size and @requests[at].status is :asked
   claim @only_differs_at(at, old self) and @requests[at].status is :unsent

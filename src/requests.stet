@@ -39,6 +39,8 @@ pub data Request is Json {
   status: Status,
   // When a released site was told, if that was too late to keep it from cutting.
   told_at: Moment? = none,
+  // When a withdrawal last left it open. This only decides whom the call's next run tries first.
+  tried_at: Moment? = none,
 }
   where if told_at is some(told) { status is :released_after_start and told >= period.start },
     "told_at is only for a release that was told after the start"

@@ -6,6 +6,7 @@ import ./roster { Site }
 
 const poll_interval = 1s
 const longest_retry_delay = 8s
+pub const never_tried = Moment.epoch()
 
 // Deadlines go by the date. Waits go by the steady clock, which nobody can set.
 pub data Now { date: Moment, tick: MonotonicTime }
@@ -34,6 +35,8 @@ pub type Seat {
   pub readonly failures: Int = 0,
   pub readonly patience_ends: MonotonicTime,
   next_contact: MonotonicTime = MonotonicTime.distant_past(),
+  // When this run last began to withdraw the request.
+  pub readonly tried_at: Moment? = none,
   // A worker has the site, from the start of a contact until its outcome has been saved.
   pub readonly is_busy: Bool = false,
 }
@@ -178,6 +181,7 @@ pub fn Seat.ask(edit self, id: Str, call: Str, patience_ends: MonotonicTime) {
   @is_free = false
   @is_inherited = false
   @is_silent = false
+  @tried_at = none
   @patience_ends = patience_ends
   @begin_contact()
 }
@@ -204,6 +208,25 @@ pub fn Seat.due_in(self, line: Line) -> MonotonicTime? {
 
 // Says that a withdrawal could begin now, and would probably get through.
 pub fn Seat.can_be_told(self, now: Now) -> Bool { @is_due(now) and not @is_failing }
+
+pub fn Seat.is_untried(self, now: Now) -> Bool { @tried_at is none and @is_due(now) }
+
+// Says that the site has accepted, and so will cut its use unless it's told not to.
+pub fn Seat.has_accepted(self) -> Bool { @status() is some(:declining | :releasing) }
+
+// Returns when an earlier run last tried to withdraw the request. That only sets the order until
+// this run has tried it too.
+pub fn Seat.earlier_try(self) -> Moment {
+  if @tried_at is none and @request()?.tried_at is some(date) { date } else { never_tried }
+}
+
+pub fn Seat.note_try(edit self, date: Moment) { @tried_at = date }
+
+// Returns the site's record with this run's last try in it, if that left the request open.
+pub fn Seat.record_with_try(self) -> Record? {
+  if not @is_unsettled() { return none }
+  @record.with_try(try @position, try @tried_at)
+}
 
 pub fn Seat.begin_contact(edit self) {
   @is_busy = true
