@@ -11,6 +11,7 @@ import time
 
 class Service(http.server.ThreadingHTTPServer):
     request_queue_size = 128
+    answer_seconds = 1
 
     def __init__(self, port):
         super().__init__(("127.0.0.1", port), Handler)
@@ -21,7 +22,7 @@ class Service(http.server.ThreadingHTTPServer):
 
     def answer(self, key):
         now = self.withdrawn.get(key, time.monotonic())
-        if now - self.asked.get(key, now) < 1 or key[0].startswith("foundry"):
+        if now - self.asked.get(key, now) < self.answer_seconds or key[0].startswith("foundry"):
             return "pending"
         return "refused" if key[0].startswith("dairy") else "accepted"
 

@@ -17,7 +17,13 @@ from service import Service
 
 service = Service(int(os.environ["PORT"]))
 environment = {**os.environ, "DISPATCH_URL": os.environ["URL"], "DISPATCH_TOKEN": "placeholder"}
-began = datetime.datetime.now(datetime.timezone.utc)
+
+
+def now():
+    return datetime.datetime.now(datetime.timezone.utc)
+
+
+began = now()
 
 
 def launch(roster, name, history, *options, stderr=subprocess.DEVNULL):
@@ -27,10 +33,11 @@ def launch(roster, name, history, *options, stderr=subprocess.DEVNULL):
     )
 
 
-def start(roster, name, history, target, *options, day=0, stderr=subprocess.DEVNULL):
+def start(roster, name, history, target, *options, day=0, seconds_left=600, stderr=subprocess.DEVNULL):
     os.makedirs(history, exist_ok=True)
-    arguments = ["--target", str(target), *options]
-    for option, minutes in [("--deadline", 10), ("--start", 60), ("--end", 120)]:
+    deadline = now() + datetime.timedelta(seconds=seconds_left)
+    arguments = ["--target", str(target), "--deadline", deadline.isoformat(), *options]
+    for option, minutes in [("--start", 60), ("--end", 120)]:
         arguments += [option, (began + datetime.timedelta(days=day, minutes=minutes)).isoformat()]
     return launch(roster, name, history, *arguments, stderr=stderr)
 
@@ -51,6 +58,19 @@ def reported(report, words):
 def booked():
     standing = [key for key in service.asked if key not in service.withdrawn]
     return sorted(key[0] for key in standing if service.answer(key) == "accepted")
+
+
+def write_willing_roster(path, size):
+    ids = [f"mill-{n}" for n in range(size)]
+    sites = [{"id": site, "capacity_kw": 10, "rest_minutes": 60} for site in ids]
+    pathlib.Path(path).write_text(json.dumps(sites))
+    return ids
+
+
+def reset_service():
+    service.asked.clear()
+    service.withdrawn.clear()
+    service.answer_seconds = 1
 
 
 def reserves_fill_in_and_then_rest():
@@ -110,13 +130,28 @@ def a_large_roster_is_filled_and_then_released(size=int(os.environ.get("SITES", 
 
 
 def a_large_roster_shares_its_calls_out(size=int(os.environ.get("SITES", 2000))):
-    ids = [f"mill-{n}" for n in range(size)]
-    sites = [{"id": site, "capacity_kw": 10, "rest_minutes": 60} for site in ids]
-    pathlib.Path("equal.json").write_text(json.dumps(sites))
+    ids = write_willing_roster("equal.json", size)
     for day, half in enumerate([ids[: size // 2], ids[size // 2 :]]):
         report = finish(start("equal.json", f"day-{day}", "e", len(half) * 10, "--rotate", day=day), 0)
         assert reported(report, "committed") == sorted(half)
     assert booked() == sorted(ids)
+
+
+def spare_places_dont_hold_a_call_up():
+    for size in [20_000, 50_000]:
+        needed = sorted(write_willing_roster("wide.json", size)[:100])
+        seconds = []
+        for places in ["16", str(size + 1)]:
+            reset_service()
+            service.answer_seconds = 3
+            run_began = time.monotonic()
+            process = start("wide.json", "wide", f"f-{size}-{places}", 1000, "--parallel", places, seconds_left=20)
+            assert reported(finish(process, 0), "committed") == needed
+            assert sorted(site for site, _ in service.asked) == needed
+            seconds.append(time.monotonic() - run_began)
+
+        # A poll may just miss its answer, and then takes another second.
+        assert seconds[1] < 1.5 * seconds[0] + 1, seconds
 
 
 for case in [
@@ -125,9 +160,9 @@ for case in [
     a_call_goes_on_while_its_log_is_stalled,
     a_large_roster_is_filled_and_then_released,
     a_large_roster_shares_its_calls_out,
+    spare_places_dont_hold_a_call_up,
 ]:
-    service.asked.clear()
-    service.withdrawn.clear()
+    reset_service()
     case_began = time.monotonic()
     case()
     print(f"{case.__name__}: {time.monotonic() - case_began:.1f} s")
