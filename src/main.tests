@@ -462,6 +462,42 @@ test "a site that accepts too late is told, ahead of sites whose contacts hang" 
   })
 }
 
+// Runs a command that has to meet its target, and returns how often the date was read. Work takes
+// no simulated time, but each look through the roster begins with one such reading.
+fn work_done_by(arguments: Str) -> Int {
+  earlier = Clock.now.calls.size
+  expect run_command(arguments).exit_code == 0
+  Clock.now.calls.size - earlier
+}
+
+type SparePlaces = Int where 1 <= it <= 200
+type FewSeconds = Int where 0 <= it <= 4
+
+test "places that aren't needed add no work to a call or a release" (
+  needed: SiteCount,
+  spare: SparePlaces,
+  answer_seconds: FewSeconds,
+  lag_seconds: FewSeconds,
+) {
+  set_time_limit(120s)
+  ids = numbered_ids(needed + 1 + spare)
+  with_sites(ids, () => {
+    for site in ids[..needed] {
+      Peers.set_habit(site, :accepts(1s * answer_seconds))
+      Peers.set_lag(site, 1s * lag_seconds)
+    }
+
+    // With one place to spare, a run always has one to keep watch.
+    work = [needed + 1, ids.size].map(places => {
+      options = " --name with-{places} --parallel {places}"
+      call = work_done_by(call_now("heat", 100 * needed, 1m).replace(" --name heat", options))
+      (call, work_done_by(release_to(0).replace(" --name heat", options)))
+    })
+
+    expect work[1] == work[0]
+  })
+}
+
 // ## Stopping
 
 test "a signal winds the call down, and keeps what's committed" {
