@@ -22,6 +22,7 @@
 12. No request or release goes out unless it was saved in the folder that the run read.
 13. Running a command again, as its report advises, sooner or later tries every site that wasn't
     told.
+14. A `--parallel` that's too high never fails a save or holds a call up.
 
 ## Other rules
 - It's the reduction that has to be clear of the rest. So a site may be asked while it rests, for a

@@ -192,15 +192,15 @@ A site is booked if it has accepted and its request isn't withdrawn.
 
 ## What's proved, and what's tested
 
-These go by the 13 rules in NOTES.md. A *run* is one use of the command, a site's *record* is its
-history, and a *worker* makes the contacts for one `--parallel` place. The tests run the real
+These go by the 14 rules in NOTES.md. A *run* is one use of the command, a site's *record* is its
+history, and a *worker* makes a contact in one `--parallel` place. The tests run the real
 program against a fake service, through lost and late replies, kills, power cuts and a full disk.
 
 The rules share these gaps:
 - They rely on the service doing as described above, on this machine's clock, and on nobody else
   changing the files in the history folder.
-- The proofs say which contact a worker is given, and that it sends no other. That it does make each
-  one is only tested, and nothing is proved about how soon.
+- The proofs say which contacts are handed to the pool of workers, and that a worker sends just the
+  one that it's given. That each is made is only tested, and nothing is proved about how soon.
 - Telling an earlier run's requests from this run's, as a call is resumed, is only tested. The
   proofs of rules 2, 3, 6 and 7 take that as done rightly.
 
@@ -242,8 +242,8 @@ It's only tested that a reply is dated when it arrives, that sites are sent the 
 a signal closes the call, and that a call goes on while nobody reads its log.
 
 **4. Telling sites.** It's proved that:
-- Winding down is done exactly when no request is open or `--grace` has run out, and no worker
-  stops before that. Until then, a free worker is given any withdrawal that's due.
+- Winding down is done exactly when no request is open or `--grace` has run out, and the pool
+  isn't told to stop before that. Until then, a free worker is given any withdrawal that's due.
 - Every open request's withdrawal is due from the moment that the call closes. It only waits for a
   free worker, and for any contact with that site that's under way.
 - A request only becomes withdrawn or declined-and-told when the service's reply says so.
@@ -335,10 +335,13 @@ it has been moved or replaced.
 It's only tested that each try is saved and dated in order, how ties and retries go, the order while
 a call is open, and so that running a command again does reach every site.
 
+**14. A high `--parallel`.** This is only tested. A run's work is checked to go by its contacts and
+how long it lasts, and not by its places.
+
 **Checked at run time:** that only a site that has a request is contacted, that only a booking is
-released, that a worker names a seat that exists, that the options are those of one form, and that a
-call has closed before it's reported. It isn't proved that the program never panics, or that it
-ends.
+released, that a worker is given a contact, names a seat that exists and finishes, that the options
+are those of one form, and that a call has closed before it's reported. It isn't proved that the
+program never panics, or that it ends.
 
 Each step of a call looks through the whole roster, though not through the sites' histories. Against
 the demo service, a roster of 20,000 sites took about 20 s, and one of 50,000 took 95 s and 60 MB.

@@ -1,6 +1,7 @@
-// Carries a call out. Each worker takes a step from the call, does it, and says how it went.
+// Carries a call out. A pool takes steps from the call, and a worker does each and says how it
+// went.
 import tasks
-import ./calls { Call, Errand }
+import ./calls { Call, Errand, Step }
 import ./dispatch { Service }
 import ./history { History }
 import ./progress { Backlog }
@@ -8,6 +9,7 @@ import ./requests { Reply }
 import ./seats { Now }
 
 const idle_time = 100ms
+const errand_ended = tasks.Notify.new()
 
 shared port Board = Call { next_step, hear, note_failed_save, finish, close, seat, snapshot }
 
@@ -79,17 +81,22 @@ fn save_and_release(edit call: Call, at: Size, history: History) {
 
 // Returns the call once it has closed and wound down. Canceling this closes the call, and doesn't
 // cut the winding down short.
-pub fn carry_out(take call: Call, service: Service, history: History, worker_count: Int) -> Call {
+pub fn carry_out(take call: Call, service: Service, history: History, places: Int) -> Call {
   worker = Worker { service, history, deadline: call.terms.deadline }
-  task_count = max(min(worker_count, call.seats.size), 1)
   with Board = take call, Backlog = progress.new_backlog() {
     tasks.cancel_when(
       () => tasks.uncanceled(forever, () => {
-        progress.show_during(() => tasks.each_index(task_count, _ => worker.run()))
+        progress.show_during(
+          () => tasks.workers(max_tasks: places, take_step, step => worker.run(step))
+        )
       }),
       close_when_canceled,
     )
-    Board.snapshot()
+
+    // The pool outlasts a worker's panic, which may have left an answer unsaved.
+    closed = Board.snapshot()
+    if closed.seats.any(seat => seat.is_busy) { panic("every worker finishes its step") }
+    closed
   }
 }
 
@@ -98,30 +105,50 @@ fn close_when_canceled() {
   Board.close(:stopped, now())
 }
 
-fn Worker.run(self) {
+// A step looks through the whole roster, so the pool only takes one at a time, however many places
+// are free.
+fn take_step() -> tasks.Next<Step> {
+  // Each step goes by the time at which it's taken.
+  claim before Board.next_step(time) { last now returned latest and time == latest }
+
+  // Each step goes to a worker, and they're taken until the call says that it's done.
+  claim Board.next_step.calls.size == 1
+  claim last Board.next_step returned step and match step {
+    :ask(_) | :ask_again(_) | :withdraw(_) => result is :ok(given) and given == step
+    :wait => result is :not_yet
+    :done => result is :done
+  }
+
+  // The contacts that are under way go first, so that a long run of steps can't time them out.
+  _ = tasks.sleep(0s)
+  match Board.next_step(now()) {
+    :wait => {
+      _ = errand_ended.wait(idle_time)
+      :not_yet
+    }
+    :done => :done
+    step => :ok(step)
+  }
+}
+
+fn Worker.run(self, step: Step) {
   // A print that nobody reads would stop every worker. The service's client is quiet (see main).
   claim never uses Log except [Service.ask, Service.withdraw]
   claim never uses Stdout
 
-  // A worker sends just what the call told it to, and works until the call says that it's done.
+  // A worker sends just what the call told it to.
+  claim Board.next_step never called
   claim before Service.ask(_, site, request, _) {
-    last Board.next_step returned step
-      and step is :ask(errand) | :ask_again(errand)
-      and site == errand.site
-      and request == errand.request
+    step is :ask(errand) | :ask_again(errand) and site == errand.site and request == errand.request
   }
 
   claim before Service.withdraw(_, site, request) {
-    last Board.next_step returned :withdraw(errand)
-      and site == errand.site
-      and request == errand.request
+    step is :withdraw(errand) and site == errand.site and request == errand.request
   }
-
-  claim last Board.next_step returned :done
 
   // A new request only goes out once its site's file has been saved.
   claim before Service.ask(_, site, _, _) {
-    if last Board.next_step returned :ask(_) {
+    if step is :ask(_) {
       last History.save(_, saved_site, _) returned _ and saved_site == site
     }
   }
@@ -129,8 +156,7 @@ fn Worker.run(self) {
   // What's saved in a site's file is the record that the call has for the errand's seat. A
   // withdrawal that leaves the request open adds its date.
   claim before History.save(_, site, record) {
-    last Board.next_step returned step
-      and step is :ask(errand) | :ask_again(errand) | :withdraw(errand)
+    step is :ask(errand) | :ask_again(errand) | :withdraw(errand)
       and site == errand.site
       and last Board.seat(at) returned seat
       and at == errand.seat
@@ -142,41 +168,36 @@ fn Worker.run(self) {
         }
   }
 
-  // Each step goes by the time at which it's taken.
-  claim before Board.next_step(time) { last now returned latest and time == latest }
-
-  // A worker gives back each site that it's given, and no other.
-  claim after Board.next_step(_) returned step {
-    if step is :ask(errand) | :ask_again(errand) | :withdraw(errand) {
-      Board.finish(errand.seat) called
-    }
+  // A worker gives back the site that it's given, and no other.
+  claim if step is :ask(errand) | :ask_again(errand) | :withdraw(errand) {
+    Board.finish(errand.seat) called
   }
 
   claim before Board.finish(seat) {
-    last Board.next_step returned step
-      and step is :ask(errand) | :ask_again(errand) | :withdraw(errand)
-      and seat == errand.seat
+    step is :ask(errand) | :ask_again(errand) | :withdraw(errand) and seat == errand.seat
   }
 
-  loop {
-    match Board.next_step(now()) {
-      :ask(errand) => {
-        @save_and_ask(errand)
-        Board.finish(errand.seat)
-      }
-      :ask_again(errand) => {
-        @ask(errand)
-        Board.finish(errand.seat)
-      }
-      :withdraw(errand) => {
-        @withdraw(errand)
-        @save_try(errand)
-        Board.finish(errand.seat)
-      }
-      :wait => _ = tasks.sleep(idle_time)
-      :done => return
+  match step {
+    :ask(errand) => {
+      @save_and_ask(errand)
+      finish(errand)
     }
+    :ask_again(errand) => {
+      @ask(errand)
+      finish(errand)
+    }
+    :withdraw(errand) => {
+      @withdraw(errand)
+      @save_try(errand)
+      finish(errand)
+    }
+    :wait | :done => panic("a worker is only started for a contact")
   }
+}
+
+fn finish(errand: Errand) {
+  Board.finish(errand.seat)
+  errand_ended.wake_all()
 }
 
 // The request is saved first, so the site's rest is protected even if this run is killed.

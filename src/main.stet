@@ -156,8 +156,8 @@ fn run(options: Options) -> u8 {
     options.release_to is not none and last Call.new returned fresh and identical(call, fresh)
   }
 
-  claim before coordinator.carry_out(call, _, _, worker_count) {
-    worker_count == options.parallel
+  claim before coordinator.carry_out(call, _, _, places) {
+    places == options.parallel
       and if options.release_to is none {
         last Call.new returned fresh and identical(call, fresh)
       } else {

@@ -462,12 +462,20 @@ test "a site that accepts too late is told, ahead of sites whose contacts hang" 
   })
 }
 
-// Runs a command that has to meet its target, and returns how often the date was read. Work takes
-// no simulated time, but each look through the roster begins with one such reading.
-fn work_done_by(arguments: Str) -> Int {
+// Runs a command that has to meet its target, and counts its readings of the date. Work takes no
+// simulated time, but each look through the roster begins with one such reading.
+fn expect_no_spare_work(arguments: Str) {
+  since = checkpoint()
+  began = Clock.monotonic()
   earlier = Clock.now.calls.size
   expect run_command(arguments).exit_code == 0
-  Clock.now.calls.size - earlier
+
+  // A contact takes one to be chosen and one to be heard, and a look may follow each. Sending
+  // and serving it take two more.
+  for_contacts = 6 * since.outgoing_calls("").size
+  for_keeping_watch = (Clock.monotonic() - began) / 100ms
+  for_start_and_end = 5
+  expect Clock.now.calls.size - earlier <= for_contacts + for_keeping_watch + for_start_and_end
 }
 
 type SparePlaces = Int where 1 <= it <= 200
@@ -480,21 +488,15 @@ test "places that aren't needed add no work to a call or a release" (
   lag_seconds: FewSeconds,
 ) {
   set_time_limit(120s)
-  ids = numbered_ids(needed + 1 + spare)
+  ids = numbered_ids(needed + spare)
   with_sites(ids, () => {
     for site in ids[..needed] {
       Peers.set_habit(site, :accepts(1s * answer_seconds))
       Peers.set_lag(site, 1s * lag_seconds)
     }
 
-    // With one place to spare, a run always has one to keep watch.
-    work = [needed + 1, ids.size].map(places => {
-      options = " --name with-{places} --parallel {places}"
-      call = work_done_by(call_now("heat", 100 * needed, 1m).replace(" --name heat", options))
-      (call, work_done_by(release_to(0).replace(" --name heat", options)))
-    })
-
-    expect work[1] == work[0]
+    expect_no_spare_work(call_now("heat", 100 * needed, 1m) + " --parallel {ids.size}")
+    expect_no_spare_work(release_to(0) + " --parallel {ids.size}")
   })
 }
 
