@@ -10,8 +10,9 @@ import time
 
 
 class Service(http.server.ThreadingHTTPServer):
-    request_queue_size = 128
+    request_queue_size = 1024
     answer_seconds = 1
+    reply_seconds = 0
 
     def __init__(self, port):
         super().__init__(("127.0.0.1", port), Handler)
@@ -42,6 +43,7 @@ class Handler(http.server.BaseHTTPRequestHandler):
         _, _, site, _, request_id = self.path.split("/")
         key = (site, request_id)
         events.setdefault(key, time.monotonic())
+        time.sleep(self.server.reply_seconds)
 
         reply = {"answer": self.server.answer(key), "withdrawn": key in self.server.withdrawn}
         body = json.dumps(reply).encode()

@@ -22,20 +22,20 @@ def now():
 began = now()
 
 
-def launch(roster, name, history, *options, stderr=subprocess.DEVNULL):
+def launch(roster, name, history, *options, stderr=subprocess.DEVNULL, **setup):
     return subprocess.Popen(
         [os.environ["PROGRAM"], roster, "--name", name, "--history", history, *options],
-        env=environment, stdout=subprocess.PIPE, stderr=stderr, text=True,
+        env=environment, stdout=subprocess.PIPE, stderr=stderr, text=True, **setup,
     )
 
 
-def start(roster, name, history, target, *options, day=0, seconds_left=600, stderr=subprocess.DEVNULL):
+def start(roster, name, history, target, *options, day=0, seconds_left=600, **setup):
     os.makedirs(history, exist_ok=True)
     deadline = now() + datetime.timedelta(seconds=seconds_left)
     arguments = ["--target", str(target), "--deadline", deadline.isoformat(), *options]
     for option, minutes in [("--start", 60), ("--end", 120)]:
         arguments += [option, (began + datetime.timedelta(days=day, minutes=minutes)).isoformat()]
-    return launch(roster, name, history, *arguments, stderr=stderr)
+    return launch(roster, name, history, *arguments, **setup)
 
 
 def finish(process, exit_code, timeout=300):
@@ -67,6 +67,7 @@ def reset_service():
     service.asked.clear()
     service.withdrawn.clear()
     service.answer_seconds = 1
+    service.reply_seconds = 0
 
 
 def run_cases(*cases):

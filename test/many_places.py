@@ -1,10 +1,13 @@
 #!/usr/bin/env python3
 # Runs the built program with a --parallel that's too high.
+import pathlib
+import re
+import resource
 import sys
 import time
 
 sys.dont_write_bytecode = True
-from harness import finish, reported, reset_service, run_cases, service, start, write_willing_roster
+from harness import booked, finish, launch, reported, reset_service, run_cases, service, start, write_willing_roster
 
 
 def spare_places_dont_hold_a_call_up():
@@ -24,6 +27,39 @@ def spare_places_dont_hold_a_call_up():
         assert seconds[1] < 1.5 * seconds[0] + 1, seconds
 
 
+def limited_to(open_files):
+    def set_limit():
+        resource.setrlimit(resource.RLIMIT_NOFILE, (open_files, open_files))
+
+    return {"preexec_fn": set_limit, "stderr": open("log", "w")}
+
+
+def log():
+    return pathlib.Path("log").read_text()
+
+
+def logged_places():
+    return [int(count) for count in re.findall(r"places in use: (\d+)", log())]
+
+
+def a_call_keeps_within_the_limit_on_open_files():
+    ids = sorted(write_willing_roster("thousand.json", 1000))
+
+    # Slow replies make sure that the places fill up.
+    for places, reply_seconds, notes in [("1100", 2, 1), ("1100", 0, 1), ("16", 0, 0)]:
+        reset_service()
+        service.answer_seconds = 0
+        service.reply_seconds = reply_seconds
+        call = ("thousand.json", "limited", f"g-{places}-{reply_seconds}")
+        process = start(*call, 10_000, "--parallel", places, seconds_left=60, **limited_to(1024))
+        assert reported(finish(process, 0), "committed") == booked() == ids
+        assert len(logged_places()) == notes and all(count > 300 for count in logged_places())
+
+        process = launch(*call, "--release-to", "0", "--parallel", places, **limited_to(1024))
+        assert reported(finish(process, 0), "released, and told") == ids and booked() == []
+
+
 run_cases(
     spare_places_dont_hold_a_call_up,
+    a_call_keeps_within_the_limit_on_open_files,
 )
