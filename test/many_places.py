@@ -1,5 +1,6 @@
 #!/usr/bin/env python3
 # Runs the built program with a --parallel that's too high.
+import os
 import pathlib
 import re
 import resource
@@ -59,7 +60,38 @@ def a_call_keeps_within_the_limit_on_open_files():
         assert reported(finish(process, 0), "released, and told") == ids and booked() == []
 
 
+def no_limit_fails_a_save():
+    ids = sorted(write_willing_roster("sixty.json", 60))
+    exit_codes = []
+    for room, inherited_count in [(n, 0) for n in [*range(12, 36, 2), 64, 150]] + [(14, 200), (64, 200)]:
+        reset_service()
+        service.answer_seconds = 0
+        service.reply_seconds = 0.01
+
+        # Files that the program is started with count against its limit too.
+        inherited = [os.open(os.devnull, os.O_RDONLY) for _ in range(inherited_count)]
+        limit = room + inherited_count
+        history = f"h-{limit}"
+        call = ("sixty.json", "limited", history)
+        process = start(*call, 600, "--parallel", "999", pass_fds=inherited, **limited_to(limit))
+        exit_codes.append(process.wait(120))
+        if process.returncode == 2:
+            assert room < 30 and "open" in log() and not service.asked and not os.listdir(history)
+        else:
+            assert reported(finish(process, 0), "committed") == booked() == ids
+            assert len(logged_places()) == 1 and "can't" not in log(), log()
+
+            process = launch(*call, "--release-to", "0", "--parallel", "999", pass_fds=inherited, **limited_to(limit))
+            assert reported(finish(process, 0), "released, and told") == ids and "can't" not in log()
+
+        for descriptor in inherited:
+            os.close(descriptor)
+
+    assert 2 in exit_codes
+
+
 run_cases(
     spare_places_dont_hold_a_call_up,
     a_call_keeps_within_the_limit_on_open_files,
+    no_limit_fails_a_save,
 )
