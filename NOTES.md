@@ -48,6 +48,9 @@
   logged. It doesn't close the call, and the report doesn't name it.
 - A request that's being saved as the call closes still goes out, and is then withdrawn.
 - A contact that's under way may outlast the deadline or the grace period by those 5 s.
+- The places that a run could use are one for each site that it may yet contact, up to `--parallel`.
+  A limit on open files that's too low for one stops any run, even one with nobody to contact. Below
+  7, the runtime itself can't start, and exits with 101 or 102.
 - A log that isn't read doesn't hold the call up. Its lines are dropped once 100,000 are waiting, or
   2 s after the call has wound down. A hung disk does hold it up, and so may one of the runtime's
   own warnings if the log is full.

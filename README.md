@@ -169,8 +169,13 @@ queue too, so in a wide outage it can take several runs to try every site.
 For example, take 64 regular sites of 10 kW whose contacts all time out, a willing reserve of
 640 kW, and a target of 640 kW. With the deadline 20 s away, the reserve is never asked, and the
 report shows the whole shortfall. It's booked if there are 30 s, or with `--parallel 65`. **If the
-deadline is close, set `--parallel` above the number of sites whose contacts might hang.** Allow
-three open files for each place (`ulimit -Hn`), or saves may fail and close the call.
+deadline is close, set `--parallel` above the number of sites whose contacts might hang.** Places
+that aren't needed cost next to nothing.
+
+Each place takes up to three open files (`ulimit -Hn`). If the limit can't support the places that a
+run could use, it uses as many as it can, and logs `places in use:` with the number. That's about
+330 under a limit of 1,024, so more hanging contacts than that still delay the reserves. If it can't
+support one, which takes about 23, the run can't start.
 
 A site is only found silent when a contact with it ends. If its contacts are failing, that can be
 13 s after its patience has run out, even with places to spare.
@@ -335,8 +340,12 @@ it has been moved or replaced.
 It's only tested that each try is saved and dated in order, how ties and retries go, the order while
 a call is open, and so that running a command again does reach every site.
 
-**14. A high `--parallel`.** This is only tested. A run's work is checked to go by its contacts and
-how long it lasts, and not by its places.
+**14. A high `--parallel`.** It's proved that the count of supported places is the most that fit in
+the limit, at three files each, beside the files that were found open and ten spare ones.
+
+It's only tested that those are enough, that a run keeps to that count, and that its work goes by
+its contacts and how long it lasts, and not by its places. Open files are counted from /dev/fd.
+Where that can't be listed, many that the program inherits could still make a save fail.
 
 **Checked at run time:** that only a site that has a request is contacted, that only a booking is
 released, that a worker is given a contact, names a seat that exists and finishes, that the options

@@ -456,6 +456,12 @@ fn Call.reason_to_close(self, now: Now) -> Ending? {
   :nobody_left
 }
 
+// Returns how many sites this run may yet contact, which is the most places that it could use.
+pub fn Call.sites_to_contact(self, now: Now) -> Size {
+  is_open = @ending is none and @reason_to_close(now) is none
+  @seats.count(seat => seat.is_unsettled() or (is_open and seat.can_be_asked()))
+}
+
 // Closes the call, unless it's closed already. What's left is to withdraw the open requests.
 pub fn Call.close(edit self, ending: Ending, now: Now) {
   claim @ending == (old @ending else ending) and @times_grace(old self, now)

@@ -4,6 +4,7 @@ import tasks
 import ./calls { Call, Errand, Step }
 import ./dispatch { Service }
 import ./history { History }
+import ./places { Places }
 import ./progress { Backlog }
 import ./requests { Reply }
 import ./seats { Now }
@@ -81,13 +82,19 @@ fn save_and_release(edit call: Call, at: Size, history: History) {
 
 // Returns the call once it has closed and wound down. Canceling this closes the call, and doesn't
 // cut the winding down short.
-pub fn carry_out(take call: Call, service: Service, history: History, places: Int) -> Call {
+pub fn carry_out(take call: Call, service: Service, history: History, places: Places) -> Call {
+  most = min(places.wanted, places.supported)
+  is_cut = most < min(places.wanted, call.sites_to_contact(now()))
   worker = Worker { service, history, deadline: call.terms.deadline }
   with Board = take call, Backlog = progress.new_backlog() {
+    if is_cut {
+      progress.note("places in use: {most}, as the limit on open files is too low for --parallel")
+    }
+
     tasks.cancel_when(
       () => tasks.uncanceled(forever, () => {
         progress.show_during(
-          () => tasks.workers(max_tasks: places, take_step, step => worker.run(step))
+          () => tasks.workers(max_tasks: most, take_step, step => worker.run(step))
         )
       }),
       close_when_canceled,

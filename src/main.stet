@@ -11,6 +11,7 @@ import ./calls { Call, Need, Terms }
 import ./coordinator
 import ./dispatch { Service }
 import ./history { History }
+import ./places { Places }
 import ./records { Record }
 import ./report
 import ./requests { Period }
@@ -156,8 +157,10 @@ fn run(options: Options) -> u8 {
     options.release_to is not none and last Call.new returned fresh and identical(call, fresh)
   }
 
-  claim before coordinator.carry_out(call, _, _, places) {
-    places == options.parallel
+  claim before coordinator.carry_out(call, _, _, given) {
+    last Places.new returned fitted
+      and given == fitted
+      and given.wanted == options.parallel
       and if options.release_to is none {
         last Call.new returned fresh and identical(call, fresh)
       } else {
@@ -181,6 +184,7 @@ fn run(options: Options) -> u8 {
 
   service = Service.from_env()
   sites = read_roster(options.roster.path())
+  places = Places.new(options.parallel)
   history = History.open(options.history.path())
   run_id = "{uuid.v4(Random.bytes(16))}"
   records = history.load()
@@ -194,16 +198,11 @@ fn run(options: Options) -> u8 {
   // Winding down has its own time limit, so a signal needs none.
   (exit_code, _) = sockets.until_signal([:int, :term, :hup], forever, () => {
     closed = if options.release_to is none {
-      coordinator.carry_out(call, service, history, options.parallel)
+      coordinator.carry_out(call, service, history, places)
     } else {
       // All of a release is winding down, so a signal has nothing to stop.
       tasks.uncanceled(forever, () => {
-        coordinator.carry_out(
-          coordinator.release(call, history),
-          service,
-          history,
-          options.parallel,
-        )
+        coordinator.carry_out(coordinator.release(call, history), service, history, places)
       })
     }
 

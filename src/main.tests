@@ -5,7 +5,7 @@ import io
 import json
 import tasks
 import time
-import unix
+import unix { Process }
 import server/scenarios {
   CommandResult, HostProcess, PeerResponse, Peers, checkpoint, main_host, move_clock, peer_address,
   power_loss, read_file, run_command, set_disk_fault, set_peer, start_command, wait, write_file,
@@ -497,6 +497,46 @@ test "places that aren't needed add no work to a call or a release" (
 
     expect_no_spare_work(call_now("heat", 100 * needed, 1m) + " --parallel {ids.size}")
     expect_no_spare_work(release_to(0) + " --parallel {ids.size}")
+  })
+}
+
+// The simulated machine has no list of open files, so 25 support one place, and each 3 more
+// another.
+fn run_with_file_limit(limit: Int, arguments: Str) -> CommandResult {
+  Process.resource_limit.answer_next(:ok(limit, limit))
+  run_command(arguments)
+}
+
+test "a run uses the places that the limit on open files allows, and logs it if it could use more" {
+  with_service(() => {
+    (limit, parallel, most, is_logged) =
+      each((25, 2, 1, true), (36, 9, 4, true), (36, 4, 4, false), (40, 99, 6, false))
+    write_slow_roster(6, 500ms)
+    options = " --parallel {parallel}"
+    for arguments in [command("heat", 60), release_to(0)] {
+      run = run_with_file_limit(limit, arguments + options)
+      expect run.exit_code == 0 and Peers.most_contacts_at_once() == most
+      expect run.stderr.count("places in use") == if is_logged { 1 } else { 0 }
+      expect run.stderr.contains("places in use: {most},") == is_logged
+    }
+  })
+}
+
+test "sites that a run can't contact don't count as places that it could use" {
+  with_heat(() => {
+    run = run_with_file_limit(25, each(release_to(600), command("heat", 750), command("resting")))
+    expect run.exit_code is 0 | 1 and not run.stderr.contains("places in use")
+  })
+}
+
+test "a run can't start if the limit on open files doesn't support one place" {
+  with_heat(() => {
+    Process.resource_limit.answer_next(:ok(24, 24))
+    run = run_idle(
+      each(release_to(0), command("next", deadline: "11:00", start: "20:00", end: "21:00"))
+    )
+    expect run.exit_code == 2 and run.stdout.is_empty()
+    expect run.stderr.contains("the limit on open files is 24, and one --parallel place needs 25")
   })
 }
 

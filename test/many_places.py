@@ -63,7 +63,7 @@ def a_call_keeps_within_the_limit_on_open_files():
 def no_limit_fails_a_save():
     ids = sorted(write_willing_roster("sixty.json", 60))
     exit_codes = []
-    for room, inherited_count in [(n, 0) for n in [*range(12, 36, 2), 64, 150]] + [(14, 200), (64, 200)]:
+    for room, inherited_count in [(n, 0) for n in [*range(12, 36, 2), 64, 150]] + [(n, 200) for n in [*range(9, 15), 64]]:
         reset_service()
         service.answer_seconds = 0
         service.reply_seconds = 0.01
