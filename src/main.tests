@@ -1465,6 +1465,54 @@ test "running a command again sooner or later tells every site that can be reach
   })
 }
 
+// ## A signal while the history is being read
+
+// The scene begins with a killed call, which has booked the mill and is waiting for the dairy.
+fn with_killed_call(scene: fn()) {
+  with_sites(["mill", "dairy", "quarry"], () => {
+    Peers.set_habit("dairy", :ignores)
+    process = start_command(call_now("heat", 200))
+    wait(1s)
+    process.signal(:kill)
+    wait(1s)
+    scene()
+  })
+}
+
+// Runs a command, and signals it while it's held up at this path.
+fn run_signaled_at(path: Str, signal: unix.SignalKind, arguments: Str) -> CommandResult {
+  set_disk_fault(:stalled(path))
+  process = start_command(arguments)
+  wait(500ms)
+  process.signal(signal)
+  wait(500ms)
+  set_disk_fault(:ok)
+  exit_code = process.wait_for_exit(5s) else panic("it ends once the disk works")
+  CommandResult { exit_code, stdout: process.stdout(), stderr: process.stderr() }
+}
+
+test "a call that's signaled as it reads the history asks nobody, withdraws and reports" {
+  with_killed_call(() => {
+    since = checkpoint()
+    signal = each(unix.SignalKind.int, :term, :hup)
+    run = run_signaled_at("history/mill.json", signal, call_now("heat", 200))
+    expect run.exit_code == 1
+      and run.stdout.starts_with(
+        "Call heat closed because it was stopped.\nTarget: 200 kW\n"
+          + "Committed: 100 kW\nUnanswered: 100 kW\nShortfall: 100 kW\n"
+      )
+    expect since.outgoing_calls("").size == 1 and Peers.told() == ["dairy"]
+  })
+}
+
+test "a release that's signaled as it reads the history goes ahead" {
+  with_killed_call(() => {
+    run = run_signaled_at("history/mill.json", :term, release_to(0))
+    expect run.exit_code == 0 and reported(run.stdout, "released, and told") == ["mill"]
+    expect reported(run.stdout, "unanswered, and told that the call is over") == ["dairy"]
+  })
+}
+
 // ## Whatever fails
 // The fake service checks at each request that no site is asked twice at once, or during its rest.
 

@@ -1,12 +1,14 @@
 #!/usr/bin/env python3
 # Runs the built program against the demo's service, with real sockets, files and signals.
 import contextlib
+import datetime
 import json
 import os
 import pathlib
 import signal
 import subprocess
 import sys
+import time
 
 sys.dont_write_bytecode = True
 from harness import booked, demo, finish, launch, reported, run_cases, service, start, write_willing_roster
@@ -34,6 +36,54 @@ def a_signal_winds_down_even_if_nobody_reads_the_log():
     report = finish(process, 1)
     assert report.startswith("Call stopped closed because it was stopped."), report
     assert [site for site, _ in service.withdrawn].count("foundry") == 1
+
+
+def add_a_year_of_calls(history, site_count):
+    requests = []
+    for day in range(365):
+        start = datetime.datetime(2020, 1, 1) + datetime.timedelta(days=day)
+        period = {"start": f"{start:%F}T12:00:00Z", "end": f"{start:%F}T13:00:00Z"}
+        requests.append(
+            {"id": "old", "call": f"day-{day}", "period": period, "kw": 10, "rest_minutes": 60, "status": "committed"}
+        )
+
+    # Hard links keep this small on disk.
+    pathlib.Path(history, "old-0.json").write_text(json.dumps({"requests": requests}))
+    for number in range(1, site_count):
+        os.link(f"{history}/old-0.json", f"{history}/old-{number}.json")
+
+
+def wait_until_reading(process):
+    # Only the history is as much as a megabyte.
+    while int(pathlib.Path(f"/proc/{process.pid}/io").read_text().split()[1]) < 1_000_000:
+        assert process.poll() is None, "it ended early"
+        time.sleep(0.005)
+
+
+def a_signal_while_the_history_is_read_winds_down():
+    sites = [{"id": site, "capacity_kw": 100, "rest_minutes": 60} for site in ["mill", "foundry", "quarry"]]
+    pathlib.Path("three.json").write_text(json.dumps(sites))
+    call = ("three.json", "early", "f")
+    process = start(*call, 200, stderr=subprocess.PIPE)
+    while '"mill": committed' not in (line := process.stderr.readline()):
+        assert line, "it ended early"
+    process.kill()
+    process.communicate()
+    add_a_year_of_calls("f", 1000)
+
+    for sign in [signal.SIGTERM, signal.SIGINT, signal.SIGHUP]:
+        process = start(*call, 200)
+        wait_until_reading(process)
+        process.send_signal(sign)
+        report = finish(process, 1)
+        assert report.startswith("Call early closed because it was stopped."), report
+        assert sorted(site for site, _ in service.asked) == ["foundry", "mill"]
+        assert [site for site, _ in service.withdrawn] == ["foundry"]
+
+    process = launch(*call, "--release-to", "0")
+    wait_until_reading(process)
+    process.terminate()
+    assert reported(finish(process, 0), "released, and told") == ["mill"] and booked() == []
 
 
 def a_call_goes_on_while_its_log_is_stalled():
@@ -79,6 +129,7 @@ def a_large_roster_shares_its_calls_out(size=int(os.environ.get("SITES", 2000)))
 run_cases(
     reserves_fill_in_and_then_rest,
     a_signal_winds_down_even_if_nobody_reads_the_log,
+    a_signal_while_the_history_is_read_winds_down,
     a_call_goes_on_while_its_log_is_stalled,
     a_large_roster_is_filled_and_then_released,
     a_large_roster_shares_its_calls_out,
