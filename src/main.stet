@@ -172,6 +172,10 @@ fn run(options: Options) -> u8 {
     last Call.new returned fresh and if fresh.has_untold_release() { History.sync returned _ }
   }
 
+  // Nothing is read until signals are being caught.
+  claim before read_roster(_) { sockets.until_signal called }
+  claim before History.open(_) { sockets.until_signal called }
+
   // The exit code 2 comes from a failure here, and promises that nobody was contacted and nothing
   // was changed.
   claim if fails {

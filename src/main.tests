@@ -1513,6 +1513,42 @@ test "a release that's signaled as it reads the history goes ahead" {
   })
 }
 
+type Hitch = nothing | damaged_file | site_left_off
+
+test "wherever a signal finds a run that's starting, it ends with its report or its reason" {
+  with_killed_call(() => {
+    path = each("history", "history/dairy.json", "history/mill.json")
+    signal = each(unix.SignalKind.int, :term, :hup)
+    (arguments, exit_code) = each((call_now("heat", 200), 1), (release_to(0), 0))
+    hitch = each(Hitch.all)
+    if hitch is :damaged_file { write_file("history/quarry.json", "[") }
+    if hitch is :site_left_off { write_equal_roster(["mill"]) }
+
+    since = checkpoint()
+    run = run_signaled_at(path, signal, arguments)
+    expect since.outgoing_calls("PUT").is_empty()
+    if hitch is :nothing {
+      expect run.exit_code == exit_code and Peers.standing() == reported(run.stdout, "committed")
+    } else {
+      reason = if hitch is :damaged_file { "is damaged" } else { "isn't on the roster" }
+      expect run.exit_code == 2 and run.stderr.contains(reason) and Peers.told().is_empty()
+    }
+  })
+}
+
+test "a second Ctrl-C ends a run that's still reading the history" {
+  with_killed_call(() => {
+    set_disk_fault(:stalled("history/mill.json"))
+    process = start_command(each(call_now("heat", 200), release_to(0)))
+    wait(500ms)
+    process.signal(:int)
+    expect process.wait_for_exit(500ms) is none
+
+    process.signal(:int)
+    expect process.wait_for_exit(100ms) == 130 and Peers.told().is_empty()
+  })
+}
+
 // ## Whatever fails
 // The fake service checks at each request that no site is asked twice at once, or during its rest.
 
