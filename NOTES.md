@@ -54,7 +54,10 @@
 - A log that isn't read doesn't hold the call up. Its lines are dropped once 100,000 are waiting, or
   2 s after the call has wound down. A hung disk does hold it up, and so may one of the runtime's
   own warnings if the log is full.
-- After a signal, the exit code is still the report's. A second Ctrl-C ends the program at once.
+- After a signal, the exit code is still the report's, or 2 if the run can't start. A second Ctrl-C
+  ends the program at once.
+- A signal waits for the history to be read, and `--grace` counts from then. It doesn't wait for a
+  roster that's still coming through a pipe, so that run can't start.
 - The history folder has to exist, and only one run at a time can use it. A damaged file in it
   stops any call from starting. Nothing is ever removed from it.
 - A failed save closes the call. A booking that wasn't saved is withdrawn if the call is run again.

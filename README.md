@@ -52,6 +52,8 @@ The roster is a JSON list of sites, each with an `id`, a `capacity_kw`, a `rest_
   acceptance is declined from then on. It keeps trying to tell those sites for `--grace`, or 30 s.
   Sites whose last contact worked are told first, beginning with any that have accepted, unless an
   earlier run has tried to tell them.
+- A signal that comes while the history is being read takes effect once it has been. The call then
+  asks nobody, withdraws its open requests and reports, and a release still goes ahead.
 - The history folder has a JSON file for each site. A request is saved there before it's sent, and
   a site that may have cut its use rests as if it had. Use the same folder for every call.
 - A new reduction has to be clear of each one that holds the site, before or after it, by the longer
@@ -242,6 +244,7 @@ a new id.
   command hears of it by the deadline. It isn't enough that the site accepted by then.
 - Before each step or reply is dealt with, the call closes if the target is met, the deadline has
   passed or nobody is left, and it only gives such a reason if it's true. A failed save closes it.
+- Neither the roster nor the history is read before the program has asked to catch signals.
 
 It's only tested that a reply is dated when it arrives, that sites are sent the right deadline, that
 a signal closes the call, and that a call goes on while nobody reads its log.

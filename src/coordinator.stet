@@ -126,7 +126,8 @@ fn take_step() -> tasks.Next<Step> {
     :done => result is :done
   }
 
-  // The contacts that are under way go first, so that a long run of steps can't time them out.
+  // The contacts that are under way go first, so that a long run of steps can't time them out. So
+  // does a signal, which may have come before the first step.
   _ = tasks.sleep(0s)
   match Board.next_step(now()) {
     :wait => {

@@ -2,7 +2,7 @@
 import cli
 import client
 import io
-import sockets
+import sockets { Signals }
 import tasks
 import time { Timestamp }
 import uuid
@@ -172,10 +172,6 @@ fn run(options: Options) -> u8 {
     last Call.new returned fresh and if fresh.has_untold_release() { History.sync returned _ }
   }
 
-  // Nothing is read until signals are being caught.
-  claim before read_roster(_) { sockets.until_signal called }
-  claim before History.open(_) { sockets.until_signal called }
-
   // The exit code 2 comes from a failure here, and promises that nobody was contacted and nothing
   // was changed.
   claim if fails {
@@ -188,6 +184,22 @@ fn run(options: Options) -> u8 {
 
   service = Service.from_env()
   sites = read_roster(options.roster.path())
+
+  // A run that's been stopped still needs all of the history, to find its open requests.
+  (places, history, call) = tasks.uncanceled(forever, () => prepare(options, sites))
+  closed = if options.release_to is none {
+    coordinator.carry_out(call, service, history, places)
+  } else {
+    // All of a release is winding down, so a signal has nothing to stop.
+    tasks.uncanceled(forever, () => {
+      coordinator.carry_out(coordinator.release(call, history), service, history, places)
+    })
+  }
+
+  tasks.uncanceled(forever, () => print_report(closed))
+}
+
+fn prepare(options: Options, sites: Roster) -> (Places, History, Call) {
   places = Places.new(options.parallel)
   history = History.open(options.history.path())
   run_id = "{uuid.v4(Random.bytes(16))}"
@@ -199,28 +211,24 @@ fn run(options: Options) -> u8 {
   // release.
   if call.has_untold_release() { history.sync() }
 
-  // Winding down has its own time limit, so a signal needs none.
-  (exit_code, _) = sockets.until_signal([:int, :term, :hup], forever, () => {
-    closed = if options.release_to is none {
-      coordinator.carry_out(call, service, history, places)
-    } else {
-      // All of a release is winding down, so a signal has nothing to stop.
-      tasks.uncanceled(forever, () => {
-        coordinator.carry_out(coordinator.release(call, history), service, history, places)
-      })
-    }
-
-    tasks.uncanceled(forever, () => print_report(closed))
-  })
-
-  exit_code
+  (places, history, call)
 }
 
 fn main() -> u8 {
+  // Nothing is read until signals are being caught.
+  claim before read_roster(_) { Signals.catch called }
+  claim before History.open(_) { Signals.catch called }
+
   options = cli.read<Options>("drcall") catch e { return cli.report(e) }
 
   // The workers log failed contacts themselves.
   with Http = client.new_pool(quiet: true) {
-    run(options) catch e { io.report(2, "drcall: {e}") }
+    // Winding down has its own time limit, so a signal needs none. A failure is caught inside, or
+    // the signal would take the place of its exit code.
+    (exit_code, _) = sockets.until_signal([:int, :term, :hup], forever, () => {
+      run(options) catch e { io.report(2, "drcall: {e}") }
+    })
+
+    exit_code
   }
 }

@@ -1536,19 +1536,6 @@ test "wherever a signal finds a run that's starting, it ends with its report or 
   })
 }
 
-test "a second Ctrl-C ends a run that's still reading the history" {
-  with_killed_call(() => {
-    set_disk_fault(:stalled("history/mill.json"))
-    process = start_command(each(call_now("heat", 200), release_to(0)))
-    wait(500ms)
-    process.signal(:int)
-    expect process.wait_for_exit(500ms) is none
-
-    process.signal(:int)
-    expect process.wait_for_exit(100ms) == 130 and Peers.told().is_empty()
-  })
-}
-
 // ## Whatever fails
 // The fake service checks at each request that no site is asked twice at once, or during its rest.
 

@@ -69,7 +69,16 @@ def a_signal_while_the_history_is_read_winds_down():
         assert line, "it ended early"
     process.kill()
     process.communicate()
-    add_a_year_of_calls("f", 1000)
+    add_a_year_of_calls("f", 5000)
+
+    # A second Ctrl-C doesn't wait for the history.
+    process = start(*call, 200)
+    wait_until_reading(process)
+    process.send_signal(signal.SIGINT)
+    time.sleep(0.3)
+    assert process.poll() is None
+    process.send_signal(signal.SIGINT)
+    assert finish(process, -signal.SIGINT) == "" and not service.withdrawn
 
     for sign in [signal.SIGTERM, signal.SIGINT, signal.SIGHUP]:
         process = start(*call, 200)
