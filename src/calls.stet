@@ -244,7 +244,7 @@ pub fn Call.new(
     seats.push(Seat.new(site, record, terms.name, terms.period, terms.patience_ends(now)))
   }
 
-  last_try = seats.map(seat => seat.earlier_try()).max() else never_tried
+  last_try = seats.map(seat => seat.earlier_try).max() else never_tried
   Call { terms, run_id, seats, last_try }
 }
 
@@ -379,7 +379,7 @@ fn Call.longest_due(self, line: Line, now: Now) -> Size? {
   }
 
   at = try @seats.find_min_by(seat => match seat.due_in(line) {
-    some(due) => (due, seat.earlier_try())
+    some(due) => (due, seat.earlier_try)
     none => (MonotonicTime.distant_future(), never_tried)
   })
 
@@ -414,16 +414,33 @@ fn Call.next_in_turn(self, now: Now) -> Size? {
   }
 }
 
-// Returns the first of the withdrawals that this run hasn't tried. It takes up where the last run
-// left off, and ties go to sites that can be reached, and first of all to any that have accepted.
+// Returns the first of the withdrawals that this run hasn't tried. Ties go by the roster's order.
 fn Call.first_untried(self, now: Now) -> Size? {
-  at = try @seats.find_min_by(seat => if seat.is_untried(now) {
-    (false, seat.earlier_try(), seat.is_failing, seat.is_failing or not seat.has_accepted())
-  } else {
-    (true, never_tried, true, true)
-  })
+  claim if result is some(at) { at < @seats.size and @seats[at].is_untried(now) }
+  claim every seat in @seats {
+    if seat.is_untried(now) {
+      result is some(at) and @seats[at].earlier_try <= seat.earlier_try
+    }
+  }
 
-  if @seats[at].is_untried(now) { at } else { none }
+  var first = try @seats.find_where(seat => seat.is_untried(now))
+
+  // Nothing goes before this one, so a release needn't look through the whole roster each time.
+  seat = @seats[first]
+  if seat.earlier_try == never_tried and not seat.is_failing and seat.has_accepted() {
+    return first
+  }
+
+  for at in first + 1..@seats.size {
+    invariant first < @seats.size and @seats[first].is_untried(now)
+    invariant every passed in 0..at {
+      if @seats[passed].is_untried(now) { @seats[first].earlier_try <= @seats[passed].earlier_try }
+    }
+
+    if @seats[at].is_told_before(@seats[first]) and @seats[at].is_untried(now) { first = at }
+  }
+
+  first
 }
 
 // The grace period may not last for every site, so each is tried before any is retried. Retries go

@@ -266,7 +266,7 @@ fn Worker.withdraw(self, errand: Errand) {
 // Lets the next run take up where this one leaves off. A try that can't be saved counts as not
 // made, and changes nothing else.
 fn Worker.save_try(self, errand: Errand) {
-  claim Board.note_failed_save never called
+  claim never uses Board except [Board.seat]
 
   seat = Board.seat(errand.seat)
   record = seat.record_with_try() else return

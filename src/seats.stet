@@ -6,7 +6,9 @@ import ./roster { Site }
 
 const poll_interval = 1s
 const longest_retry_delay = 8s
-pub const never_tried = Moment.epoch()
+
+// No date is earlier than this.
+pub const never_tried = Moment.checked_from_micros(-(1 << 59)) else panic("it's in range")
 
 // Deadlines go by the date. Waits go by the steady clock, which nobody can set.
 pub data Now { date: Moment, tick: MonotonicTime }
@@ -37,11 +39,14 @@ pub type Seat {
   next_contact: MonotonicTime = MonotonicTime.distant_past(),
   // When this run last began to withdraw the request.
   pub readonly tried_at: Moment? = none,
+  // When an earlier run last did. That only sets the order until this run has tried it too.
+  pub readonly earlier_try: Moment,
   // A worker has the site, from the start of a contact until its outcome has been saved.
   pub readonly is_busy: Bool = false,
 }
   claim if @position is some(position) { position < @record.requests.size }
   claim @is_free == @record.is_free(@period, @site.rest_minutes)
+  claim if @tried_at is none { @earlier_try == (@request()?.tried_at else never_tried) }
   claim every method except [release] { @continues(old self) }
   claim every method except [ask] { @has_same_request(old self) }
   claim every method except [ask, hear] { @is_silent == old @is_silent }
@@ -95,6 +100,7 @@ pub fn Seat.new(
   position = record.requests.find_last_where(request => request.call == call)
   is_free = record.is_free(period, site.rest_minutes)
   turns = record.turns(call, period.start)
+  earlier_try = position.map(at => record.requests[at].tried_at else never_tried) else never_tried
   Seat {
     site,
     record,
@@ -104,6 +110,7 @@ pub fn Seat.new(
     position,
     is_inherited: position is not none,
     patience_ends,
+    earlier_try,
   }
 }
 
@@ -182,6 +189,7 @@ pub fn Seat.ask(edit self, id: Str, call: Str, patience_ends: MonotonicTime) {
   @is_inherited = false
   @is_silent = false
   @tried_at = none
+  @earlier_try = never_tried
   @patience_ends = patience_ends
   @begin_contact()
 }
@@ -214,16 +222,30 @@ pub fn Seat.is_untried(self, now: Now) -> Bool { @tried_at is none and @is_due(n
 // Says that the site has accepted, and so will cut its use unless it's told not to.
 pub fn Seat.has_accepted(self) -> Bool { @status() is some(:declining | :releasing) }
 
-// Returns when an earlier run last tried to withdraw the request. That only sets the order until
-// this run has tried it too.
-pub fn Seat.earlier_try(self) -> Moment {
-  if @tried_at is none and @request()?.tried_at is some(date) { date } else { never_tried }
+// Says which of two withdrawals that this run hasn't tried goes first. The run takes up where the
+// last one left off. Ties go to sites that can be reached, and first to any that have accepted.
+pub fn Seat.is_told_before(self, other: Seat) -> Bool {
+  if @earlier_try != other.earlier_try { return @earlier_try < other.earlier_try }
+  if @is_failing or other.is_failing { return not @is_failing }
+  not other.has_accepted() and @has_accepted()
 }
 
-pub fn Seat.note_try(edit self, date: Moment) { @tried_at = date }
+pub fn Seat.note_try(edit self, date: Moment) {
+  @tried_at = date
+  @earlier_try = never_tried
+}
 
 // Returns the site's record with this run's last try in it, if that left the request open.
 pub fn Seat.record_with_try(self) -> Record? {
+  claim if result is some(saved) {
+    @position is some(at)
+      and saved.only_differs_at(at, @record)
+      and saved.requests[at].status is :asked | :releasing
+      and Request { ..saved.requests[at], tried_at: @record.requests[at].tried_at }.continues(
+        @record.requests[at]
+      )
+  }
+
   if not @is_unsettled() { return none }
   @record.with_try(try @position, try @tried_at)
 }
