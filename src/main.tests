@@ -500,6 +500,21 @@ test "places that aren't needed add no work to a call or a release" (
   })
 }
 
+test "however high --parallel is, few requests are waiting for the disk when a call closes" {
+  set_time_limit(120s)
+  with_sites(numbered_ids(300), () => {
+    (is_stopped, places) = (each(false, true), each(65, 300))
+    set_disk_fault(:slow(1s))
+    time_left = if is_stopped { 20s } else { 1s }
+    process = start_command(call_now("heat", 30_000, time_left) + " --parallel {places}")
+    wait(1s)
+    if is_stopped { process.signal(:term) }
+
+    expect process.wait_for_exit(10s) == 1 and Peers.standing().is_empty()
+    expect Peers.asked().size == 64
+  })
+}
+
 // The simulated machine has no list of open files, so 25 support one place, and each 3 more
 // another.
 fn run_with_file_limit(limit: Int, arguments: Str) -> CommandResult {
