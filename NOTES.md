@@ -46,7 +46,8 @@
   began, and keep that order if the clock is set back.
 - A try is saved when it ends. If that fails, even because the folder was replaced, it's only
   logged. It doesn't close the call, and the report doesn't name it.
-- A request that's being saved as the call closes still goes out, and is then withdrawn.
+- A request that's being saved as the call closes still goes out, and is then withdrawn. There
+  are at most 64 of those, since no contact begins while that many are being saved.
 - A contact that's under way may outlast the deadline or the grace period by those 5 s.
 - The places that a run could use are one for each site that it may yet contact, up to `--parallel`.
   A limit on open files that's too low for one stops any run, even one with nobody to contact. Below
@@ -60,7 +61,8 @@
   roster that's still coming through a pipe, so that run can't start.
 - The history folder has to exist, and only one run at a time can use it. A damaged file in it
   stops any call from starting. Nothing is ever removed from it.
-- A failed save closes the call. A booking that wasn't saved is withdrawn if the call is run again.
+- A failed save of a request or an answer closes the call. A booking that wasn't saved is withdrawn
+  if the call is run again.
 - `--history` is checked before and after each save. If it's led back to the folder that the run
   read, saves work again, though a call that has closed stays closed.
 - A call that's run again may have another target, deadline or roster, but the roster has to list

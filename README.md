@@ -346,9 +346,10 @@ a call is open, and so that running a command again does reach every site.
 **14. A high `--parallel`.** It's proved that the count of supported places is the most that fit in
 the limit, at three files each, beside the files that were found open and ten spare ones.
 
-It's only tested that those are enough, that a run keeps to that count, and that its work goes by
-its contacts and how long it lasts, and not by its places. Open files are counted from /dev/fd.
-Where that can't be listed, many that the program inherits could still make a save fail.
+It's only tested that those are enough, that a run keeps to that count, that few requests queue for
+a slow disk, and that a run's work goes by its contacts and how long it lasts, and not by its
+places. Open files are counted from /dev/fd. Where that can't be listed, many that the program
+inherits could still make a save fail.
 
 **Checked at run time:** that only a site that has a request is contacted, that only a booking is
 released, that a worker is given a contact, names a seat that exists and finishes, that the options

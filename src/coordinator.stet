@@ -12,7 +12,26 @@ import ./seats { Now }
 const idle_time = 100ms
 const errand_ended = tasks.Notify.new()
 
+// A request that's being saved goes out even if the call closes meanwhile. More than about this
+// many would only queue for the disk, and so hold the call up.
+const max_drafts = 64
+const draft_ended = tasks.Notify.new()
+
 shared port Board = Call { next_step, hear, note_failed_save, finish, close, seat, snapshot }
+
+// The new requests that are being saved.
+shared port Drafts = DraftCount { begin, end, has_room }
+
+type DraftCount { count: Int = 0 }
+
+fn DraftCount.begin(edit self) { @count += 1 }
+
+fn DraftCount.end(edit self) {
+  @count -= 1
+  draft_ended.wake_all()
+}
+
+fn DraftCount.has_room(self) -> Bool { @count < max_drafts }
 
 data Worker { service: read Service, history: read History, deadline: Moment }
 
@@ -86,7 +105,7 @@ pub fn carry_out(take call: Call, service: Service, history: History, places: Pl
   most = min(places.wanted, places.supported)
   is_cut = most < min(places.wanted, call.sites_to_contact(now()))
   worker = Worker { service, history, deadline: call.terms.deadline }
-  with Board = take call, Backlog = progress.new_backlog() {
+  with Board = take call, Drafts = DraftCount {}, Backlog = progress.new_backlog() {
     if is_cut {
       progress.note("places in use: {most}, as the limit on open files is too low for --parallel")
     }
@@ -129,6 +148,7 @@ fn take_step() -> tasks.Next<Step> {
   // The contacts that are under way go first, so that a long run of steps can't time them out. So
   // does a signal, which may have come before the first step.
   _ = tasks.sleep(0s)
+  _ = draft_ended.wait_until(forever, () => Drafts.has_room())
   match Board.next_step(now()) {
     :wait => {
       _ = errand_ended.wait(idle_time)
@@ -219,10 +239,13 @@ fn Worker.save_and_ask(self, errand: Errand) {
     seat == errand.seat and (Service.ask never called or Board.hear called)
   }
 
+  Drafts.begin()
   @history.save(errand.site, Board.seat(errand.seat).record) catch e {
+    Drafts.end()
     return note_failed_save(errand, "{e}")
   }
 
+  Drafts.end()
   progress.note("{errand.site}: asking for {errand.request.kw} kW")
   @ask(errand)
 }
