@@ -4,6 +4,8 @@
 - With `--rotate`, should a reserve that has had fewer turns go ahead of a regular site? As built,
   it doesn't, since that would break rule 6. Regular sites rotate among themselves, and so do
   reserves.
+- Should a release's report advise the ordinary form if the booked end is near? As built, it always
+  says to run the release again, which is refused from the end on. That's a gap in rule 13.
 
 ## Rules that must always hold
 1. A site is never booked during its rest, even if the target is missed or a run is killed. It gets
@@ -79,6 +81,5 @@
 - A run that finds an untold release of its call can't start unless the folder can be synced.
 - The table goes by a site's latest request in the call. So a released site that's asked afresh is
   no longer listed as released, and one that an earlier command released still is.
-- Once the booked end has been reached, only the ordinary form can tell a site of its release.
 - The deadline can't be after the start. If it has already passed, nobody is asked.
 - A site's id is 1 to 200 lower-case letters, digits, `-` or `_`, since it names a file.

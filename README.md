@@ -68,7 +68,8 @@ The roster is a JSON list of sites, each with an `id`, a `capacity_kw`, a `rest_
 - A call that's run again, in either form, takes up where the last run left off. Withdrawals that no
   run has tried go first, and then those tried longest ago. So if the grace period doesn't last for
   every site, running it again sooner or later tries them all. A try that a kill or a full disk
-  loses counts as not made, so while the disk stays full, each run starts in the same place.
+  loses counts as not made, so while tries can't be saved, each run starts in the same place.
+  Earlier versions can't read a history that has a try in it.
 
 | Exit code | Meaning |
 |-|-|
@@ -121,7 +122,8 @@ when a call winds down, and the exit codes are those above, with KW as the targe
 - A release is saved, and then the site is told. Once saved, it's final. If it can't be saved, it
   isn't sent, the site stays committed, the report names it, and the exit code is 3.
 - Running the call again, in either form, tells any site that wasn't told. The ordinary form can ask
-  a released site afresh, but only if it was told before the start.
+  a released site afresh, but only if it was told before the start. Once the booked end has been
+  reached, only that form can tell a site, though a release's report says to run the release again.
 - It's refused if the history has no request of that name, if the booked end has been reached, with
   `--target`, `--deadline`, `--start`, `--end`, `--patience` or `--rotate`, or if an ordinary run
   would be.
@@ -149,6 +151,8 @@ isn't saved yet isn't sent, and the exit code is 3. That leaves these limits:
   since been withdrawn, and **counts a booking that has since been released.**
 - The lock stays with the old folder, so a second run can start in the new one. The first only
   notices at its next save, and until then it polls its open requests, which may still be accepted.
+- A run that has nothing more to save doesn't notice at all, and a try that it can't save is only
+  logged.
 - Files that are changed or restored *inside* the folder during a run aren't noticed, and may be
   saved over.
 
@@ -243,7 +247,8 @@ a new id.
 - While a call is open and short of its target, an acceptance of this run's request counts if this
   command hears of it by the deadline. It isn't enough that the site accepted by then.
 - Before each step or reply is dealt with, the call closes if the target is met, the deadline has
-  passed or nobody is left, and it only gives such a reason if it's true. A failed save closes it.
+  passed or nobody is left, and it only gives such a reason if it's true. A failed save of a request
+  or an answer closes it.
 - Neither the roster nor the history is read before the program has asked to catch signals.
 
 It's only tested that a reply is dated when it arrives, that sites are sent the right deadline, that
@@ -360,4 +365,6 @@ Each step of a call looks through the whole roster, though not through the sites
 the demo service, a roster of 20,000 sites took about 20 s, and one of 50,000 took 95 s and 60 MB.
 Releases are saved one at a time, before any site is told. Releasing 10,000 bookings on a roster of
 20,000 took 17 s, of which 11 s went on saving them.
-With 20,000 or 50,000 sites, a call took about as long with `--rotate` as without it.
+With 20,000 or 50,000 sites, a call took about as long with `--rotate` as without it. With 50,000, a
+call that needed 100 took 3.5 s, both by default and with `--parallel 50001`. That was under a limit
+of 20,000 open files, so it had 6,660 places.
