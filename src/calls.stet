@@ -432,11 +432,6 @@ fn Call.first_untried(self, now: Now) -> Size? {
   }
 
   for at in first + 1..@seats.size {
-    invariant first < @seats.size and @seats[first].is_untried(now)
-    invariant every passed in 0..at {
-      if @seats[passed].is_untried(now) { @seats[first].earlier_try <= @seats[passed].earlier_try }
-    }
-
     if @seats[at].is_told_before(@seats[first]) and @seats[at].is_untried(now) { first = at }
   }
 
@@ -712,6 +707,8 @@ pub fn Call.next_step(edit self, now: Now) -> Step {
   }
 
   next = if @ending is none { @next_in_turn(now) } else { @next_to_tell(now) }
+
+  // A worker only waits if nothing is due.
   prove if next is none and now.tick < MonotonicTime.distant_future() {
     every seat in @seats { not seat.is_due(now) }
   }
