@@ -3,6 +3,7 @@ import datetime
 import json
 import os
 import pathlib
+import signal
 import subprocess
 import sys
 import time
@@ -10,6 +11,10 @@ import time
 demo = pathlib.Path(__file__).resolve().parent.parent / "demo"
 sys.path.insert(0, str(demo))
 from service import Service
+
+# The program would inherit these as ignored, if the script were run by nohup or in the background.
+signal.signal(signal.SIGHUP, signal.SIG_DFL)
+signal.signal(signal.SIGINT, signal.default_int_handler)
 
 service = Service(int(os.environ["PORT"]))
 environment = {**os.environ, "DISPATCH_URL": os.environ["URL"], "DISPATCH_TOKEN": "placeholder"}
