@@ -1,12 +1,5 @@
 # Notes
 
-## Open questions
-- With `--rotate`, should a reserve that has had fewer turns go ahead of a regular site? As built,
-  it doesn't, since that would break rule 6. Regular sites rotate among themselves, and so do
-  reserves.
-- Should a release's report advise the ordinary form if the booked end is near? As built, it always
-  says to run the release again, which is refused from the end on. That's a gap in rule 13.
-
 ## Rules that must always hold
 1. A site is never booked during its rest, even if the target is missed or a run is killed. It gets
    all of the rest that it had when it was asked, whatever a later roster says.
@@ -14,7 +7,8 @@
 3. An acceptance that arrives after the deadline never counts.
 4. A site that was asked and doesn't count is told so, or else the report says that it wasn't.
 5. The report never counts on a site that isn't booked, and never hides a shortfall.
-6. A reserve is asked only when the other sites can't be counted on to meet the target.
+6. A reserve is asked only when the other sites can't be counted on to meet the target, even with
+   `--rotate`.
 7. While a call is open, neither line of contacts gets two places in a row if the other is waiting.
 8. A booking whose site may have been told of its release never counts again, even after a kill.
 9. Releasing never takes what's committed below KW, and releases nothing if it's already below.
@@ -23,7 +17,7 @@
     stay within one turn of each other, through calls whose starts span up to 30 days.
 12. No request or release goes out unless it was saved in the folder that the run read.
 13. Running a command again, as its report advises, sooner or later tries every site that wasn't
-    told.
+    told. Once the booked end has been reached, that takes the ordinary form, even after a release.
 14. A `--parallel` that's too high never fails a save or holds a call up.
 
 ## Other rules
