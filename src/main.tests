@@ -4,12 +4,12 @@ import file_details
 import io
 import json
 import tasks
-import time
 import unix { Process }
 import server/scenarios {
   CommandResult, HostProcess, PeerResponse, Peers, checkpoint, main_host, move_clock, peer_address,
   power_loss, read_file, run_command, set_disk_fault, set_peer, start_command, wait, write_file,
 }
+import ./end_to_end/helpers/commands { Command, from_now, release_to }
 import ./fake_service { FakeService, Habit }
 import ./requests { Reply, Request, Status }
 import ./roster { Minutes, Site }
@@ -37,19 +37,6 @@ fn with_service(scene: fn()) {
   )
 }
 
-// Returns the command line for a call. The regular sites can just meet the default target.
-fn command(
-  name: Str = "noon",
-  target: Int = 500,
-  deadline: Str = "09:01",
-  start: Str = "12:00",
-  end: Str = "13:00",
-) -> Text {
-  "roster.json --history history --name {name} --target {target}"
-    + " --deadline 2027-03-01T{deadline}:00Z --start 2027-03-01T{start}:00Z"
-    + " --end 2027-03-01T{end}:00Z"
-}
-
 // Returns the sites whose line in the report has these words.
 fn reported(report: Str, words: Str) -> List<Text> {
   lines = report.lines().filter(line => line.contains(" kW  ") and line.contains(words))
@@ -63,11 +50,11 @@ test "the regular sites are asked at once, and no reserve is if they accept" {
     Peers.set_habit("mill", :accepts(10s))
     Peers.set_habit("dairy", :accepts(10s))
     began = Clock.now()
-    run = run_command(command())
+    run = Command {}.run()
     expect Clock.now() - began < 13s
     expect run.exit_code == 0 and Peers.asked() == ["dairy", "mill"]
     expect run.stdout == """
-      Call noon closed because the target was met.
+      Call heat closed because the target was met.
       Target: 500 kW
       Committed: 500 kW
       Unanswered: 0 kW
@@ -85,9 +72,9 @@ test "the regular sites are asked at once, and no reserve is if they accept" {
 
 test "a site is sent the operator's name, period and deadline, and its own capacity" {
   with_service(() => {
-    expect run_command(command(target: 1)).exit_code == 0
+    expect Command { target: 1 }.run().exit_code == 0
     expect Peers.bodies() == [
-      `{"call":"noon","kw":300,`
+      `{"call":"heat","kw":300,`
         + `"start":"2027-03-01T12:00:00.000Z","end":"2027-03-01T13:00:00.000Z",`
         + `"answer_by":"2027-03-01T09:01:00.000Z"}`,
     ]
@@ -98,7 +85,7 @@ test "a reserve fills in for a site that refuses or stays silent" {
   with_service(() => {
     (habit, outcome) = each((Habit.refuses(3s), "refused"), (Habit.ignores, "unanswered, and told"))
     Peers.set_habit("dairy", habit)
-    run = run_command(command())
+    run = Command {}.run()
     expect run.exit_code == 0 and reported(run.stdout, outcome) == ["dairy"]
     expect Peers.asked() == ["dairy", "mill", "quarry"] and Peers.standing() == ["mill", "quarry"]
   })
@@ -106,10 +93,10 @@ test "a reserve fills in for a site that refuses or stays silent" {
 
 test "a silent site gets two minutes or a quarter of the time left, unless --patience is given" {
   with_service(() => {
-    (deadline, option, patience) =
-      each(("11:00", "", 2m), ("09:02", "", 30s), ("09:02", " --patience 90s", 90s))
+    (deadline, options, patience) =
+      each(("11:00", "", 2m), ("09:02", "", 30s), ("09:02", "--patience 90s", 90s))
     Peers.set_habit("dairy", :ignores)
-    process = start_command(command(deadline: deadline) + option)
+    process = Command { deadline: at(deadline), options }.launch()
     wait(patience - 1s)
     expect not Peers.asked().has("quarry")
     expect process.wait_for_exit(4s) == 0 and Peers.booked() == ["mill", "quarry"]
@@ -135,7 +122,7 @@ test "five silent sites leave time to book a reserve" {
   with_service(() => {
     silent = write_silent_roster(5)
     wait(at("09:01") - 40s - Clock.now())
-    run = run_command(command(target: 100))
+    run = Command { target: 100 }.run()
     expect run.exit_code == 0 and Clock.now() < at("09:01")
     expect Peers.booked() == ["quarry"] and Peers.told() == silent
     expect_patience("silent-0", "silent-1", 10s)
@@ -147,7 +134,7 @@ test "a --patience that's given applies to every site, even if that uses up the 
   with_service(() => {
     silent = write_silent_roster(5)
     wait(at("09:01") - 40s - Clock.now())
-    run = run_command(command(target: 100) + " --patience 10s")
+    run = Command { target: 100, options: "--patience 10s" }.run()
     expect run.exit_code == 1 and run.stdout.contains("Shortfall: 100 kW\n")
     expect Peers.asked() == silent[..4]
   })
@@ -157,11 +144,11 @@ test "at the deadline, it reports what's committed, what's unanswered and the sh
   with_service(() => {
     Peers.set_habit("mill", :ignores)
     Peers.set_habit("quarry", :refuses(1s))
-    run = run_command(command())
+    run = Command {}.run()
     expect at("09:01") < Clock.now() < at("09:01") + 2s
     expect run.exit_code == 1 and Peers.told() == ["mill"]
     expect run.stdout == """
-      Call noon closed because the deadline passed.
+      Call heat closed because the deadline passed.
       Target: 500 kW
       Committed: 300 kW
       Unanswered: 300 kW
@@ -180,7 +167,7 @@ test "an acceptance that arrives after the deadline is declined, and the site is
   with_service(() => {
     wait(at("09:01") - 2s - Clock.now())
     set_peer("dispatch", :slow(3s))
-    run = run_command(command(target: 300))
+    run = Command { target: 300 }.run()
     expect run.exit_code == 1 and run.stdout.contains("Committed: 0 kW")
     expect reported(run.stdout, "told that it's declined") == ["mill"]
     expect Peers.told() == ["mill"] and Peers.booked().is_empty()
@@ -194,7 +181,7 @@ test "a site that accepted while the call was open isn't said to have been late"
     Peers.set_lag("dairy", 500ms)
     Peers.set_habit("dairy", :accepts(100ms))
     Peers.set_habit("mill", :accepts(900ms))
-    run = run_command(command(target: 300))
+    run = Command { target: 300 }.run()
     expect reported(run.stdout, "told that it's declined") == ["dairy"]
     expect not run.stdout.contains("after the call closed")
   })
@@ -204,7 +191,7 @@ test "calls that fail or lose their replies are retried, and book each site once
   with_service(() => {
     set_peer("dispatch", each(PeerResponse.down, :status(503), :drop, :stall, :slow(6s), :late(2s)))
     (run, _) = tasks.all(
-      () => run_command(command()),
+      () => Command {}.run(),
       () => {
         wait(7s)
         set_peer("dispatch", :ok)
@@ -217,13 +204,13 @@ test "calls that fail or lose their replies are retried, and book each site once
 
 test "a later call leaves resting sites alone, and misses its target" {
   with_service(() => {
-    expect run_command(command()).exit_code == 0
+    expect Command {}.run().exit_code == 0
 
-    early = run_command(command(name: "early", start: "14:59", end: "16:00"))
+    early = Command { name: "early", start: at("14:59"), end: at("16:00") }.run()
     expect early.exit_code == 1 and early.stdout.contains("Shortfall: 150 kW")
     expect reported(early.stdout, "resting") == ["dairy", "mill"]
 
-    rested = run_command(command(name: "rested", start: "15:00", end: "16:00"))
+    rested = Command { name: "rested", start: at("15:00"), end: at("16:00") }.run()
     expect reported(rested.stdout, "committed") == ["dairy", "mill"]
   })
 }
@@ -233,22 +220,22 @@ test "nobody is asked if the command line, the roster or the history is unusable
     write_file("bad.json", `[{"id": "mill"}]`)
     write_file("twice.json", json.encode([regular("mill", 300), reserve("mill", 200)]))
     write_file("damaged/rink.json", "[")
-    (arguments, message) = each(
-      (command(target: 0), "--target"),
-      (command().replace("--target 500", ""), "--target is needed (see --help)"),
-      (command().replace("--deadline 2027-03-01T09:01:00Z", ""), "--deadline is needed"),
-      (command().replace("--start 2027-03-01T12:00:00Z", ""), "--start is needed"),
-      (command().replace("--end 2027-03-01T13:00:00Z", ""), "--end is needed"),
-      (command(name: "' '"), "--name"),
-      (command() + " --parallel 0", "--parallel"),
-      (command(deadline: "12:01"), "--deadline is after --start"),
-      (command(end: "12:00"), "--end isn't after --start"),
-      (command().replace("roster.json", "bad.json"), "can't use the roster"),
-      (command().replace("roster.json", "twice.json"), "is listed twice"),
-      (command().replace("history history", "history histroy"), "doesn't exist"),
-      (command().replace("history history", "history damaged"), "rink.json is damaged"),
+    (command, message) = each(
+      (Command { target: 0 }, "--target"),
+      (Command { target: none }, "--target is needed (see --help)"),
+      (Command { deadline: none }, "--deadline is needed"),
+      (Command { start: none }, "--start is needed"),
+      (Command { end: none }, "--end is needed"),
+      (Command { name: "' '" }, "--name"),
+      (Command { options: "--parallel 0" }, "--parallel"),
+      (Command { deadline: at("12:01") }, "--deadline is after --start"),
+      (Command { end: at("12:00") }, "--end isn't after --start"),
+      (Command { roster: "bad.json" }, "can't use the roster"),
+      (Command { roster: "twice.json" }, "is listed twice"),
+      (Command { history: "histroy" }, "doesn't exist"),
+      (Command { history: "damaged" }, "rink.json is damaged"),
     )
-    run = run_command(arguments)
+    run = command.run()
     expect run.exit_code == 2 and run.stderr.contains(message) and Peers.asked().is_empty()
   })
 }
@@ -263,7 +250,13 @@ fn give_mill_rest(rest_minutes: Minutes) {
 
 // Each period has a call of its own.
 fn call_for(start: Str, end: Str) -> CommandResult {
-  run_command(command("{start}-{end}", 100, deadline: "07:00", start: start, end: end))
+  Command {
+    name: "{start}-{end}",
+    target: 100,
+    deadline: at("07:00"),
+    start: at(start),
+    end: at(end),
+  }.run()
 }
 
 fn expect_mill_booked(start: Str, end: Str) {
@@ -363,15 +356,15 @@ fn write_slow_roster(slow_count: Size, lag: Duration, others: [Site] = []) {
 
 test "asks, polls and withdrawals together use --parallel contacts at once, and no more" {
   with_service(() => {
-    (option, most) =
-      each((" --parallel 1", 1), (" --parallel 3", 3), ("", 16), (" --parallel 99", 20))
+    (options, most) =
+      each(("--parallel 1", 1), ("--parallel 3", 3), ("", 16), ("--parallel 99", 20))
     write_slow_roster(20, 500ms)
     for number in 0..20 { Peers.set_habit("slow-{number}", :ignores) }
 
     // One worker needs 20 s, since half its contacts are polls.
     wait(at("09:01") - 22s - Clock.now())
 
-    expect run_command(command(target: 200) + option).exit_code == 1
+    expect Command { target: 200, options }.run().exit_code == 1
     expect Peers.asked().size == 20 and Peers.told() == Peers.asked()
     expect Peers.most_contacts_at_once() == most
   })
@@ -382,7 +375,7 @@ test "a site that's slow to answer, or whose contacts time out, doesn't keep the
     Peers.set_habit("mill", :ignores)
     Peers.set_lag("mill", each(0s, 6s))
     Peers.set_habit("quarry", :accepts(2s))
-    _ = run_command(command(target: 450) + " --parallel 1")
+    _ = Command { target: 450, options: "--parallel 1" }.run()
     expect Peers.booked() == ["dairy", "quarry"] and Peers.told() == ["mill"]
   })
 }
@@ -392,7 +385,7 @@ test "a site is found silent when a contact ends, which is at most 13 s after it
     // Its contacts time out after 5, 11, 18, 27 and 40 s.
     (patience, found) = each((1s, 5s), (6s, 11s), (28s, 40s))
     write_slow_roster(1, 6s, [reserve("quarry", 10)])
-    process = start_command(command(target: 10) + " --patience {patience} --grace 1s")
+    process = Command { target: 10, options: "--patience {patience} --grace 1s" }.launch()
     wait(found - 500ms)
     expect not Peers.asked().has("quarry")
 
@@ -406,11 +399,11 @@ test "a reserve waits for a worker behind every regular site, so it needs time o
   set_time_limit(120s)
   with_service(() => {
     (time_left, option, committed_kw) =
-      each((20s, "", 0), (30s, "", 640), (20s, " --parallel 65", 640))
+      each((20s, "", 0), (30s, "", 640), (20s, "--parallel 65", 640))
     write_slow_roster(64, 6s, [reserve("quarry", 640)])
     wait(at("09:01") - time_left - Clock.now())
 
-    run = run_command(command(target: 640) + " --grace 1s" + option)
+    run = Command { target: 640, options: "--grace 1s {option}" }.run()
     expect run.stdout.contains("Committed: {committed_kw} kW\n")
     expect run.stdout.contains("Shortfall: {640 - committed_kw} kW\n")
     expect reported(run.stdout, if committed_kw == 0 { "not asked" } else { "committed" })
@@ -427,7 +420,7 @@ test "a site that accepts in good time is polled among requests and retries that
     Peers.set_habit("mill", :accepts(answer_time))
     wait(at("09:01") - time_left - Clock.now())
 
-    run = run_command(command(target: 740))
+    run = Command { target: 740 }.run()
     expect reported(run.stdout, "committed") == ["mill"]
     expect run.stdout.contains("Shortfall: 640 kW\n")
   })
@@ -439,7 +432,7 @@ test "a withdrawal gets its turn behind slow ones, or else the report says that 
     write_slow_roster(4, 0s, [regular("mill", 300)])
     sites: List<Text> = ["slow-0", "slow-1", "slow-2", "slow-3", "mill"]
     for site in sites { Peers.set_habit(site, :ignores) }
-    process = start_command(command() + " --parallel 1 --grace {grace}")
+    process = Command { options: "--parallel 1 --grace {grace}" }.launch()
     wait(500ms)
     for site in sites[..4] { Peers.set_lag(site, 6s) }
     process.signal(:term)
@@ -456,7 +449,7 @@ test "a site that accepts too late is told, ahead of sites whose contacts hang" 
     Peers.set_lag("mill", 3s)
     wait(at("09:01") - 41s - Clock.now())  // The mill is asked after 40 s.
 
-    run = run_command(command() + " --parallel 1")
+    run = Command { options: "--parallel 1" }.run()
     expect reported(run.stdout, "told that it's declined") == ["mill"]
     expect Peers.told().has("mill")
   })
@@ -464,11 +457,11 @@ test "a site that accepts too late is told, ahead of sites whose contacts hang" 
 
 // Runs a command that has to meet its target, and counts its readings of the date. Work takes no
 // simulated time, but each look through the roster begins with one such reading.
-fn expect_no_spare_work(arguments: Str) {
+fn expect_no_spare_work(command: Command) {
   since = checkpoint()
   began = Clock.monotonic()
   earlier = Clock.now.calls.size
-  expect run_command(arguments).exit_code == 0
+  expect command.run().exit_code == 0
 
   // A contact takes one to be chosen and one to be heard, and a look may follow each. Sending
   // and serving it take two more.
@@ -495,8 +488,13 @@ test "places that aren't needed add no work to a call or a release" (
       Peers.set_lag(site, 1s * lag_seconds)
     }
 
-    expect_no_spare_work(call_now("heat", 100 * needed, 1m) + " --parallel {ids.size}")
-    expect_no_spare_work(release_to(0) + " --parallel {ids.size}")
+    expect_no_spare_work(Command {
+      target: 100 * needed,
+      deadline: from_now(1m),
+      options: "--parallel {ids.size}",
+    })
+
+    expect_no_spare_work(release_to(0, options: "--parallel {ids.size}"))
   })
 }
 
@@ -506,7 +504,12 @@ test "however high --parallel is, few requests are waiting for the disk when a c
     (is_stopped, places) = (each(false, true), each(65, 300))
     set_disk_fault(:slow(1s))
     time_left = if is_stopped { 20s } else { 1s }
-    process = start_command(call_now("heat", 30_000, time_left) + " --parallel {places}")
+    process = Command {
+      target: 30_000,
+      deadline: from_now(time_left),
+      options: "--parallel {places}",
+    }.launch()
+
     wait(1s)
     if is_stopped { process.signal(:term) }
 
@@ -517,9 +520,9 @@ test "however high --parallel is, few requests are waiting for the disk when a c
 
 // The simulated machine has no list of open files, so 25 support one place, and each 3 more
 // another.
-fn run_with_file_limit(limit: Int, arguments: Str) -> CommandResult {
+fn run_with_file_limit(limit: Int, command: Command) -> CommandResult {
   Process.resource_limit.answer_next(:ok(limit, limit))
-  run_command(arguments)
+  command.run()
 }
 
 test "a run uses the places that the limit on open files allows, and logs it if it could use more" {
@@ -527,9 +530,8 @@ test "a run uses the places that the limit on open files allows, and logs it if 
     (limit, parallel, most, is_logged) =
       each((25, 2, 1, true), (36, 9, 4, true), (36, 4, 4, false), (40, 99, 6, false))
     write_slow_roster(6, 500ms)
-    options = " --parallel {parallel}"
-    for arguments in [command("heat", 60), release_to(0)] {
-      run = run_with_file_limit(limit, arguments + options)
+    for command in [Command { target: 60 }, release_to(0)] {
+      run = run_with_file_limit(limit, Command { ..command, options: "--parallel {parallel}" })
       expect run.exit_code == 0 and Peers.most_contacts_at_once() == most
       expect run.stderr.count("places in use") == if is_logged { 1 } else { 0 }
       expect run.stderr.contains("places in use: {most},") == is_logged
@@ -539,7 +541,10 @@ test "a run uses the places that the limit on open files allows, and logs it if 
 
 test "sites that a run can't contact don't count as places that it could use" {
   with_heat(() => {
-    run = run_with_file_limit(25, each(release_to(600), command("heat", 750), command("resting")))
+    run = run_with_file_limit(
+      25,
+      each(release_to(600), Command { target: 750 }, Command { name: "resting" }),
+    )
     expect run.exit_code is 0 | 1 and not run.stderr.contains("places in use")
   })
 }
@@ -547,9 +552,13 @@ test "sites that a run can't contact don't count as places that it could use" {
 test "a run can't start if the limit on open files doesn't support one place" {
   with_heat(() => {
     Process.resource_limit.answer_next(:ok(24, 24))
-    run = run_idle(
-      each(release_to(0), command("next", deadline: "11:00", start: "20:00", end: "21:00"))
-    )
+    run = run_idle(each(release_to(0), Command {
+      name: "next",
+      deadline: at("11:00"),
+      start: at("20:00"),
+      end: at("21:00"),
+    }))
+
     expect run.exit_code == 2 and run.stdout.is_empty()
     expect run.stderr.contains("the limit on open files is 24, and one --parallel place needs 25")
   })
@@ -560,18 +569,18 @@ test "a run can't start if the limit on open files doesn't support one place" {
 test "a signal winds the call down, and keeps what's committed" {
   with_service(() => {
     Peers.set_habit("dairy", :accepts(20s))
-    process = start_command(command())
+    process = Command {}.launch()
     wait(5s)
     process.signal(each(unix.SignalKind.int, :term, :hup))
 
     expect process.wait_for_exit(1s) == 1
-    expect process.stdout().starts_with("Call noon closed because it was stopped.")
+    expect process.stdout().starts_with("Call heat closed because it was stopped.")
     expect reported(process.stdout(), "committed") == ["mill"]
     expect reported(process.stdout(), "unanswered, and told") == ["dairy"]
     expect Peers.asked() == ["dairy", "mill"] and Peers.standing() == ["mill"]
 
     // What the wind-down learned was saved, so only the mill rests.
-    next = run_command(command(name: "next", deadline: "09:10"))
+    next = Command { name: "next", deadline: at("09:10") }.run()
     expect reported(next.stdout, "resting") == ["mill"]
   })
 }
@@ -580,7 +589,7 @@ test "a site that's being polled as the call closes is told as soon as that poll
   with_service(() => {
     Peers.set_habit("mill", :ignores)
     Peers.set_lag("mill", 300ms)
-    process = start_command(command(target: 300) + " --grace 1s")
+    process = Command { target: 300, options: "--grace 1s" }.launch()
     wait(1500ms)  // The first poll lasts from 1.3 to 1.6 s.
     process.signal(:term)
 
@@ -591,7 +600,7 @@ test "a site that's being polled as the call closes is told as soon as that poll
 test "if the service is down, winding down gives up in time and says who wasn't told" {
   with_service(() => {
     Peers.set_habit("dairy", :ignores)
-    process = start_command(command() + " --grace 10s")
+    process = Command { options: "--grace 10s" }.launch()
     wait(5s)
     set_peer("dispatch", each(PeerResponse.down, :stall))
     process.signal(:term)
@@ -602,24 +611,24 @@ test "if the service is down, winding down gives up in time and says who wasn't 
 }
 
 // Runs a call again as its report says to, which is with the same options unless it names one.
-fn run_as_advised(report: Str, arguments: Str) -> CommandResult {
+fn run_as_advised(report: Str, command: Command) -> CommandResult {
   is_backdated = report.contains("with a --deadline that has passed")
-  run_command(if is_backdated { arguments.replace("T09:10", "T08:59") } else { arguments })
+  if is_backdated { Command { ..command, deadline: at("08:59") }.run() } else { command.run() }
 }
 
 test "after a stop, doing as the report says tells a site and doesn't book it" {
   with_service(() => {
     write_file("roster.json", json.encode([regular("mill", 100), regular("dairy", 100)]))
     set_peer("dispatch", :status(500))
-    arguments = command(target: 100, deadline: "09:10") + " --grace 2s"
-    process = start_command(arguments)
+    command = Command { target: 100, deadline: at("09:10"), options: "--grace 2s" }
+    process = command.launch()
     wait(1s)
     process.signal(:term)
     expect process.wait_for_exit(3s) == 3
 
     set_peer("dispatch", :ok)
     since = checkpoint()
-    again = run_as_advised(process.stdout(), arguments)
+    again = run_as_advised(process.stdout(), command)
     expect again.exit_code == 1 and again.stdout.contains("Committed: 0 kW\n")
     expect reported(again.stdout, "and told that the call is over") == ["mill"]
     expect reported(again.stdout, "not asked") == ["dairy"]
@@ -633,12 +642,12 @@ test "after a stop, doing as the report says tells a site and doesn't book it" {
 test "a stop isn't final, so running the call again before its deadline resumes it" {
   with_service(() => {
     Peers.set_habit("dairy", :accepts(10s))
-    process = start_command(command())
+    process = Command {}.launch()
     wait(5s)
     process.signal(:term)
     expect process.wait_for_exit(1s) == 1 and Peers.booked() == ["mill"]
 
-    expect run_command(command()).exit_code == 0 and Peers.booked() == ["dairy", "mill"]
+    expect Command {}.run().exit_code == 0 and Peers.booked() == ["dairy", "mill"]
   })
 }
 
@@ -647,9 +656,9 @@ test "a stop isn't final, so running the call again before its deadline resumes 
 test "nobody is asked if the history can't be saved" {
   with_service(() => {
     set_disk_fault(:full)
-    run = run_command(command())
+    run = Command {}.run()
     expect run.exit_code == 3 and Peers.asked().is_empty() and Peers.told().is_empty()
-    expect run.stdout.starts_with("Call noon closed because the history couldn't be saved.")
+    expect run.stdout.starts_with("Call heat closed because the history couldn't be saved.")
     expect reported(run.stdout, "not asked").size == 4
   })
 }
@@ -658,7 +667,7 @@ test "if the disk fills during a call, sites are still told, and a booked one st
   with_service(() => {
     Peers.set_habit("mill", :accepts(5s))
     Peers.set_habit("dairy", :ignores)
-    process = start_command(command())
+    process = Command {}.launch()
     wait(2s)
     set_disk_fault(:full)
 
@@ -667,7 +676,7 @@ test "if the disk fills during a call, sites are still told, and a booked one st
     expect process.stdout().contains("for: dairy, mill.\nRunning this call again would withdraw")
 
     set_disk_fault(:ok)
-    expect reported(run_command(command(name: "next")).stdout, "resting").has("mill")
+    expect reported(Command { name: "next" }.run().stdout, "resting").has("mill")
   })
 }
 
@@ -676,9 +685,9 @@ test "if the disk fills during a call, sites are still told, and a booked one st
 test "running a finished call again reports the same, and contacts nobody" {
   with_service(() => {
     Peers.set_habit("dairy", :refuses(0s))
-    first = run_command(command())
+    first = Command {}.run()
     since = checkpoint()
-    again = run_command(command())
+    again = Command {}.run()
     expect again.stdout == first.stdout and again.exit_code == 0
     expect since.outgoing_calls("PUT").is_empty() and since.outgoing_calls("DELETE").is_empty()
   })
@@ -687,7 +696,7 @@ test "running a finished call again reports the same, and contacts nobody" {
 // Leaves the mill booked. The dairy accepts once nobody is listening.
 fn start_and_kill() {
   Peers.set_habit("dairy", :accepts(10s))
-  process = start_command(command())
+  process = Command {}.launch()
   wait(5s)
   process.signal(:kill)
   wait(10s)
@@ -696,7 +705,7 @@ fn start_and_kill() {
 test "a call that was killed is resumed, and books each site once" {
   with_service(() => {
     start_and_kill()
-    run = run_command(command())
+    run = Command {}.run()
     expect run.exit_code == 0 and reported(run.stdout, "committed") == ["dairy", "mill"]
     expect Peers.booked() == ["dairy", "mill"] and Peers.asked() == ["dairy", "dairy", "mill"]
   })
@@ -707,33 +716,34 @@ test "after the deadline, running it again tells the sites, which only rest if t
     (now, resting) = each(("11:59", "mill"), ("12:01", "dairy mill"))
     start_and_kill()
     move_clock(at(now) - Clock.now())
-    run = run_command(command())
+    run = Command {}.run()
     expect run.exit_code == 1 and run.stdout.contains("Committed: 300 kW")
     expect Peers.told() == ["dairy"] and Peers.asked() == ["dairy", "mill"]
 
-    next = run_command(command(name: "next", deadline: "13:00", start: "13:00", end: "14:00"))
+    next =
+      Command { name: "next", deadline: at("13:00"), start: at("13:00"), end: at("14:00") }.run()
     expect reported(next.stdout, "resting").join(" ") == resting
   })
 }
 
 test "nobody is contacted if a call is resumed for another period, or without a site that it holds" {
   with_service(() => {
-    (arguments, message) = each(
-      (command(end: "14:00"), "to 2027-03-01T13:00:00"),
+    (command, message) = each(
+      (Command { end: at("14:00") }, "to 2027-03-01T13:00:00"),
       (
-        command(start: "17:00", end: "18:00"),
+        Command { start: at("17:00"), end: at("18:00") },
         "that name was used for a call from 2027-03-01T12:00",
       ),
-      (command().replace("roster.json", "mill.json"), "site dairy may be booked for this call"),
+      (Command { roster: "mill.json" }, "site dairy may be booked for this call"),
     )
     write_file("mill.json", json.encode([regular("mill", 300)]))
     start_and_kill()
     since = checkpoint()
-    refused = run_command(arguments)
+    refused = command.run()
     expect refused.exit_code == 2 and refused.stdout.is_empty() and refused.stderr.contains(message)
     expect since.outgoing_calls("PUT").is_empty() and since.outgoing_calls("DELETE").is_empty()
 
-    expect run_command(command()).exit_code == 0 and Peers.booked() == ["dairy", "mill"]
+    expect Command {}.run().exit_code == 0 and Peers.booked() == ["dairy", "mill"]
   })
 }
 
@@ -756,26 +766,22 @@ fn with_heat(scene: fn()) {
   with_service(() => {
     write_file("roster.json", json.encode(heat_sites()))
     Peers.set_rest(4h)
-    expect run_command(command("heat", 750)).exit_code == 0 and Peers.booked() == heat_ids
+    expect Command { target: 750 }.run().exit_code == 0 and Peers.booked() == heat_ids
     move_clock(at("10:00") - Clock.now())
     scene()
   })
 }
 
-fn release_to(kw: Int) -> Text {
-  "roster.json --history history --name heat --release-to {kw}"
-}
-
 // Runs a new call that needs all four sites.
 fn call_all(name: Str, start: Str, end: Str) -> CommandResult {
-  run_command(command(name, 750, deadline: "13:00", start: start, end: end))
+  Command { name, target: 750, deadline: at("13:00"), start: at(start), end: at(end) }.run()
 }
 
 // Runs a command that mustn't contact anybody, or change the history.
-fn run_idle(arguments: Str) -> CommandResult {
+fn run_idle(command: Command) -> CommandResult {
   since = checkpoint()
   files = heat_ids.map(site => read_file("history/{site}.json"))
-  run = run_command(arguments)
+  run = command.run()
   expect since.outgoing_calls("").is_empty()
   expect heat_ids.map(site => read_file("history/{site}.json")) == files
   run
@@ -790,7 +796,7 @@ fn has_totals(report: Str, committed: Int, shortfall: Int, released: Int) -> Boo
 test "calling a call off tells every site, and frees it for the next call" {
   with_heat(() => {
     since = checkpoint()
-    run = run_command(release_to(0))
+    run = release_to(0).run()
     expect since.outgoing_calls("DELETE").size == 4 and since.outgoing_calls("").size == 4
     expect run.exit_code == 0 and has_totals(run.stdout, committed: 0, shortfall: 0, released: 750)
     expect reported(run.stdout, "released, and told") == heat_ids and Peers.told() == heat_ids
@@ -802,7 +808,7 @@ test "calling a call off tells every site, and frees it for the next call" {
 test "lowering a call goes by what each site was booked for, and a second time changes nothing" {
   with_heat(() => {
     write_file("roster.json", json.encode(heat_sites(mill_kw: each(300, 1000))))
-    run = run_command(release_to(500))
+    run = release_to(500).run()
     expect run.exit_code == 0 and Peers.booked() == ["dairy", "mill"]
     expect run.stdout == """
       Release for call heat.
@@ -826,9 +832,9 @@ test "lowering a call goes by what each site was booked for, and a second time c
 
 test "running a lowered call again asks a released site afresh, if it's needed" {
   with_heat(() => {
-    _ = run_command(release_to(500))
+    _ = release_to(500).run()
     since = checkpoint()
-    run = run_command(command("heat", 600, deadline: "11:00"))
+    run = Command { target: 600, deadline: at("11:00") }.run()
     expect run.exit_code == 0 and run.stdout.contains("Committed: 600 kW\n")
     expect reported(run.stdout, "committed") == ["dairy", "mill", "quarry"]
     expect reported(run.stdout, "released, and told") == ["spare"]
@@ -843,7 +849,7 @@ test "a call that's already short releases nothing, and one that isn't never fal
     expect short.exit_code == 1
     expect has_totals(short.stdout, committed: 750, shortfall: 50, released: 0)
 
-    run = run_command(release_to(601))
+    run = release_to(601).run()
     expect run.exit_code == 0 and Peers.told() == ["quarry"]
     expect has_totals(run.stdout, committed: 650, shortfall: 0, released: 100)
   })
@@ -853,7 +859,7 @@ test "a site that's released during its reduction rests from when it was told" {
   with_heat(() => {
     // The run takes a moment, and the confirmations have to be heard by 12:20:00.
     move_clock(at("12:20") - 100ms - Clock.now())
-    run = run_command(release_to(0))
+    run = release_to(0).run()
     expect run.exit_code == 0
     expect reported(run.stdout, "released, and may have cut until told") == heat_ids
 
@@ -865,19 +871,19 @@ test "a site that's released during its reduction rests from when it was told" {
 test "a release that's refused contacts nobody, and changes nothing" {
   with_heat(() => {
     write_file("three.json", json.encode(heat_sites()[..3]))
-    (now, arguments, message) = each(
-      ("10:00", release_to(0).replace("heat", "haet"), "has no request of that name"),
+    (now, command, message) = each(
+      ("10:00", release_to(0, "haet"), "has no request of that name"),
       ("13:00", release_to(0), "ended at 2027-03-01T13:00:00"),
-      ("10:00", release_to(0) + " --target 100", "can't be given with"),
-      ("10:00", release_to(0) + " --deadline 2027-03-01T11:00:00Z", "can't be given with"),
-      ("10:00", release_to(0) + " --start 2027-03-01T12:00:00Z", "can't be given with"),
-      ("10:00", release_to(0) + " --end 2027-03-01T13:00:00Z", "can't be given with"),
-      ("10:00", release_to(0) + " --patience 1s", "can't be given with"),
-      ("10:00", release_to(0).replace("roster", "three"), "site spare may be booked"),
+      ("10:00", Command { ..release_to(0), target: 100 }, "can't be given with"),
+      ("10:00", Command { ..release_to(0), deadline: at("11:00") }, "can't be given with"),
+      ("10:00", Command { ..release_to(0), start: at("12:00") }, "can't be given with"),
+      ("10:00", Command { ..release_to(0), end: at("13:00") }, "can't be given with"),
+      ("10:00", release_to(0, options: "--patience 1s"), "can't be given with"),
+      ("10:00", Command { ..release_to(0), roster: "three.json" }, "site spare may be booked"),
       ("10:00", release_to(-1), "can't be negative"),
     )
     move_clock(at(now) - Clock.now())
-    run = run_idle(arguments)
+    run = run_idle(command)
     expect run.exit_code == 2 and run.stdout.is_empty() and run.stderr.contains(message)
   })
 }
@@ -893,7 +899,7 @@ test "a release that can't be saved isn't sent, and its site stays committed" {
     )
 
     set_disk_fault(:ok)
-    expect run_command(release_to(500)).exit_code == 0 and Peers.booked() == ["dairy", "mill"]
+    expect release_to(500).run().exit_code == 0 and Peers.booked() == ["dairy", "mill"]
   })
 }
 
@@ -901,11 +907,11 @@ test "wherever a save fails, a site that's reported as committed stays so" {
   with_heat(() => {
     change = each(0..16)
     main_host().edit_disk(disk => { disk.failing_changes = [change] })
-    committed = reported(run_command(release_to(500)).stdout, "committed")
+    committed = reported(release_to(500).run().stdout, "committed")
     main_host().edit_disk(disk => { disk.failing_changes = [] })
 
     expect committed.has("dairy") and committed.has("mill") and Peers.booked() == committed
-    expect reported(run_command(command("heat", 750)).stdout, "committed") == committed
+    expect reported(Command { target: 750 }.run().stdout, "committed") == committed
   })
 }
 
@@ -913,24 +919,24 @@ test "a release that an earlier run didn't sync is synced before its site is tol
   with_heat(() => {
     // The spare's new file takes the old one's name, and then the folder can't be synced.
     set_disk_fault(:error_after(1))
-    expect run_command(release_to(600)).exit_code == 3
-    expect run_idle(command("heat", 750)).exit_code == 2
+    expect release_to(600).run().exit_code == 3
+    expect run_idle(Command { target: 750 }).exit_code == 2
     set_disk_fault(:ok)
 
     Peers.set_lag("spare", 4s)
-    _ = start_command(each(release_to(600), command("heat", 750)))
+    _ = each(release_to(600), Command { target: 750 }).launch()
     wait(1s)
     expect Peers.told() == ["spare"]
 
     simulate(only: [], () => power_loss())
-    expect_settled_by(command("heat", 750))
+    expect_settled_by(Command { target: 750 })
   })
 }
 
 test "a released site rests until it's told, which the same command again does" {
   with_heat(() => {
     Peers.set_broken_site("quarry")
-    run = run_command(release_to(0) + " --grace 2s")
+    run = release_to(0, options: "--grace 2s").run()
     expect run.exit_code == 3 and has_totals(run.stdout, committed: 0, shortfall: 0, released: 750)
     expect reported(run.stdout, "released, and NOT TOLD") == ["quarry"]
     expect run.stdout.ends_with(
@@ -939,7 +945,7 @@ test "a released site rests until it's told, which the same command again does" 
     expect reported(call_all("next", "13:00", "14:00").stdout, "resting") == ["quarry"]
 
     Peers.set_broken_site(none)
-    expect run_command(release_to(0) + " --grace 2s").exit_code == 0
+    expect release_to(0, options: "--grace 2s").run().exit_code == 0
     expect reported(call_all("another", "13:00", "14:00").stdout, "committed") == ["quarry"]
   })
 }
@@ -947,13 +953,13 @@ test "a released site rests until it's told, which the same command again does" 
 test "a release that was killed as it told a site is final" {
   with_heat(() => {
     Peers.set_lag("spare", 4s)
-    process = start_command(release_to(500))
+    process = release_to(500).launch()
     wait(1s)
     process.signal(:kill)
     wait(1s)
     expect Peers.told().has("spare")
 
-    run = run_command(command("heat", 750))
+    run = Command { target: 750 }.run()
     expect run.exit_code == 1 and run.stdout.contains("Committed: 500 kW\n")
     expect reported(run.stdout, "released, and told") == ["quarry", "spare"]
   })
@@ -964,7 +970,7 @@ test "a release is retried, keeps to --parallel, and isn't cut short by a signal
     for site in heat_ids { Peers.set_lag(site, 1s) }
     set_disk_fault(:slow(100ms))
     Peers.set_broken_site("mill")
-    process = start_command(release_to(0) + " --parallel 2")
+    process = release_to(0, options: "--parallel 2").launch()
 
     // The first of these is while the releases are being saved.
     wait(each(300ms, 2s))
@@ -981,9 +987,9 @@ test "a release is retried, keeps to --parallel, and isn't cut short by a signal
 test "a release stands even if the grace period ends before its site's turn" {
   with_heat(() => {
     Peers.set_lag("quarry", 6s)
-    run = run_command(release_to(0) + " --parallel 1 --grace 1s")
+    run = release_to(0, options: "--parallel 1 --grace 1s").run()
     expect run.exit_code == 3 and reported(run.stdout, "released, and NOT TOLD") == heat_ids
-    expect run_command(command("heat", 750) + " --grace 1s").stdout.contains("Committed: 0 kW\n")
+    expect Command { target: 750, options: "--grace 1s" }.run().stdout.contains("Committed: 0 kW\n")
   })
 }
 
@@ -991,7 +997,7 @@ test "a release withdraws the call's open requests, and doesn't count on them or
   with_service(() => {
     start_and_kill()
     since = checkpoint()
-    run = run_command(release_to(100).replace("heat", "noon"))
+    run = release_to(100).run()
     expect run.exit_code == 0 and has_totals(run.stdout, committed: 300, shortfall: 0, released: 0)
     expect reported(run.stdout, "told that it's declined") == ["dairy"]
     expect since.outgoing_calls("PUT").is_empty() and Peers.standing() == ["mill"]
@@ -1002,7 +1008,7 @@ test "a booking in an old history can be released, and the site's other bookings
   with_early_service(() => {
     write_file("history/mill.json", booked_too_close)
     give_mill_rest(0)
-    run = run_command(release_to(0).replace("heat", "12:00-13:00"))
+    run = release_to(0, "12:00-13:00").run()
     expect run.exit_code == 0 and reported(run.stdout, "released, and told") == ["mill"]
 
     expect_mill_resting("13:30", "15:00")
@@ -1014,7 +1020,7 @@ test "a booking in an old history can be released, and the site's other bookings
 test "a release can't start while another run has the folder" {
   with_heat(() => {
     Peers.set_lag("spare", 4s)
-    first = start_command(release_to(500))
+    first = release_to(500).launch()
     wait(1s)
     second = run_idle(release_to(0))
     expect second.exit_code == 2 and second.stderr.contains("another run is using")
@@ -1048,25 +1054,23 @@ fn with_equal_sites(scene: fn()) {
   })
 }
 
-fn command_on(
-  day: Int,
-  target: Int,
-  options: Str = "--rotate --parallel 1",
-  start: Str = "12:00",
-) -> Text {
+fn call_on(day: Int, target: Int, take options: Text = "--rotate --parallel 1") -> Command {
   later = 24h * day
-  "roster.json --history history --name day-{day} --target {target} {options}"
-    + " --deadline {time.format(at("11:00") + later)} --start {time.format(at(start) + later)}"
-    + " --end {time.format(at("13:00") + later)}"
+  Command {
+    name: "day-{day}",
+    target,
+    deadline: at("11:00") + later,
+    start: at("12:00") + later,
+    end: at("13:00") + later,
+    options,
+  }
 }
-
-fn release_monday_to(kw: Int) -> Text { release_to(kw).replace("heat", "day-{monday}") }
 
 // Runs a call that has to meet its target. Returns the sites that it asks, in order, and checks
 // that it books just those, apart from any that are to refuse or stay silent.
-fn asked_by(arguments: Str, unwilling: [Text] = []) -> List<Text> {
+fn asked_by(command: Command, unwilling: [Text] = []) -> List<Text> {
   earlier = Peers.asked().size
-  run = run_command(arguments)
+  run = command.run()
   asked = Peers.asked_in_order()
   expect run.exit_code == 0
   expect reported(run.stdout, "committed")
@@ -1077,7 +1081,7 @@ fn asked_by(arguments: Str, unwilling: [Text] = []) -> List<Text> {
 // Does the same for a day's rotating call, at 10:00 that day.
 fn asked_on(day: Int, target: Int, unwilling: [Text] = []) -> List<Text> {
   go_to(day, "10:00")
-  asked_by(command_on(day, target), unwilling)
+  asked_by(call_on(day, target), unwilling)
 }
 
 test "--rotate shares calls out, and the table stays in the roster's order" {
@@ -1085,7 +1089,7 @@ test "--rotate shares calls out, and the table stays in the roster's order" {
     expect asked_on(monday, 300) == ["quarry", "dairy", "mill"]
 
     go_to(tuesday, "10:00")
-    run = run_command(command_on(tuesday, 300))
+    run = call_on(tuesday, 300).run()
     expect run.exit_code == 0 and Peers.asked_in_order()[3..] == ["foundry", "quarry", "dairy"]
     expect run.stdout == """
       Call day-1 closed because the target was met.
@@ -1110,7 +1114,7 @@ test "calls without --rotate go by the roster, and still count as turns" {
   with_equal_sites(() => {
     for day in monday..=thursday {
       go_to(day, "10:00")
-      expect asked_by(command_on(day, 300, "--parallel 1")) == ["quarry", "dairy", "mill"]
+      expect asked_by(call_on(day, 300, "--parallel 1")) == ["quarry", "dairy", "mill"]
     }
 
     expect asked_on(friday, 100) == ["foundry"]
@@ -1136,7 +1140,7 @@ test "a released booking is a turn unless its site was told before the start" {
 
     go_to(monday, released_at)
     if not is_told { Peers.set_broken_site("dairy") }
-    release = run_command(release_monday_to(100))
+    release = release_to(100, "day-{monday}").run()
     expect release.exit_code == if is_told { 0 } else { 3 }
     expect reported(release.stdout, "released") == ["dairy"]
 
@@ -1151,13 +1155,13 @@ test "a turn counts for a call that starts up to 30 days after it" {
     expect asked_on(monday, 100) == ["quarry"]
 
     go_to(30, "10:00")
-    expect asked_by(command_on(30, 100, start: start)) == [site]
+    expect asked_by(Command { ..call_on(30, 100), start: at(start) + 24h * 30 }) == [site]
   })
 }
 
 test "a booking for a later day is already a turn" {
   with_equal_sites(() => {
-    expect asked_by(command_on(friday, 100)) == ["quarry"]
+    expect asked_by(call_on(friday, 100)) == ["quarry"]
     expect asked_on(tuesday, 100) == ["dairy"]
   })
 }
@@ -1167,9 +1171,9 @@ test "a rotating call that was killed goes back to the same site" {
     expect asked_on(monday, 100) == ["quarry"]
 
     go_to(tuesday, "10:00")
-    arguments = command_on(tuesday, 100, each("--rotate --parallel 1", "--rotate"))
+    command = call_on(tuesday, 100, each("--rotate --parallel 1", "--rotate"))
     Peers.set_habit("dairy", :ignores)
-    process = start_command(arguments)
+    process = command.launch()
     wait(5s)
     process.signal(:kill)
     wait(1s)
@@ -1177,7 +1181,7 @@ test "a rotating call that was killed goes back to the same site" {
 
     Peers.set_habit("dairy", :accepts(0s))
     since = checkpoint()
-    expect asked_by(arguments) == ["dairy"] and Peers.told() == ["dairy"]
+    expect asked_by(command) == ["dairy"] and Peers.told() == ["dairy"]
     expect since.outgoing_calls("").size == 2 and Peers.booked() == ["dairy", "quarry"]
   })
 }
@@ -1186,7 +1190,7 @@ test "--rotate is refused with --release-to" {
   with_equal_sites(() => {
     expect asked_on(monday, 200) == ["quarry", "dairy"]
 
-    run = run_idle(release_monday_to(0) + " --rotate")
+    run = run_idle(release_to(0, "day-{monday}", "--rotate"))
     expect run.exit_code == 2 and run.stdout.is_empty()
     expect run.stderr.contains("--rotate can't be given with --release-to, since a release asks")
     expect Peers.booked() == ["dairy", "quarry"]
@@ -1195,9 +1199,9 @@ test "--rotate is refused with --release-to" {
 
 test "a call that rotated is still released from the bottom of the roster up" {
   with_equal_sites(() => {
-    expect asked_by(command_on(friday, 300)) == ["quarry", "dairy", "mill"]
-    expect asked_by(command_on(monday, 200)) == ["foundry", "quarry"]
-    expect run_command(release_monday_to(100)).exit_code == 0 and Peers.told() == ["foundry"]
+    expect asked_by(call_on(friday, 300)) == ["quarry", "dairy", "mill"]
+    expect asked_by(call_on(monday, 200)) == ["foundry", "quarry"]
+    expect release_to(100, "day-{monday}").run().exit_code == 0 and Peers.told() == ["foundry"]
   })
 }
 
@@ -1213,11 +1217,6 @@ fn with_sites(ids: [SiteId], scene: fn()) {
     write_equal_roster(ids)
     scene()
   })
-}
-
-// Returns the command line for a call from 12:00 to 13:00 that has this long to go.
-fn call_now(name: Str, target: Int, time_left: Duration = 20s) -> Text {
-  command(name, target).replace("2027-03-01T09:01:00Z", time.format(Clock.now() + time_left))
 }
 
 // Returns the name and the contents of each file in the folder.
@@ -1259,7 +1258,8 @@ fn replace_history_by_copy() {
 // Starts a call that turns to the mill after 3 s, and returns after 1 s.
 fn start_behind_mute() -> HostProcess {
   Peers.set_habit("mute", :ignores)
-  process = start_command(call_now("one", 100) + " --patience 3s")
+  process =
+    Command { name: "one", target: 100, deadline: from_now(20s), options: "--patience 3s" }.launch()
   wait(1s)
   write_equal_roster(["mill"])
   process
@@ -1272,7 +1272,7 @@ test "a call whose folder is replaced asks nobody else, and leaves the new folde
     one = start_behind_mute()
     if is_link { point_link_at_empty_folder() } else { replace_history_by_copy() }
 
-    expect run_command(call_now("two", 100)).exit_code == 0
+    expect Command { name: "two", target: 100, deadline: from_now(20s) }.run().exit_code == 0
     files = files_in("history")
     since = checkpoint()
     expect one.wait_for_exit(5s) == 3 and files_in("history") == files
@@ -1288,7 +1288,7 @@ test "a link to the history that stays put works, and keeps a second run out" {
   with_sites(["mute", "mill"], () => {
     link_history()
     one = start_behind_mute()
-    expect run_command(call_now("two", 100)).exit_code == 2
+    expect Command { name: "two", target: 100, deadline: from_now(20s) }.run().exit_code == 2
     expect one.wait_for_exit(5s) == 0 and Peers.booked() == ["mill"]
   })
 }
@@ -1304,12 +1304,19 @@ test "whenever the folder is replaced, all that goes out was saved in the one th
   ids: List<SiteId> = ["dairy", "mill", "quarry"]
   with_sites(ids, () => {
     if is_link { link_history() }
-    if is_release { expect run_command(call_now("heat", 300)).exit_code == 0 }
+    if is_release {
+      expect Command { target: 300, deadline: from_now(20s) }.run().exit_code == 0
+    }
 
     // A slow disk lets the change fall inside a save.
     set_disk_fault(:slow(30ms), optional: true)
-    arguments = if is_release { release_to(0) } else { call_now("heat", 300) }
-    process = start_command(arguments + " --parallel 2")
+    command = if is_release {
+      release_to(0)
+    } else {
+      Command { target: 300, deadline: from_now(20s) }
+    }
+
+    process = Command { ..command, options: "--parallel 2" }.launch()
     wait(10ms + 1ms * after_ms)
     set_disk_fault(:ok)
     if is_link { point_link_at_empty_folder() } else { replace_history_by_copy() }
@@ -1324,8 +1331,8 @@ test "whenever the folder is replaced, all that goes out was saved in the one th
 
     // A copy that was taken after the move knows of all that went out.
     if not is_link {
-      expect run_command(call_now("next", 300)).exit_code is 0 | 1
-      report = run_command(release_to(1000)).stdout
+      expect Command { name: "next", target: 300, deadline: from_now(20s) }.run().exit_code is 0 | 1
+      report = release_to(1000).run().stdout
       expect reported(report, "committed").all(site => Peers.booked().has(site))
     }
   })
@@ -1334,10 +1341,10 @@ test "whenever the folder is replaced, all that goes out was saved in the one th
 // ## Taking up where the last run left off
 
 // Runs a command that leaves a site untold. Returns its report, and each contact's site in order.
-fn run_untold(arguments: Str) -> (Text, List<Text>) {
+fn run_untold(command: Command) -> (Text, List<Text>) {
   since = checkpoint()
   began = Clock.monotonic()
-  run = run_command(arguments)
+  run = command.run()
   expect run.exit_code == 3 and Clock.monotonic() - began < 36s
   (run.stdout, since.outgoing_calls("").map(call => Text(call.text.split('/').get(2) else "")))
 }
@@ -1348,14 +1355,17 @@ test "a released site behind 96 that hang is told by the second run" {
   set_time_limit(120s)
   others = numbered_ids(96)
   with_sites(others + ["mill"], () => {
-    expect run_command(call_now("heat", 9700)).exit_code == 0
+    expect Command { target: 9700, deadline: from_now(20s) }.run().exit_code == 0
     for site in others { Peers.set_lag(site, 6s) }
 
     _ = run_untold(release_to(0))
     (report, _) = run_untold(release_to(0))
     expect reported(report, "released, and told") == ["mill"]
     expect reported(report, "released, and NOT TOLD").size == 96
-    expect reported(run_command(call_now("next", 100)).stdout, "committed") == ["mill"]
+    expect reported(
+      Command { name: "next", target: 100, deadline: from_now(20s) }.run().stdout,
+      "committed",
+    ) == ["mill"]
   })
 }
 
@@ -1365,15 +1375,15 @@ test "a killed call's site behind 96 that hang is told by the second run" {
   with_sites(others + ["mill"], () => {
     for site in others { Peers.set_habit(site, :ignores) }
     Peers.set_habit("mill", :accepts(2s))
-    process = start_command(call_now("heat", 9700))
+    process = Command { target: 9700, deadline: from_now(20s) }.launch()
     wait(900ms)
     process.signal(:kill)
     wait(2s)
     expect Peers.asked().size == 97 and Peers.booked() == ["mill"]
     for site in others { Peers.set_lag(site, 6s) }
 
-    _ = run_untold(call_now("heat", 9700, time_left: -1s))
-    (report, _) = run_untold(call_now("heat", 9700, time_left: -1s))
+    _ = run_untold(Command { target: 9700, deadline: from_now(-1s) })
+    (report, _) = run_untold(Command { target: 9700, deadline: from_now(-1s) })
     expect reported(report, "accepted but not counted, and told that it's declined") == ["mill"]
   })
 }
@@ -1381,14 +1391,14 @@ test "a killed call's site behind 96 that hang is told by the second run" {
 test "each run starts with the site that was tried longest ago" {
   ids: List<SiteId> = ["mill", "dairy", "quarry"]
   with_sites(ids, () => {
-    expect run_command(call_now("heat", 300)).exit_code == 0
+    expect Command { target: 300, deadline: from_now(20s) }.run().exit_code == 0
     for site in ids { Peers.set_lag(site, 6s) }
 
-    arguments = release_to(0) + " --parallel 1 --grace 2s"
-    for site in ["mill", "dairy", "quarry", "mill"] { expect run_untold(arguments).1 == [site] }
+    command = release_to(0, options: "--parallel 1 --grace 2s")
+    for site in ["mill", "dairy", "quarry", "mill"] { expect run_untold(command).1 == [site] }
 
     Peers.set_lag("dairy", 0s)
-    (report, contacted) = run_untold(arguments)
+    (report, contacted) = run_untold(command)
     expect contacted == ["dairy", "quarry"] and reported(report, "released, and told") == ["dairy"]
   })
 }
@@ -1396,12 +1406,13 @@ test "each run starts with the site that was tried longest ago" {
 test "a try that's saved doesn't change what the next run reports" {
   with_sites(["mill"], () => {
     Peers.set_lag("mill", 3s)
-    process = start_command(call_now("heat", 100, time_left: 2s) + " --grace 2s")
+    process = Command { target: 100, deadline: from_now(2s), options: "--grace 2s" }.launch()
     wait(1s)
     Peers.set_lag("mill", 6s)
     expect process.wait_for_exit(10s) == 3 and process.stdout().contains("accepted but not counted")
 
-    (report, _) = run_untold(call_now("heat", 100, time_left: -1s) + " --grace 2s")
+    (report, _) =
+      run_untold(Command { target: 100, deadline: from_now(-1s), options: "--grace 2s" })
     expect reported(report, "unanswered, and NOT TOLD") == ["mill"]
   })
 }
@@ -1420,13 +1431,13 @@ type Grace = Int where 1 <= it <= 16
 data Rerun { form: Form, minutes_past_nine: Seconds }
 type Reruns = List<(Rerun, Grace, Bool)> where it.size <= 5
 
-// Sets the date, and returns the command line.
-fn Rerun.prepare(self) -> Text {
+// Sets the date, and returns the command.
+fn Rerun.prepare(self, take options: Text) -> Command {
   move_clock(at("09:00") + 1m * @minutes_past_nine - Clock.now())
   match @form {
-    :release => release_to(0)
-    :past_deadline => call_now("heat", 100, time_left: -1s)
-    :still_open => call_now("heat", 100, time_left: 3s)
+    :release => release_to(0, options: options)
+    :past_deadline => Command { target: 100, deadline: from_now(-1s), options }
+    :still_open => Command { target: 100, deadline: from_now(3s), options }
   }
 }
 
@@ -1444,7 +1455,7 @@ test "a run tries each site once before it retries any, starting with those trie
     var waiting: List<Text> = ids.map(site => Text(site))
     for (rerun, grace_seconds, is_disk_full) in reruns {
       set_disk_fault(if is_disk_full { :full } else { :ok }, optional: true)
-      (report, contacted) = run_untold(rerun.prepare() + " --parallel 1 --grace {grace_seconds}s")
+      (report, contacted) = run_untold(rerun.prepare("--parallel 1 --grace {grace_seconds}s"))
       expect not contacted.is_empty() and not report.contains("history")
       expect contacted.first_items(site_count) == waiting.first_items(contacted.size)
       if is_disk_full { continue }
@@ -1471,7 +1482,7 @@ test "running a command again sooner or later tells every site that can be reach
 
     var report = ""
     for rerun in reruns {
-      report = run_command(rerun.prepare() + " --parallel {workers} --grace 1s").stdout
+      report = rerun.prepare("--parallel {workers} --grace 1s").run().stdout
     }
 
     for number, site in ids {
@@ -1486,7 +1497,7 @@ test "running a command again sooner or later tells every site that can be reach
 fn with_killed_call(scene: fn()) {
   with_sites(["mill", "dairy", "quarry"], () => {
     Peers.set_habit("dairy", :ignores)
-    process = start_command(call_now("heat", 200))
+    process = Command { target: 200, deadline: from_now(20s) }.launch()
     wait(1s)
     process.signal(:kill)
     wait(1s)
@@ -1495,9 +1506,9 @@ fn with_killed_call(scene: fn()) {
 }
 
 // Runs a command, and signals it while it's held up at this path.
-fn run_signaled_at(path: Str, signal: unix.SignalKind, arguments: Str) -> CommandResult {
+fn run_signaled_at(path: Str, signal: unix.SignalKind, command: Command) -> CommandResult {
   set_disk_fault(:stalled(path))
-  process = start_command(arguments)
+  process = command.launch()
   wait(500ms)
   process.signal(signal)
   wait(500ms)
@@ -1510,7 +1521,11 @@ test "a call that's signaled as it reads the history asks nobody, withdraws and 
   with_killed_call(() => {
     since = checkpoint()
     signal = each(unix.SignalKind.int, :term, :hup)
-    run = run_signaled_at("history/mill.json", signal, call_now("heat", 200))
+    run = run_signaled_at("history/mill.json", signal, Command {
+      target: 200,
+      deadline: from_now(20s),
+    })
+
     expect run.exit_code == 1
       and run.stdout.starts_with(
         "Call heat closed because it was stopped.\nTarget: 200 kW\n"
@@ -1534,13 +1549,14 @@ test "wherever a signal finds a run that's starting, it ends with its report or 
   with_killed_call(() => {
     path = each("history", "history/dairy.json", "history/mill.json")
     signal = each(unix.SignalKind.int, :term, :hup)
-    (arguments, exit_code) = each((call_now("heat", 200), 1), (release_to(0), 0))
+    (command, exit_code) =
+      each((Command { target: 200, deadline: from_now(20s) }, 1), (release_to(0), 0))
     hitch = each(Hitch.all)
     if hitch is :damaged_file { write_file("history/quarry.json", "[") }
     if hitch is :site_left_off { write_equal_roster(["mill"]) }
 
     since = checkpoint()
-    run = run_signaled_at(path, signal, arguments)
+    run = run_signaled_at(path, signal, command)
     expect since.outgoing_calls("PUT").is_empty()
     if hitch is :nothing {
       expect run.exit_code == exit_code and Peers.standing() == reported(run.stdout, "committed")
@@ -1582,8 +1598,8 @@ fn expect_true_words(report: Str, sites: [Str]) {
 }
 
 // Runs the call again once the faults are over, after which nothing may be left open.
-fn expect_settled_by(arguments: Str) {
-  run = run_command(arguments)
+fn expect_settled_by(command: Command) {
+  run = command.run()
   expect run.exit_code == if run.stdout.contains("Shortfall: 0 kW") { 0 } else { 1 }
   expect Peers.booked() == reported(run.stdout, "committed") and Peers.standing() == Peers.booked()
 }
@@ -1594,20 +1610,27 @@ test "whatever fails, the report is true, and running the call again settles it"
     Peers.set_habit("dairy", :refuses(1s))
     Peers.set_habit("quarry", :ignores)
     wait(at("09:01") - 4s - Clock.now())
-    expect_truthful(simulate(() => run_command(command())))
-    expect_settled_by(command())
+    expect_truthful(simulate(() => Command {}.run()))
+    expect_settled_by(Command {})
   })
 }
 
 test "whatever fails, a later call honors the rest" {
   set_time_limit(120s)
   with_service(() => {
-    _ = simulate(() => run_command(command(target: 300)))
+    _ = simulate(() => Command { target: 300 }.run())
     power_loss()
     standing = Peers.standing()
 
     // This call wants more than all the sites have, so it books each one that isn't resting.
-    later = run_command(command("later", 1000, deadline: "13:00", start: "14:00", end: "15:00"))
+    later = Command {
+      name: "later",
+      target: 1000,
+      deadline: at("13:00"),
+      start: at("14:00"),
+      end: at("15:00"),
+    }.run()
+
     resting = reported(later.stdout, "resting")
     expect standing.all(site => resting.has(site))
     expect later.exit_code == 1 and resting.size + reported(later.stdout, "committed").size == 4
@@ -1618,30 +1641,30 @@ test "whatever fails as a call is stopped and resumed, no site is booked twice" 
   set_time_limit(120s)
   with_service(() => {
     Peers.set_habit("mill", :accepts(2s))
-    arguments = command(target: 300, deadline: "11:00")
+    command = Command { target: 300, deadline: at("11:00") }
     run = simulate(() => {
-      process = start_command(arguments + " --grace 1s")
+      process = Command { ..command, options: "--grace 1s" }.launch()
       wait(1500ms)
       process.signal(:term)
       _ = process.wait_for_exit(10s)
-      run_command(arguments)
+      command.run()
     })
 
     expect_truthful(run)
-    expect_settled_by(arguments)
+    expect_settled_by(command)
   })
 }
 
 test "whatever fails in a release, a site that was told never counts, and enough stay booked" {
   set_time_limit(120s)
   with_heat(() => {
-    release = simulate(() => run_command(release_to(500) + " --grace 2s"))
+    release = simulate(() => release_to(500, options: "--grace 2s").run())
     power_loss()
     expect reported(release.stdout, "committed").all(site => Peers.booked().has(site))
-    expect_settled_by(command("heat", 750))
+    expect_settled_by(Command { target: 750 })
     expect Peers.booked().has("dairy") and Peers.booked().has("mill")
 
-    expect run_command(release_to(500)).exit_code == 0 and Peers.booked() == ["dairy", "mill"]
+    expect release_to(500).run().exit_code == 0 and Peers.booked() == ["dairy", "mill"]
   })
 }
 
@@ -1649,7 +1672,7 @@ test "whatever fails as a reduction is ended early, a later call honors the rest
   set_time_limit(120s)
   with_heat(() => {
     move_clock(at("12:20") - Clock.now())
-    _ = simulate(() => run_command(release_to(600) + " --grace 2s"))
+    _ = simulate(() => release_to(600, options: "--grace 2s").run())
     power_loss()
     expect reported(call_all("early", "16:19", "17:00").stdout, "resting") == heat_ids
 
@@ -1661,17 +1684,17 @@ test "whatever fails as a reduction is ended early, a later call honors the rest
 
 test "two releases at once leave the call what the lower one needs" {
   with_heat(() => {
-    runs = simulate(only: [], () => tasks.map([601, 500], kw => run_command(release_to(kw))))
+    runs = simulate(only: [], () => tasks.map([601, 500], kw => release_to(kw).run()))
     expect runs.all(run => run.exit_code is 0 | 1 | 2) and runs.any(run => run.exit_code == 0)
     expect Peers.booked()
       == if runs[1].exit_code == 0 { heat_ids[..2] } else { ["dairy", "mill", "spare"] }
-    expect_settled_by(command("heat", 750))
+    expect_settled_by(Command { target: 750 })
   })
 }
 
 test "two calls at once don't both book a site" {
   with_service(() => {
-    runs = simulate(only: [], () => tasks.map(["one", "two"], name => run_command(command(name))))
+    runs = simulate(only: [], () => tasks.map(["one", "two"], name => Command { name }.run()))
     expect Peers.booked() == ["dairy", "mill"]
       or Peers.booked() == ["dairy", "mill", "quarry", "rink"]
     expect runs.count(run => run.exit_code == 0) == 1
@@ -1701,7 +1724,7 @@ test "however sites answer through a flaky service, only timely acceptances coun
 
     set_peer("dispatch", :flaky(20))
     deadline = Clock.monotonic() + (at("09:01") - Clock.now())
-    run = run_command(command(target: target))
+    run = Command { target }.run()
     expect_truthful(run)
     if run.exit_code != 3 { expect_true_words(run.stdout, sites.map(site => site.0)) }
 
@@ -1712,7 +1735,7 @@ test "however sites answer through a flaky service, only timely acceptances coun
     expect committed.all(site => Peers.accepted_by(deadline).has(site))
 
     set_peer("dispatch", :ok)
-    expect_settled_by(command(target: target))
+    expect_settled_by(Command { target })
   })
 }
 
@@ -1730,7 +1753,7 @@ test "each silent site gets a quarter of the time then left, so a reserve is sti
     wait(at("09:05") - 1s * seconds_left - Clock.now())
     deadline = Clock.monotonic() + 1s * seconds_left
 
-    expect run_command(command(target: 100, deadline: "09:05")).exit_code == 0
+    expect Command { target: 100, deadline: at("09:05") }.run().exit_code == 0
     expect Peers.standing() == ["quarry"]
     for round in 0..silent_count {
       time_left = deadline - Peers.asked_at(sites[round])
@@ -1758,7 +1781,7 @@ test "sites whose contacts hang never keep one that can be reached from being to
     }
 
     // That's time for a contact that's under way to hang, and then for eight that don't.
-    process = start_command(command() + " --parallel {workers} --grace 8s")
+    process = Command { options: "--parallel {workers} --grace 8s" }.launch()
     wait(1s * stop_after + 100ms)
     process.signal(:term)
     _ = process.wait_for_exit(14s)
@@ -1782,8 +1805,8 @@ test "whenever a call is stopped in an outage, the report's advice tells every s
       Peers.set_habit(site, conducts[index].habit())
     }
 
-    arguments = command(target: target, deadline: "09:10") + " --grace 2s"
-    process = start_command(arguments)
+    command = Command { target, deadline: at("09:10"), options: "--grace 2s" }
+    process = command.launch()
     wait(1s * stop_after + 100ms)
     set_peer("dispatch", :down)
     process.signal(:term)
@@ -1792,7 +1815,7 @@ test "whenever a call is stopped in an outage, the report's advice tells every s
     set_peer("dispatch", :ok)
     asked = Peers.asked()
     committed = reported(process.stdout(), "committed")
-    again = run_as_advised(process.stdout(), arguments)
+    again = run_as_advised(process.stdout(), command)
     expect Peers.asked() == asked and Peers.standing() == committed
     expect again.exit_code != 3 and reported(again.stdout, "committed") == committed
   })
@@ -1813,7 +1836,7 @@ test "sites whose contacts hang never cost the call one that accepts in good tim
 
     // That's time for its poll to fall due, and then to wait for one contact that hangs.
     wait(at("09:01") - 1s * answer_seconds - 7s - Clock.now())
-    run = run_command(command() + " --parallel {workers} --grace 1s")
+    run = Command { options: "--parallel {workers} --grace 1s" }.run()
     expect reported(run.stdout, "committed") == ["mill"]
   })
 }
@@ -1821,7 +1844,7 @@ test "sites whose contacts hang never cost the call one that accepts in good tim
 test "whatever fails in a rotating call, the next one starts with a site that has had no turn" {
   set_time_limit(120s)
   with_equal_sites(() => {
-    _ = simulate(() => run_command(command_on(monday, 100) + " --grace 2s"))
+    _ = simulate(() => call_on(monday, 100, "--rotate --parallel 1 --grace 2s").run())
     power_loss()
     standing = Peers.standing()
 
@@ -1834,7 +1857,7 @@ test "whatever fails in a rotating call, the next one starts with a site that ha
 test "two rotating calls at once don't give one site both turns" {
   with_equal_sites(() => {
     days = [monday, tuesday]
-    runs = simulate(only: [], () => tasks.map(days, day => run_command(command_on(day, 100))))
+    runs = simulate(only: [], () => tasks.map(days, day => call_on(day, 100).run()))
     expect runs.all(run => run.exit_code is 0 | 2)
     expect Peers.asked_in_order().join(" ")
       == if runs.all(run => run.exit_code == 0) { "quarry dairy" } else { "quarry" }
@@ -1847,7 +1870,7 @@ fn expect_fair_shares(site_count: Size, targets: [Int], options: Str) {
   write_equal_roster(ids)
   for day, target in targets {
     go_to(day, "10:00")
-    expect asked_by(command_on(day, target, options)).size == target.ceil_div(100)
+    expect asked_by(call_on(day, target, options)).size == target.ceil_div(100)
 
     booked = Peers.booked()
     turns = ids.map(id => booked.count(site => site == id))
