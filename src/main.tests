@@ -10,6 +10,14 @@ import server/scenarios {
   power_loss, read_file, run_command, set_disk_fault, set_peer, start_command, wait, write_file,
 }
 import ./end_to_end/helpers/commands { Command, from_now, release_to }
+import ./end_to_end/helpers/checks {
+  expect_settled_by, expect_truthful, files_in, has_totals, reported, run_idle,
+}
+import ./end_to_end/helpers/drawn { Conduct, Seconds, SiteCount, Target, Workers }
+import ./end_to_end/helpers/scenes {
+  call_all, heat_ids, heat_sites, numbered_ids, slow_sites, start_and_kill, with_heat, with_sites,
+  write_equal_roster, write_slow_roster,
+}
 import ./fake_service { FakeService, Habit }
 import ./requests { Reply, Request, Status }
 import ./roster { Minutes, Site }
@@ -26,7 +34,7 @@ const roster_file = `
   ]
   `
 
-fn with_service(scene: fn()) {
+pub fn with_service(scene: fn()) {
   variables: [Str] = ["DISPATCH_URL={peer_address("dispatch")}", "DISPATCH_TOKEN=placeholder-token"]
   scenarios.run(
     main,
@@ -35,12 +43,6 @@ fn with_service(scene: fn()) {
     files: [("roster.json", roster_file), ("history/README", "")],
     scene,
   )
-}
-
-// Returns the sites whose line in the report has these words.
-fn reported(report: Str, words: Str) -> List<Text> {
-  lines = report.lines().filter(line => line.contains(" kW  ") and line.contains(words))
-  lines.map(line => Text(line.cut(' ').0)).sorted()
 }
 
 // ## A call
@@ -342,17 +344,6 @@ test "a history with a booking inside an earlier one's rest still opens, and its
 }
 
 // ## Slow contacts and --parallel
-
-// Returns regular sites of 10 kW, whose contacts each take `lag`.
-fn slow_sites(count: Size, lag: Duration) -> List<Site> {
-  sites = List.filled_by(count, number => regular("slow-{number}", 10))
-  for site in sites { Peers.set_lag(site.id, lag) }
-  sites
-}
-
-fn write_slow_roster(slow_count: Size, lag: Duration, others: [Site] = []) {
-  write_file("roster.json", json.encode(slow_sites(slow_count, lag) + others))
-}
 
 test "asks, polls and withdrawals together use --parallel contacts at once, and no more" {
   with_service(() => {
@@ -693,15 +684,6 @@ test "running a finished call again reports the same, and contacts nobody" {
   })
 }
 
-// Leaves the mill booked. The dairy accepts once nobody is listening.
-fn start_and_kill() {
-  Peers.set_habit("dairy", :accepts(10s))
-  process = Command {}.launch()
-  wait(5s)
-  process.signal(:kill)
-  wait(10s)
-}
-
 test "a call that was killed is resumed, and books each site once" {
   with_service(() => {
     start_and_kill()
@@ -748,50 +730,6 @@ test "nobody is contacted if a call is resumed for another period, or without a 
 }
 
 // ## Releasing
-
-const heat_ids: List<Text> = ["dairy", "mill", "quarry", "spare"]
-
-fn heat_sites(mill_kw: Kilowatts = 300) -> List<Site> {
-  sites = [
-    regular("quarry", 100),
-    regular("dairy", 200),
-    regular("mill", mill_kw),
-    reserve("spare", 150),
-  ]
-  sites.map(site => Site { ..site, rest_minutes: 240 })
-}
-
-// The scene begins at 10:00, and the call "heat" has booked all four sites from 12:00 to 13:00.
-fn with_heat(scene: fn()) {
-  with_service(() => {
-    write_file("roster.json", json.encode(heat_sites()))
-    Peers.set_rest(4h)
-    expect Command { target: 750 }.run().exit_code == 0 and Peers.booked() == heat_ids
-    move_clock(at("10:00") - Clock.now())
-    scene()
-  })
-}
-
-// Runs a new call that needs all four sites.
-fn call_all(name: Str, start: Str, end: Str) -> CommandResult {
-  Command { name, target: 750, deadline: at("13:00"), start: at(start), end: at(end) }.run()
-}
-
-// Runs a command that mustn't contact anybody, or change the history.
-fn run_idle(command: Command) -> CommandResult {
-  since = checkpoint()
-  files = heat_ids.map(site => read_file("history/{site}.json"))
-  run = command.run()
-  expect since.outgoing_calls("").is_empty()
-  expect heat_ids.map(site => read_file("history/{site}.json")) == files
-  run
-}
-
-fn has_totals(report: Str, committed: Int, shortfall: Int, released: Int) -> Bool {
-  report.contains(
-    "Committed: {committed} kW\nUnanswered: 0 kW\nShortfall: {shortfall} kW\nReleased: {released} kW\n"
-  )
-}
 
 test "calling a call off tells every site, and frees it for the next call" {
   with_heat(() => {
@@ -1038,21 +976,9 @@ const thursday = 3
 const friday = 4
 const saturday = 5
 
-fn write_equal_roster(ids: [SiteId]) {
-  sites = ids.map(id => Site { id, capacity_kw: 100, rest_minutes: 60 })
-  write_file("roster.json", json.encode(sites))
-}
-
 fn go_to(day: Int, time_of_day: Str) { move_clock(at(time_of_day) + 24h * day - Clock.now()) }
 
-fn with_equal_sites(scene: fn()) {
-  with_service(() => {
-    write_equal_roster(["quarry", "dairy", "mill", "foundry"])
-    Peers.set_rest(1h)
-    go_to(monday, "10:00")
-    scene()
-  })
-}
+fn with_four_sites(scene: fn()) { with_sites(["quarry", "dairy", "mill", "foundry"], scene) }
 
 fn call_on(day: Int, target: Int, take options: Text = "--rotate --parallel 1") -> Command {
   later = 24h * day
@@ -1085,7 +1011,7 @@ fn asked_on(day: Int, target: Int, unwilling: [Text] = []) -> List<Text> {
 }
 
 test "--rotate shares calls out, and the table stays in the roster's order" {
-  with_equal_sites(() => {
+  with_four_sites(() => {
     expect asked_on(monday, 300) == ["quarry", "dairy", "mill"]
 
     go_to(tuesday, "10:00")
@@ -1111,7 +1037,7 @@ test "--rotate shares calls out, and the table stays in the roster's order" {
 }
 
 test "calls without --rotate go by the roster, and still count as turns" {
-  with_equal_sites(() => {
+  with_four_sites(() => {
     for day in monday..=thursday {
       go_to(day, "10:00")
       expect asked_by(call_on(day, 300, "--parallel 1")) == ["quarry", "dairy", "mill"]
@@ -1123,7 +1049,7 @@ test "calls without --rotate go by the roster, and still count as turns" {
 }
 
 test "a refusal isn't a turn, and nor is silence" {
-  with_equal_sites(() => {
+  with_four_sites(() => {
     Peers.set_habit("quarry", each(Habit.refuses(0s), Habit.ignores))
     expect asked_on(monday, 100, unwilling: ["quarry"]) == ["quarry", "dairy"]
 
@@ -1133,7 +1059,7 @@ test "a refusal isn't a turn, and nor is silence" {
 }
 
 test "a released booking is a turn unless its site was told before the start" {
-  with_equal_sites(() => {
+  with_four_sites(() => {
     (released_at, is_told, next) =
       each(("10:30", true, "dairy"), ("12:20", true, "mill"), ("10:30", false, "mill"))
     expect asked_on(monday, 200) == ["quarry", "dairy"]
@@ -1150,7 +1076,7 @@ test "a released booking is a turn unless its site was told before the start" {
 }
 
 test "a turn counts for a call that starts up to 30 days after it" {
-  with_equal_sites(() => {
+  with_four_sites(() => {
     (start, site) = each(("12:00", "dairy"), ("12:01", "quarry"))
     expect asked_on(monday, 100) == ["quarry"]
 
@@ -1160,14 +1086,14 @@ test "a turn counts for a call that starts up to 30 days after it" {
 }
 
 test "a booking for a later day is already a turn" {
-  with_equal_sites(() => {
+  with_four_sites(() => {
     expect asked_by(call_on(friday, 100)) == ["quarry"]
     expect asked_on(tuesday, 100) == ["dairy"]
   })
 }
 
 test "a rotating call that was killed goes back to the same site" {
-  with_equal_sites(() => {
+  with_four_sites(() => {
     expect asked_on(monday, 100) == ["quarry"]
 
     go_to(tuesday, "10:00")
@@ -1187,7 +1113,7 @@ test "a rotating call that was killed goes back to the same site" {
 }
 
 test "--rotate is refused with --release-to" {
-  with_equal_sites(() => {
+  with_four_sites(() => {
     expect asked_on(monday, 200) == ["quarry", "dairy"]
 
     run = run_idle(release_to(0, "day-{monday}", "--rotate"))
@@ -1198,7 +1124,7 @@ test "--rotate is refused with --release-to" {
 }
 
 test "a call that rotated is still released from the bottom of the roster up" {
-  with_equal_sites(() => {
+  with_four_sites(() => {
     expect asked_by(call_on(friday, 300)) == ["quarry", "dairy", "mill"]
     expect asked_by(call_on(monday, 200)) == ["foundry", "quarry"]
     expect release_to(100, "day-{monday}").run().exit_code == 0 and Peers.told() == ["foundry"]
@@ -1210,21 +1136,6 @@ test "--help gives --rotate" {
 }
 
 // ## A history folder that's replaced
-
-// The scene begins at 10:00, with regular sites that each have 100 kW and an hour's rest.
-fn with_sites(ids: [SiteId], scene: fn()) {
-  with_equal_sites(() => {
-    write_equal_roster(ids)
-    scene()
-  })
-}
-
-// Returns the name and the contents of each file in the folder.
-fn files_in(folder: Path) -> List<(Text, Text)> {
-  main_host().run_function(() => {
-    io.list_names(folder).map(name => (name, io.read_text("{folder}/{name}")))
-  })
-}
 
 // Moves the history to history.old, and leaves a link to it.
 fn link_history() {
@@ -1349,8 +1260,6 @@ fn run_untold(command: Command) -> (Text, List<Text>) {
   (run.stdout, since.outgoing_calls("").map(call => Text(call.text.split('/').get(2) else "")))
 }
 
-fn numbered_ids(count: Size) -> List<SiteId> { List.filled_by(count, number => "site-{number}") }
-
 test "a released site behind 96 that hang is told by the second run" {
   set_time_limit(120s)
   others = numbered_ids(96)
@@ -1426,9 +1335,10 @@ fn leave_untold(ids: [SiteId], is_released: Bool) {
 
 type Form = release | past_deadline | still_open
 type Grace = Int where 1 <= it <= 16
+type MinutesPastNine = Int where 0 <= it <= 70
 
 // The date may have been set back or forward since the last run.
-data Rerun { form: Form, minutes_past_nine: Seconds }
+data Rerun { form: Form, minutes_past_nine: MinutesPastNine }
 type Reruns = List<(Rerun, Grace, Bool)> where it.size <= 5
 
 // Sets the date, and returns the command.
@@ -1570,15 +1480,6 @@ test "wherever a signal finds a run that's starting, it ends with its report or 
 // ## Whatever fails
 // The fake service checks at each request that no site is asked twice at once, or during its rest.
 
-// A run that was killed, or couldn't start, has no report to check.
-fn expect_truthful(run: CommandResult) {
-  if run.stdout.is_empty() { return }
-
-  committed = reported(run.stdout, "committed")
-  expect committed.all(site => Peers.booked().has(site))
-  if run.exit_code != 3 { expect Peers.standing() == committed }
-}
-
 // Checks a first run's report, word for word, against what the service knows of each site.
 fn expect_true_words(report: Str, sites: [Str]) {
   for site in sites {
@@ -1595,13 +1496,6 @@ fn expect_true_words(report: Str, sites: [Str]) {
 
     expect report.lines().any(line => line.starts_with("{site} ") and line.ends_with("kW  {words}"))
   }
-}
-
-// Runs the call again once the faults are over, after which nothing may be left open.
-fn expect_settled_by(command: Command) {
-  run = command.run()
-  expect run.exit_code == if run.stdout.contains("Shortfall: 0 kW") { 0 } else { 1 }
-  expect Peers.booked() == reported(run.stdout, "committed") and Peers.standing() == Peers.booked()
 }
 
 test "whatever fails, the report is true, and running the call again settles it" {
@@ -1701,18 +1595,6 @@ test "two calls at once don't both book a site" {
   })
 }
 
-type Seconds = Int where 0 <= it <= 70
-type Conduct = accepts(Seconds) | refuses(Seconds) | ignores
-type Target = Int where 1 <= it <= 900
-
-fn Conduct.habit(self) -> Habit {
-  match self {
-    :accepts(seconds) => :accepts(1s * seconds)
-    :refuses(seconds) => :refuses(1s * seconds)
-    :ignores => :ignores
-  }
-}
-
 test "however sites answer through a flaky service, only timely acceptances count" (
   conducts: [Conduct; 4],
   target: Target,
@@ -1764,7 +1646,6 @@ test "each silent site gets a quarter of the time then left, so a reserve is sti
 
 type Link = hangs | reaches(Conduct)
 type Links = List<Link> where it.size <= 8
-type Workers = Int where 1 <= it <= 3
 
 test "sites whose contacts hang never keep one that can be reached from being told" (
   links: Links,
@@ -1843,7 +1724,7 @@ test "sites whose contacts hang never cost the call one that accepts in good tim
 
 test "whatever fails in a rotating call, the next one starts with a site that has had no turn" {
   set_time_limit(120s)
-  with_equal_sites(() => {
+  with_four_sites(() => {
     _ = simulate(() => call_on(monday, 100, "--rotate --parallel 1 --grace 2s").run())
     power_loss()
     standing = Peers.standing()
@@ -1855,7 +1736,7 @@ test "whatever fails in a rotating call, the next one starts with a site that ha
 }
 
 test "two rotating calls at once don't give one site both turns" {
-  with_equal_sites(() => {
+  with_four_sites(() => {
     days = [monday, tuesday]
     runs = simulate(only: [], () => tasks.map(days, day => call_on(day, 100).run()))
     expect runs.all(run => run.exit_code is 0 | 2)
@@ -1867,22 +1748,22 @@ test "two rotating calls at once don't give one site both turns" {
 // Runs a rotating call each day on sites of 100 kW, and checks their bookings after each.
 fn expect_fair_shares(site_count: Size, targets: [Int], options: Str) {
   ids = numbered_ids(site_count)
-  write_equal_roster(ids)
-  for day, target in targets {
-    go_to(day, "10:00")
-    expect asked_by(call_on(day, target, options)).size == target.ceil_div(100)
+  with_sites(ids, () => {
+    for day, target in targets {
+      go_to(day, "10:00")
+      expect asked_by(call_on(day, target, options)).size == target.ceil_div(100)
 
-    booked = Peers.booked()
-    turns = ids.map(id => booked.count(site => site == id))
-    expect turns.all(most => turns.all(fewest => most - fewest <= 1))
-  }
+      booked = Peers.booked()
+      turns = ids.map(id => booked.count(site => site == id))
+      expect turns.all(most => turns.all(fewest => most - fewest <= 1))
+    }
+  })
 }
 
 test "ten sites share 30 days of calls for three of them" {
-  with_equal_sites(() => expect_fair_shares(10, List.filled(31, 300), "--rotate"))
+  expect_fair_shares(10, List.filled(31, 300), "--rotate")
 }
 
-type SiteCount = Int where 1 <= it <= 6
 type Percent = Int where 1 <= it <= 100
 
 test "identical sites stay within one turn of each other through 30 days of rotating calls" (
@@ -1892,5 +1773,5 @@ test "identical sites stay within one turn of each other through 30 days of rota
 ) {
   set_time_limit(120s)
   targets: List<Int> = percents_needed.map(percent => percent * site_count)
-  with_equal_sites(() => expect_fair_shares(site_count, targets, "--rotate --parallel {workers}"))
+  expect_fair_shares(site_count, targets, "--rotate --parallel {workers}")
 }
