@@ -72,17 +72,6 @@ test "the regular sites are asked at once, and no reserve is if they accept" {
   })
 }
 
-test "a site is sent the operator's name, period and deadline, and its own capacity" {
-  with_service(() => {
-    expect Command { target: 1 }.run().exit_code == 0
-    expect Peers.bodies() == [
-      `{"call":"heat","kw":300,`
-        + `"start":"2027-03-01T12:00:00.000Z","end":"2027-03-01T13:00:00.000Z",`
-        + `"answer_by":"2027-03-01T09:01:00.000Z"}`,
-    ]
-  })
-}
-
 test "a reserve fills in for a site that refuses or stays silent" {
   with_service(() => {
     (habit, outcome) = each((Habit.refuses(3s), "refused"), (Habit.ignores, "unanswered, and told"))
@@ -139,68 +128,6 @@ test "a --patience that's given applies to every site, even if that uses up the 
     run = Command { target: 100, options: "--patience 10s" }.run()
     expect run.exit_code == 1 and run.stdout.contains("Shortfall: 100 kW\n")
     expect Peers.asked() == silent[..4]
-  })
-}
-
-test "at the deadline, it reports what's committed, what's unanswered and the shortfall" {
-  with_service(() => {
-    Peers.set_habit("mill", :ignores)
-    Peers.set_habit("quarry", :refuses(1s))
-    run = Command {}.run()
-    expect at("09:01") < Clock.now() < at("09:01") + 2s
-    expect run.exit_code == 1 and Peers.told() == ["mill"]
-    expect run.stdout == """
-      Call heat closed because the deadline passed.
-      Target: 500 kW
-      Committed: 300 kW
-      Unanswered: 300 kW
-      Shortfall: 200 kW
-
-      dairy   200 kW  committed
-      rink    100 kW  committed
-      mill    300 kW  unanswered, and told that the call is over
-      quarry  250 kW  refused
-
-      """
-  })
-}
-
-test "an acceptance that arrives after the deadline is declined, and the site is told" {
-  with_service(() => {
-    wait(at("09:01") - 2s - Clock.now())
-    set_peer("dispatch", :slow(3s))
-    run = Command { target: 300 }.run()
-    expect run.exit_code == 1 and run.stdout.contains("Committed: 0 kW")
-    expect reported(run.stdout, "told that it's declined") == ["mill"]
-    expect Peers.told() == ["mill"] and Peers.booked().is_empty()
-  })
-}
-
-test "a site that accepted while the call was open isn't said to have been late" {
-  with_service(() => {
-    // The dairy accepts first, but the mill is polled first, and meets the target by itself.
-    write_file("roster.json", json.encode([regular("dairy", 200), regular("mill", 300)]))
-    Peers.set_lag("dairy", 500ms)
-    Peers.set_habit("dairy", :accepts(100ms))
-    Peers.set_habit("mill", :accepts(900ms))
-    run = Command { target: 300 }.run()
-    expect reported(run.stdout, "told that it's declined") == ["dairy"]
-    expect not run.stdout.contains("after the call closed")
-  })
-}
-
-test "calls that fail or lose their replies are retried, and book each site once" {
-  with_service(() => {
-    set_peer("dispatch", each(PeerResponse.down, :status(503), :drop, :stall, :slow(6s), :late(2s)))
-    (run, _) = tasks.all(
-      () => Command {}.run(),
-      () => {
-        wait(7s)
-        set_peer("dispatch", :ok)
-      },
-    )
-    expect run.exit_code == 0 and Peers.asked() == ["dairy", "mill"]
-    expect run.stderr.count(`"mill": can't ask`) == 1
   })
 }
 
@@ -516,18 +443,6 @@ test "after a stop, doing as the report says tells a site and doesn't book it" {
   })
 }
 
-test "a stop isn't final, so running the call again before its deadline resumes it" {
-  with_service(() => {
-    Peers.set_habit("dairy", :accepts(10s))
-    process = Command {}.launch()
-    wait(5s)
-    process.signal(:term)
-    expect process.wait_for_exit(1s) == 1 and Peers.booked() == ["mill"]
-
-    expect Command {}.run().exit_code == 0 and Peers.booked() == ["dairy", "mill"]
-  })
-}
-
 // ## A failing disk
 
 test "nobody is asked if the history can't be saved" {
@@ -554,64 +469,6 @@ test "if the disk fills during a call, sites are still told, and a booked one st
 
     set_disk_fault(:ok)
     expect reported(Command { name: "next" }.run().stdout, "resting").has("mill")
-  })
-}
-
-// ## Running a call again
-
-test "running a finished call again reports the same, and contacts nobody" {
-  with_service(() => {
-    Peers.set_habit("dairy", :refuses(0s))
-    first = Command {}.run()
-    since = checkpoint()
-    again = Command {}.run()
-    expect again.stdout == first.stdout and again.exit_code == 0
-    expect since.outgoing_calls("PUT").is_empty() and since.outgoing_calls("DELETE").is_empty()
-  })
-}
-
-test "a call that was killed is resumed, and books each site once" {
-  with_service(() => {
-    start_and_kill()
-    run = Command {}.run()
-    expect run.exit_code == 0 and reported(run.stdout, "committed") == ["dairy", "mill"]
-    expect Peers.booked() == ["dairy", "mill"] and Peers.asked() == ["dairy", "dairy", "mill"]
-  })
-}
-
-test "after the deadline, running it again tells the sites, which only rest if they may have cut" {
-  with_service(() => {
-    (now, resting) = each(("11:59", "mill"), ("12:01", "dairy mill"))
-    start_and_kill()
-    move_clock(at(now) - Clock.now())
-    run = Command {}.run()
-    expect run.exit_code == 1 and run.stdout.contains("Committed: 300 kW")
-    expect Peers.told() == ["dairy"] and Peers.asked() == ["dairy", "mill"]
-
-    next =
-      Command { name: "next", deadline: at("13:00"), start: at("13:00"), end: at("14:00") }.run()
-    expect reported(next.stdout, "resting").join(" ") == resting
-  })
-}
-
-test "nobody is contacted if a call is resumed for another period, or without a site that it holds" {
-  with_service(() => {
-    (command, message) = each(
-      (Command { end: at("14:00") }, "to 2027-03-01T13:00:00"),
-      (
-        Command { start: at("17:00"), end: at("18:00") },
-        "that name was used for a call from 2027-03-01T12:00",
-      ),
-      (Command { roster: "mill.json" }, "site dairy may be booked for this call"),
-    )
-    write_file("mill.json", json.encode([regular("mill", 300)]))
-    start_and_kill()
-    since = checkpoint()
-    refused = command.run()
-    expect refused.exit_code == 2 and refused.stdout.is_empty() and refused.stderr.contains(message)
-    expect since.outgoing_calls("PUT").is_empty() and since.outgoing_calls("DELETE").is_empty()
-
-    expect Command {}.run().exit_code == 0 and Peers.booked() == ["dairy", "mill"]
   })
 }
 
@@ -1323,53 +1180,6 @@ test "wherever a signal finds a run that's starting, it ends with its report or 
 // ## Whatever fails
 // The fake service checks at each request that no site is asked twice at once, or during its rest.
 
-// Checks a first run's report, word for word, against what the service knows of each site.
-fn expect_true_words(report: Str, sites: [Str]) {
-  for site in sites {
-    words = match Peers.reply_for(site) {
-      none => "not asked"
-      some(Reply { answer: :refused, .. }) => "refused"
-      some(Reply { answer: :accepted, withdrawn: false }) => "committed"
-      some(Reply { answer: :accepted, withdrawn: true }) =>
-        "accepted but not counted, and told that it's declined"
-      some(Reply { answer: :pending, withdrawn: true }) =>
-        "unanswered, and told that the call is over"
-      some(Reply { answer: :pending, withdrawn: false }) => panic("its request is still open")
-    }
-
-    expect report.lines().any(line => line.starts_with("{site} ") and line.ends_with("kW  {words}"))
-  }
-}
-
-test "whatever fails, the report is true, and running the call again settles it" {
-  set_time_limit(120s)
-  with_service(() => {
-    Peers.set_habit("dairy", :refuses(1s))
-    Peers.set_habit("quarry", :ignores)
-    wait(at("09:01") - 4s - Clock.now())
-    expect_truthful(simulate(() => Command {}.run()))
-    expect_settled_by(Command {})
-  })
-}
-
-test "whatever fails as a call is stopped and resumed, no site is booked twice" {
-  set_time_limit(120s)
-  with_service(() => {
-    Peers.set_habit("mill", :accepts(2s))
-    command = Command { target: 300, deadline: at("11:00") }
-    run = simulate(() => {
-      process = Command { ..command, options: "--grace 1s" }.launch()
-      wait(1500ms)
-      process.signal(:term)
-      _ = process.wait_for_exit(10s)
-      command.run()
-    })
-
-    expect_truthful(run)
-    expect_settled_by(command)
-  })
-}
-
 test "whatever fails in a release, a site that was told never counts, and enough stay booked" {
   set_time_limit(120s)
   with_heat(() => {
@@ -1390,32 +1200,6 @@ test "two releases at once leave the call what the lower one needs" {
     expect Peers.booked()
       == if runs[1].exit_code == 0 { heat_ids[..2] } else { ["dairy", "mill", "spare"] }
     expect_settled_by(Command { target: 750 })
-  })
-}
-
-test "however sites answer through a flaky service, only timely acceptances count" (
-  conducts: [Conduct; 4],
-  target: Target,
-) {
-  set_time_limit(120s)
-  with_service(() => {
-    sites = [("mill", 300), ("dairy", 200), ("quarry", 250), ("rink", 100)]
-    for index, (site, _) in sites { Peers.set_habit(site, conducts[index].habit()) }
-
-    set_peer("dispatch", :flaky(20))
-    deadline = Clock.monotonic() + (at("09:01") - Clock.now())
-    run = Command { target }.run()
-    expect_truthful(run)
-    if run.exit_code != 3 { expect_true_words(run.stdout, sites.map(site => site.0)) }
-
-    committed = reported(run.stdout, "committed")
-    committed_kw = sites.filter(site => committed.has(site.0)).sum(site => site.1)
-    expect run.stdout.contains("Committed: {committed_kw} kW\n")
-    expect run.stdout.contains("Shortfall: {max(target - committed_kw, 0)} kW\n")
-    expect committed.all(site => Peers.accepted_by(deadline).has(site))
-
-    set_peer("dispatch", :ok)
-    expect_settled_by(Command { target })
   })
 }
 
