@@ -1,8 +1,8 @@
 import ./requests { Status }
 import ./roster { Site }
 import ./samples {
-  after, afternoon_call, afternoon_record, answered, at, hear_from, noon_request, record_of,
-  regular, reserve, take_steps, withdrawn,
+  after, afternoon_call, afternoon_history, afternoon_record, answered, at, hear_from, noon_request,
+  record_of, regular, reserve, take_steps, withdrawn,
 }
 
 test "just enough sites are asked, all at once, and regular ones first" {
@@ -158,19 +158,16 @@ test "a withdrawal is tried again until the grace period ends" {
 
 // ## Running a call again
 
-// Returns the history that an earlier run of the afternoon call left for site "a".
-fn earlier_run(status: Status) -> Map<SiteId, Record> {
-  Map<SiteId, Record>.of_pairs([("a", afternoon_record(status))])
-}
-
 test "an earlier run's booking counts as it was made, and its refusal stands" {
   (status, committed_kw) = each((Status.committed, 100), (Status.refused, 0))
-  var call = afternoon_call(150, [regular("a", 999), reserve("r", 50)], earlier_run(status))
+  history = afternoon_history([("a", status)])
+  var call = afternoon_call(150, [regular("a", 999), reserve("r", 50)], history)
   expect take_steps(edit call, 0s) == ["ask r"] and call.committed_kw() == committed_kw
 }
 
 test "an earlier run's open request is withdrawn and saved before the site is asked again" {
-  var call = afternoon_call(100, [regular("a", 100), reserve("r", 100)], earlier_run(:asked))
+  history = afternoon_history([("a", :asked)])
+  var call = afternoon_call(100, [regular("a", 100), reserve("r", 100)], history)
   expect take_steps(edit call, 0s) == ["withdraw a"]
 
   hear_from(edit call, "a", answered(:accepted), 1s)
@@ -186,14 +183,16 @@ test "an earlier run's open request is withdrawn and saved before the site is as
 }
 
 test "a reserve fills in if an earlier run's request can't be withdrawn" {
-  var call = afternoon_call(100, [regular("a", 100), reserve("r", 100)], earlier_run(:asked))
+  history = afternoon_history([("a", :asked)])
+  var call = afternoon_call(100, [regular("a", 100), reserve("r", 100)], history)
   _ = take_steps(edit call, 0s)
   hear_from(edit call, "a", none, 1m)
   expect take_steps(edit call, 1m) == ["ask r"]
 }
 
 test "an untold release doesn't count, and its site is told before it's asked afresh" {
-  var call = afternoon_call(100, [regular("a", 100), reserve("r", 100)], earlier_run(:releasing))
+  history = afternoon_history([("a", :releasing)])
+  var call = afternoon_call(100, [regular("a", 100), reserve("r", 100)], history)
   expect take_steps(edit call, 0s) == ["withdraw a"]
 
   hear_from(edit call, "a", answered(:accepted), 1s)
@@ -205,7 +204,8 @@ test "an untold release doesn't count, and its site is told before it's asked af
 
 test "a released site can only be asked afresh if it was told before the start" {
   (status, step) = each((Status.released, "ask a"), (Status.released_after_start, "ask r"))
-  var call = afternoon_call(100, [regular("a", 100), reserve("r", 100)], earlier_run(status))
+  history = afternoon_history([("a", status)])
+  var call = afternoon_call(100, [regular("a", 100), reserve("r", 100)], history)
   expect take_steps(edit call, 0s) == [step]
 }
 
@@ -233,7 +233,8 @@ test "withdrawals that no run has tried go first, in the usual order, and then t
 }
 
 test "a site that's asked afresh hasn't been tried for its new request" {
-  var call = afternoon_call(200, [regular("a", 100), regular("b", 100)], earlier_run(:asked))
+  history = afternoon_history([("a", :asked)])
+  var call = afternoon_call(200, [regular("a", 100), regular("b", 100)], history)
   expect take_steps(edit call, 0s) == ["ask b", "withdraw a"]
 
   hear_from(edit call, "a", withdrawn(:pending), 0s)
@@ -244,7 +245,9 @@ test "a site that's asked afresh hasn't been tried for its new request" {
 }
 
 test "a call isn't resumed for another period, or without a site that it holds" {
-  expect afternoon_call(100, [], earlier_run(:asked)) fails Conflict.not_on_roster("a")
+  expect afternoon_call(100, [], afternoon_history([("a", :asked)])) fails Conflict.not_on_roster(
+    "a"
+  )
 
   request = Request { ..noon_request(:refused), call: "afternoon" }
   history = Map<SiteId, Record>.of_pairs([("a", record_of(request))])
@@ -261,7 +264,8 @@ type Turns = List<Turn> where it.size <= 60
 test "polls of sites that can be reached take turns with all other contacts" (turns: Turns) {
   // Site "a" has an earlier run's request to withdraw, and all the others are needed.
   ids: List<SiteId> = ["a", "b", "c", "d", "e", "f"]
-  var call = afternoon_call(1000, ids.map(id => regular(id, 100)), earlier_run(:asked))
+  history = afternoon_history([("a", :asked)])
+  var call = afternoon_call(1000, ids.map(id => regular(id, 100)), history)
   var unasked = copy ids[1..], reached = Set<SiteId>(), was_poll = false, elapsed = 0s
   for turn in turns {
     elapsed += 250ms * turn.pause
@@ -324,7 +328,8 @@ type Pasts = List<Past> where it.size <= 8
 
 const past_days = [-1, 40, -31, 0, -30]
 
-// This is the rule in the ticket's words, with reserves last.
+// A slow model of the order in README.md: regular sites before reserves, then the fewest turns if
+// the call rotates, and then the roster.
 fn model_order(pasts: [Past], rotates: Bool) -> List<Text> {
   var queue = List<(Bool, Int, Int)>()
   for number, past in pasts {
@@ -380,7 +385,8 @@ fn call_after(earlier: [Earlier], need_kw: Need) -> Call {
   afternoon_call(need_kw, sites, history)
 }
 
-// This is the rule in the ticket's words.
+// A slow model of the choice in README.md: reserves first, from the bottom of the roster up, and
+// each goes if the others that still stand are enough.
 fn model_releases(earlier: [Earlier], need_kw: Int) -> List<Size> {
   bookings = List
     .filled_by(earlier.size, at => Size(at))

@@ -1,14 +1,11 @@
-// These tests run the real main against a fake service, on a simulated network, disk and clock.
-// Each begins on 2027-03-01 at 09:00 UTC.
+// `with_service` runs the real main against a fake service, on a simulated network, disk and clock.
+// Each scene begins on 2027-03-01 at 09:00 UTC. This file tests how a run starts, and end_to_end/
+// has the tests of each rule in NOTES.md.
 import json
-import tasks
-import server/scenarios {
-  CommandResult, HostProcess, PeerResponse, Peers, checkpoint, main_host, move_clock, peer_address,
-  power_loss, read_file, run_command, set_disk_fault, set_peer, start_command, wait, write_file,
-}
-import ./end_to_end/helpers/commands { Command, from_now, release_to }
-import ./fake_service { FakeService, Habit }
-import ./samples { at, noon_request, record_of, regular, reserve }
+import server/scenarios { Peers, peer_address, run_command, write_file }
+import ./end_to_end/helpers/commands { Command }
+import ./fake_service { FakeService }
+import ./samples { at, regular, reserve }
 
 with scenarios, Peers = FakeService.new()
 
@@ -31,8 +28,6 @@ pub fn with_service(scene: fn()) {
     scene,
   )
 }
-
-// ## A call
 
 test "nobody is asked if the command line, the roster or the history is unusable" {
   with_service(() => {
@@ -58,9 +53,6 @@ test "nobody is asked if the command line, the roster or the history is unusable
     expect run.exit_code == 2 and run.stderr.contains(message) and Peers.asked().is_empty()
   })
 }
-
-// ## Rotating
-// Days are counted from Monday, 1 March.
 
 test "--help gives --rotate" {
   with_service(() => { expect run_command("--help").stdout.contains("--rotate") })

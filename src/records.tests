@@ -1,24 +1,22 @@
 import ./requests { Status }
-import ./samples { at, noon_request, period, withdrawn }
-
-fn record_with(status: Status) -> Record { Record { requests: [noon_request(status)] } }
+import ./samples { at, noon_request, period, record_of, withdrawn }
 
 expect Record.new().is_free(period("12:00", "13:00"), 120)
 
 test "a site is free from the moment that its rest ends" {
-  record = record_with(:committed)
+  record = record_of(noon_request(:committed))
   expect record.is_free(period("15:00", "16:00"), 120)
   expect not record.is_free(Period { start: at("15:00") - 1us, end: at("16:00") }, 120)
 }
 
 test "a site gets its rest before a reduction that's already booked, too" {
-  record = record_with(:committed)
+  record = record_of(noon_request(:committed))
   expect record.is_free(period("09:00", "10:00"), 120)
   expect not record.is_free(Period { start: at("09:00"), end: at("10:00") + 1us }, 120)
 }
 
 test "reductions never overlap, even if no rest is owed" {
-  record = Record { requests: [Request { ..noon_request(:committed), rest_minutes: 0 }] }
+  record = record_of(Request { ..noon_request(:committed), rest_minutes: 0 })
   expect record.is_free(period("13:00", "14:00"), 0)
 
   (start, end) =
@@ -28,22 +26,23 @@ test "reductions never overlap, even if no rest is owed" {
 
 test "a huge rest doesn't wrap around" {
   far_off = Period { start: at("12:00") + 24h * 2_000_000, end: at("13:00") + 24h * 2_000_000 }
-  expect not record_with(:committed).is_free(far_off, Int.max_value())
+  expect not record_of(noon_request(:committed)).is_free(far_off, Int.max_value())
 
   promised = Request { ..noon_request(:committed), rest_minutes: Int.max_value() }
-  expect not Record { requests: [promised] }.is_free(far_off, 0)
+  expect not record_of(promised).is_free(far_off, 0)
 }
 
 test "a site rests if it may have cut its use, and only then" {
   status = each(Status.all)
   may_have_cut = status is :asked | :committed | :declining | :declined_after_start
     or status is :releasing | :released_after_start
-  expect record_with(status).is_free(period("14:00", "15:00"), 120) == not may_have_cut
+  expect record_of(noon_request(status)).is_free(period("14:00", "15:00"), 120) == not may_have_cut
 }
 
 test "a saved record that breaks the rest isn't read" {
   request = json.encode(noon_request(:committed))
-  expect json.decode_saved<Record>("\{\"requests\":[{request}]\}") == record_with(:committed)
+  expect json.decode_saved<Record>("\{\"requests\":[{request}]\}")
+    == record_of(noon_request(:committed))
   expect json.decode_saved<Record>("\{\"requests\":[{request},{request}]\}") fails json.Error { .. }
 }
 
@@ -58,7 +57,7 @@ test "a site that refuses is free again" {
 
 // Returns the record of a booking from 12:00 to 13:00 that was released, and told at this moment.
 fn told_at(moment: Moment) -> Record {
-  var record = record_with(:releasing)
+  var record = record_of(noon_request(:releasing))
   record.hear(0, withdrawn(:accepted), moment, false)
   record
 }
@@ -98,13 +97,14 @@ test "a request in another call is a turn just if the site cut its use, will cut
   status = each(Status.all)
   is_turn = status is :asked | :committed | :declining | :declined_after_start
     or status is :releasing | :released_after_start
-  expect record_with(status).turns("evening", at("18:00")) == if is_turn { 1 } else { 0 }
-  expect record_with(status).turns("noon", at("12:00")) == 0
+  expect record_of(noon_request(status)).turns("evening", at("18:00"))
+    == if is_turn { 1 } else { 0 }
+  expect record_of(noon_request(status)).turns("noon", at("12:00")) == 0
 }
 
 test "a turn counts if it starts up to 720 hours before the call does, or at any later time" {
   (age, turns) = each((720h + 1us, 0), (720h, 1), (0s, 1), (-721h, 1), (-24h * 2_000_000, 1))
-  expect record_with(:committed).turns("other", at("12:00") + age) == turns
+  expect record_of(noon_request(:committed)).turns("other", at("12:00") + age) == turns
 }
 
 test "each turn counts once, whatever its length, its kilowatts or its place in the record" {

@@ -1,8 +1,7 @@
 import ./records { Record }
-import ./requests { Status }
 import ./roster { SiteId }
 import ./samples {
-  after, afternoon_call, afternoon_record, answered, hear_from, noon_request, record_of, regular,
+  after, afternoon_call, afternoon_history, answered, hear_from, noon_request, record_of, regular,
   reserve, take_steps, withdrawn,
 }
 
@@ -65,11 +64,6 @@ test "each site's outcome is listed, and one that wasn't told exits with 3" {
     To tell them without booking any more, run this call again with a --deadline that has passed.
 
     """
-}
-
-// Returns the history of an afternoon call whose requests, of 100 kW each, stand like this.
-fn afternoon_history(statuses: [(SiteId, Status)]) -> Map<SiteId, Record> {
-  Map<SiteId, Record>.of(statuses, ((site, status)) => (site, afternoon_record(status)))
 }
 
 test "released sites come straight after committed ones, and an untold one exits with 3" {

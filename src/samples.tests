@@ -59,6 +59,11 @@ pub fn afternoon_record(status: Status, kw: Kilowatts = 100) -> Record {
   })
 }
 
+// Returns the history of an afternoon call whose requests, of 100 kW each, stand like this.
+pub fn afternoon_history(statuses: [(SiteId, Status)]) -> Map<SiteId, Record> {
+  Map<SiteId, Record>.of(statuses, ((site, status)) => (site, afternoon_record(status)))
+}
+
 // Returns the call "afternoon", which begins at 09:00 and has until 09:10 to fill 14:00 to 15:00.
 pub fn afternoon_call(
   target_kw: Need,
