@@ -3,6 +3,7 @@
 // has the tests of each rule in NOTES.md.
 import json
 import server/scenarios { Peers, peer_address, run_command, write_file }
+import ./end_to_end/helpers/checks { run_idle }
 import ./end_to_end/helpers/commands { Command }
 import ./fake_service { FakeService }
 import ./samples { at, regular, reserve }
@@ -18,8 +19,13 @@ const roster_file = `
   ]
   `
 
-pub fn with_service(scene: fn()) {
-  variables: [Str] = ["DISPATCH_URL={peer_address("dispatch")}", "DISPATCH_TOKEN=placeholder-token"]
+const token_setting = "DISPATCH_TOKEN=placeholder-token"
+
+fn url_setting() -> Text { "DISPATCH_URL={peer_address("dispatch")}" }
+
+pub fn with_service(scene: fn()) { with_settings([url_setting(), token_setting], scene) }
+
+fn with_settings(variables: [Str], scene: fn()) {
   scenarios.run(
     main,
     autostart: false,
@@ -51,6 +57,18 @@ test "nobody is asked if the command line, the roster or the history is unusable
     )
     run = command.run()
     expect run.exit_code == 2 and run.stderr.contains(message) and Peers.asked().is_empty()
+  })
+}
+
+test "nobody is contacted without a token, and an address that it's safe to send one to" {
+  (url, token, reason) = each(
+    ("UNUSED=1", token_setting, "DISPATCH_URL"),
+    (url_setting(), "UNUSED=1", "DISPATCH_TOKEN"),
+    ("DISPATCH_URL=http://grid.example", token_setting, "https"),
+  )
+  with_settings([url, token], () => {
+    run = run_idle(Command {})
+    expect run.exit_code == 2 and run.stdout.is_empty() and run.stderr.contains(reason)
   })
 }
 

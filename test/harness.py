@@ -27,10 +27,10 @@ def now():
 began = now()
 
 
-def launch(roster, name, history, *options, stderr=subprocess.DEVNULL, **setup):
+def launch(roster, name, history, *options, stdout=subprocess.PIPE, stderr=subprocess.DEVNULL, **setup):
     return subprocess.Popen(
         [os.environ["PROGRAM"], roster, "--name", name, "--history", history, *options],
-        env=environment, stdout=subprocess.PIPE, stderr=stderr, text=True, **setup,
+        env=environment, stdout=stdout, stderr=stderr, text=True, **setup,
     )
 
 

@@ -5,13 +5,14 @@ import datetime
 import json
 import os
 import pathlib
+import select
 import signal
 import subprocess
 import sys
 import time
 
 sys.dont_write_bytecode = True
-from harness import booked, demo, finish, launch, reported, run_cases, service, start, write_willing_roster
+from harness import booked, demo, finish, launch, reported, reset_service, run_cases, service, start, write_willing_roster
 
 
 def reserves_fill_in_and_then_rest():
@@ -111,6 +112,39 @@ def a_call_goes_on_while_its_log_is_stalled():
     os.close(writer)
 
 
+def a_lost_report_is_given_again():
+    ids = write_willing_roster("one.json", 1)
+    with open("/dev/full", "w") as full_disk:
+        process = start("one.json", "lost", "g", 10, stdout=full_disk, stderr=subprocess.PIPE)
+    log = process.communicate(timeout=60)[1]
+    assert process.returncode == 3 and "the report was lost" in log and booked() == ids, log
+
+    # The service has now forgotten the booking, so any contact would show.
+    reset_service()
+    assert reported(finish(start("one.json", "lost", "g", 10), 0), "committed") == ids
+    assert not service.asked and not service.withdrawn
+
+
+def a_signal_doesnt_wait_for_a_piped_roster():
+    roster = (demo / "roster.json").read_text()
+    reader, writer = os.pipe()
+    os.write(writer, roster[: len(roster) // 2].encode())
+    process = start("/dev/stdin", "piped", "h", 100, stdin=reader, stderr=subprocess.PIPE)
+
+    # Once the pipe is empty, the program is waiting for the rest.
+    time.sleep(1)
+    while select.select([reader], [], [], 0)[0]:
+        assert process.poll() is None, "it ended early"
+        time.sleep(0.05)
+
+    process.terminate()
+    report, log = process.communicate(timeout=60)
+    assert process.returncode == 2 and report == "" and "can't use the roster" in log, log
+    assert not service.asked and not service.withdrawn and not os.listdir("h")
+    os.close(reader)
+    os.close(writer)
+
+
 def a_large_roster_is_filled_and_then_released(size=int(os.environ.get("SITES", 2000))):
     kinds = ["mill"] * 8 + ["dairy", "foundry"]
     sites = [
@@ -140,6 +174,8 @@ run_cases(
     a_signal_winds_down_even_if_nobody_reads_the_log,
     a_signal_while_the_history_is_read_winds_down,
     a_call_goes_on_while_its_log_is_stalled,
+    a_lost_report_is_given_again,
+    a_signal_doesnt_wait_for_a_piped_roster,
     a_large_roster_is_filled_and_then_released,
     a_large_roster_shares_its_calls_out,
 )

@@ -4,9 +4,10 @@ import /src/fake_service { FakeService }
 import /src/main { with_service }
 import /src/requests { Reply }
 import /src/samples { at }
-import ./helpers/checks { expect_settled_by, expect_truthful, reported }
-import ./helpers/commands { Command }
+import ./helpers/checks { expect_settled_by, expect_truthful, reported, run_idle }
+import ./helpers/commands { Command, from_now }
 import ./helpers/drawn { Conduct, Target }
+import ./helpers/scenes { with_sites }
 
 with scenarios, Peers = FakeService.new()
 
@@ -18,6 +19,23 @@ test "a site is sent the operator's name, period and deadline, and its own capac
         + `"start":"2027-03-01T12:00:00.000Z","end":"2027-03-01T13:00:00.000Z",`
         + `"answer_by":"2027-03-01T09:01:00.000Z"}`,
     ]
+  })
+}
+
+test "a new call whose deadline has passed asks nobody, and saves nothing" {
+  with_sites(["mill"], () => {
+    run = run_idle(Command { target: 100, deadline: from_now(-5s) })
+    expect run.exit_code == 1
+    expect run.stdout == """
+      Call heat closed because the deadline passed.
+      Target: 100 kW
+      Committed: 0 kW
+      Unanswered: 0 kW
+      Shortfall: 100 kW
+
+      mill  100 kW  not asked
+
+      """
   })
 }
 

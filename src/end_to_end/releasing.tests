@@ -9,9 +9,11 @@ import /src/fake_service { FakeService }
 import /src/main { with_service }
 import /src/samples { at }
 import ./helpers/checks { expect_settled_by, has_totals, reported, run_idle }
-import ./helpers/commands { Command, release_to }
+import ./helpers/commands { Command, from_now, release_to }
 import ./helpers/drawn { Target }
-import ./helpers/scenes { call_all, heat_ids, heat_sites, start_and_kill, with_heat }
+import ./helpers/scenes {
+  call_all, heat_ids, heat_sites, start_and_kill, with_heat, with_sites, write_equal_roster,
+}
 
 with scenarios, Peers = FakeService.new()
 
@@ -74,6 +76,19 @@ test "a call that's already short releases nothing, and one that isn't never fal
     run = release_to(601).run()
     expect run.exit_code == 0 and Peers.told() == ["quarry"]
     expect has_totals(run.stdout, committed: 650, shortfall: 0, released: 100)
+  })
+}
+
+test "a site that was released and told may be taken off the roster, and then isn't reported" {
+  with_sites(["mill", "dairy"], () => {
+    expect Command { target: 200, deadline: from_now(20s) }.run().exit_code == 0
+    expect reported(release_to(100).run().stdout, "released, and told") == ["dairy"]
+
+    write_equal_roster(["mill"])
+    again = run_idle(release_to(100))
+    expect again.exit_code == 0 and Peers.told() == ["dairy"]
+    expect has_totals(again.stdout, committed: 100, shortfall: 0, released: 0)
+    expect again.stdout.ends_with("\n\nmill  100 kW  committed\n")
   })
 }
 

@@ -1,14 +1,16 @@
 // Rules 1 and 10: a site gets all of its rest. The fake service also checks that at each request.
 import json
 import tasks
-import server/scenarios { CommandResult, Peers, checkpoint, move_clock, power_loss, write_file }
+import server/scenarios {
+  CommandResult, Peers, checkpoint, move_clock, power_loss, set_peer, write_file,
+}
 import /src/fake_service { FakeService }
 import /src/main { with_service }
 import /src/roster { Minutes, Site }
 import /src/samples { at }
-import ./helpers/checks { has_totals, reported }
-import ./helpers/commands { Command, release_to }
-import ./helpers/scenes { call_all, heat_ids, with_heat }
+import ./helpers/checks { has_totals, reported, run_idle }
+import ./helpers/commands { Command, from_now, release_to }
+import ./helpers/scenes { call_all, heat_ids, with_heat, with_sites }
 
 with scenarios, Peers = FakeService.new()
 
@@ -53,6 +55,32 @@ test "two calls at once don't both book a site" {
     expect Peers.booked() == ["dairy", "mill"]
       or Peers.booked() == ["dairy", "mill", "quarry", "rink"]
     expect runs.count(run => run.exit_code == 0) == 1
+  })
+}
+
+test "a wrong token leaves a site resting until its own call is run again" {
+  with_sites(["mill"], () => {
+    set_peer("dispatch", :status(401))
+    one = Command { name: "one", target: 100, deadline: from_now(5s), options: "--grace 2s" }
+    failed = one.run()
+    for problem in ["can't ask", "can't withdraw"] {
+      expect failed.stderr.lines().filter(line => line.contains(problem)) is [logged]
+        and logged.contains("401")
+    }
+
+    expect reported(failed.stdout, "unanswered, and NOT TOLD that the call is over") == ["mill"]
+    expect failed.exit_code == 3
+
+    set_peer("dispatch", :ok)
+    two = Command { name: "two", target: 100, deadline: from_now(20s) }
+    blocked = run_idle(two)
+    expect blocked.exit_code == 1 and reported(blocked.stdout, "resting") == ["mill"]
+
+    since = checkpoint()
+    again = one.run()
+    expect since.outgoing_calls("DELETE").size == 1 and since.outgoing_calls("").size == 1
+    expect again.exit_code == 1 and reported(again.stdout, "unanswered, and told") == ["mill"]
+    expect two.run().exit_code == 0 and Peers.booked() == ["mill"]
   })
 }
 

@@ -109,6 +109,22 @@ test "a link to the history that stays put works, and keeps a second run out" {
   })
 }
 
+test "a try that can't be saved since the folder was replaced is only logged" {
+  with_sites(["mill"], () => {
+    expect Command { target: 100, deadline: from_now(20s) }.run().exit_code == 0
+    Peers.set_lag("mill", 6s)
+    process = release_to(0, options: "--grace 2s").launch()
+    wait(1s)
+    replace_history_by_copy()
+
+    files = files_in("history")
+    expect process.wait_for_exit(5s) == 3 and files_in("history") == files
+    expect process.stderr().contains("can't save that it was tried")
+    expect reported(process.stdout(), "released, and NOT TOLD") == ["mill"]
+    expect not process.stdout().contains("history")
+  })
+}
+
 type Milliseconds = Int where 0 <= it <= 500
 
 test "whenever the folder is replaced, all that goes out was saved in the one that was read" (

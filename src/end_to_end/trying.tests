@@ -5,7 +5,7 @@ import /src/fake_service { FakeService }
 import /src/requests { Request, Status }
 import /src/roster { SiteId }
 import /src/samples { at, noon_request, record_of }
-import ./helpers/checks { reported }
+import ./helpers/checks { reported, run_idle }
 import ./helpers/commands { Command, from_now, release_to }
 import ./helpers/drawn { SiteCount, Workers }
 import ./helpers/scenes { numbered_ids, with_sites }
@@ -84,6 +84,34 @@ test "a try that's saved doesn't change what the next run reports" {
     (report, _) =
       run_untold(Command { target: 100, deadline: from_now(-1s), options: "--grace 2s" })
     expect reported(report, "unanswered, and NOT TOLD") == ["mill"]
+  })
+}
+
+test "once the booked end is reached, only the ordinary form tells a released site" {
+  with_sites(["mill"], () => {
+    call = Command { target: 100, deadline: from_now(20s) }
+    release = release_to(0, options: "--grace 1s")
+    expect call.run().exit_code == 0
+
+    Peers.set_broken_site("mill")
+    (report, _) = run_untold(release)
+    expect reported(report, "released, and NOT TOLD") == ["mill"]
+
+    move_clock(at("13:01") - Clock.now())
+    Peers.set_broken_site(none)
+    refused = run_idle(release)
+    expect refused.exit_code == 2 and refused.stderr.contains("there's nothing to release")
+
+    since = checkpoint()
+    again = call.run()
+    expect since.outgoing_calls("DELETE").size == 1 and since.outgoing_calls("").size == 1
+    expect reported(again.stdout, "released, and may have cut until told") == ["mill"]
+    expect again.exit_code == 1
+
+    // Its rest runs from the booked end, and not from when it was told.
+    next = Command { name: "next", target: 100, deadline: from_now(20s), end: at("15:00") }
+    expect reported(run_idle(Command { ..next, start: at("13:59") }).stdout, "resting") == ["mill"]
+    expect reported(Command { ..next, start: at("14:00") }.run().stdout, "committed") == ["mill"]
   })
 }
 
