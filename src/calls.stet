@@ -2,7 +2,8 @@
 import ./records { Record }
 import ./requests { Period, Reply, Request }
 import ./roster { Roster, SiteId }
-import ./seats { Line, Now, Seat, never_tried }
+import ./seats { Line, Now, Seat }
+import ./telling
 
 const longest_default_patience = 2m
 
@@ -50,8 +51,8 @@ pub type Call {
   grace_ends: MonotonicTime = MonotonicTime.distant_future(),
   // The line that was last given a worker.
   last_line: Line = :others,
-  // The date of the call's latest withdrawal, in this run or an earlier one.
-  last_try: Moment,
+  // No try of this call has a later date, in this run or an earlier one. It's none until the first.
+  newest_try_date: Moment?,
 }
   // No site has two seats.
   claim every second, seat in @seats {
@@ -244,8 +245,8 @@ pub fn Call.new(
     seats.push(Seat.new(site, record, terms.name, terms.period, terms.patience_ends(now)))
   }
 
-  last_try = seats.map(seat => seat.earlier_try).max() else never_tried
-  Call { terms, run_id, seats, last_try }
+  newest_try_date = seats.filter_map(seat => seat.request()?.tried_at).max()
+  Call { terms, run_id, seats, newest_try_date }
 }
 
 // These give copies to workers, which share the call and so can't borrow from it.
@@ -369,8 +370,7 @@ fn Call.next_to_ask(self) -> Size? {
   if @seats[at].is_busy { none } else { at }
 }
 
-// Returns the site in this line whose contact has been due the longest. An earlier run's
-// withdrawals are all due from the start, and the one that was tried longest ago goes first.
+// Returns the site in this line whose contact has been due the longest.
 fn Call.longest_due(self, line: Line, now: Now) -> Size? {
   claim if result is some(at) {
     at < @seats.size and @seats[at].line() == line and @seats[at].is_due(now)
@@ -378,9 +378,8 @@ fn Call.longest_due(self, line: Line, now: Now) -> Size? {
     every seat in @seats { not (seat.line() == line and seat.is_due(now)) }
   }
 
-  at = try @seats.find_min_by(seat => match seat.due_in(line) {
-    some(due) => (due, seat.earlier_try)
-    none => (MonotonicTime.distant_future(), never_tried)
+  at = try @seats.find_min_by(seat => {
+    (seat.due_in(line) else MonotonicTime.distant_future(), telling.rank_by_earlier_try(seat))
   })
 
   if @seats[at].due_in(line) is some(due) and due <= now.tick { at } else { none }
@@ -412,52 +411,6 @@ fn Call.next_in_turn(self, now: Now) -> Size? {
     :polls => @first_in(:others, now) else @first_in(:polls, now)
     :others => @first_in(:polls, now) else @first_in(:others, now)
   }
-}
-
-// Returns the first of the withdrawals that this run hasn't tried. Ties go by the roster's order.
-fn Call.first_untried(self, now: Now) -> Size? {
-  claim if result is some(at) { at < @seats.size and @seats[at].is_untried(now) }
-  claim every seat in @seats {
-    if seat.is_untried(now) {
-      result is some(at) and @seats[at].earlier_try <= seat.earlier_try
-    }
-  }
-
-  var first = try @seats.find_where(seat => seat.is_untried(now))
-
-  // Nothing goes before this one, so a release needn't look through the whole roster each time.
-  seat = @seats[first]
-  if seat.earlier_try == never_tried and not seat.is_failing and seat.has_accepted() {
-    return first
-  }
-
-  for at in first + 1..@seats.size {
-    if @seats[at].is_told_before(@seats[first]) and @seats[at].is_untried(now) { first = at }
-  }
-
-  first
-}
-
-// The grace period may not last for every site, so each is tried before any is retried. Retries go
-// to those that can be reached first. That leaves the failing ones, which are all in `others`.
-fn Call.next_to_tell(self, now: Now) -> Size? {
-  claim if result is some(at) { at < @seats.size and @seats[at].is_due(now) }
-
-  // A withdrawal that this run hasn't tried is only passed over for another such, which no earlier
-  // run tried more recently.
-  claim every seat in @seats {
-    if seat.is_due(now) and seat.tried_at is none {
-      result is some(at)
-        and @seats[at].tried_at is none
-        and (@seats[at].request()?.tried_at else never_tried)
-          <= (seat.request()?.tried_at else never_tried)
-    }
-  }
-
-  @first_untried(now)
-    else @seats.find_where(seat => seat.can_be_told(now) and seat.has_accepted())
-    else @seats.find_where(seat => seat.can_be_told(now))
-    else @longest_due(:others, now)
 }
 
 // Returns the reason to close the call, if there is one.
@@ -702,18 +655,19 @@ pub fn Call.next_step(edit self, now: Now) -> Step {
   claim if result is :withdraw(errand) { @ending is not none or @seats[errand.seat].is_inherited }
 
   @close_if_over(now)
-  if @ending is not none {
-    if now.tick >= @grace_ends or not @seats.any(seat => seat.is_unsettled()) { return :done }
-  }
+  if @ending is not none and now.tick >= @grace_ends { return :done }
 
-  next = if @ending is none { @next_in_turn(now) } else { @next_to_tell(now) }
+  next = if @ending is none { @next_in_turn(now) } else { telling.next_to_tell(@seats, now) }
 
   // A worker only waits if nothing is due.
   prove if next is none and now.tick < MonotonicTime.distant_future() {
     every seat in @seats { not seat.is_due(now) }
   }
 
-  at = next else return :wait
+  at = next else {
+    is_wound_down = @ending is not none and not @seats.any(seat => seat.is_unsettled())
+    return if is_wound_down { :done } else { :wait }
+  }
 
   // The claims above only need this much of how the site was chosen.
   prove at < @seats.size and not @seats[at].is_busy and not (old @seats)[at].is_busy
@@ -744,8 +698,9 @@ pub fn Call.next_step(edit self, now: Now) -> Step {
   if @ending is none and not @seats[at].is_inherited { return :ask_again(@errand(at)) }
 
   // Tries keep their order, even if the clock has been set back.
-  @last_try = max(now.date, @last_try + 1us)
-  @seats[at].note_try(@last_try)
+  date = if @newest_try_date is some(newest) { max(now.date, newest + 1us) } else { now.date }
+  @newest_try_date = date
+  @seats[at].note_try(date)
   :withdraw(@errand(at))
 }
 

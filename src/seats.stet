@@ -7,15 +7,16 @@ import ./roster { Site }
 const poll_interval = 1s
 const longest_retry_delay = 8s
 
-// No date is earlier than this.
-pub const never_tried = Moment.checked_from_micros(-(1 << 59)) else panic("it's in range")
-
 // Deadlines go by the date. Waits go by the steady clock, which nobody can set.
 pub data Now { date: Moment, tick: MonotonicTime }
 
 // While a call is open, contacts wait for a worker in two lines. `polls` is for the polls of sites
 // whose last contact worked, and `others` is for new requests, retries and withdrawals.
 pub type Line = polls | others
+
+// When a withdrawal of a request last began. An earlier run's date is the request's `tried_at`, and
+// this run's is saved there if the withdrawal leaves the request open.
+pub type Try = in_earlier_run(Moment) | in_this_run(Moment)
 
 pub type Seat {
   pub readonly site: Site,
@@ -36,17 +37,19 @@ pub type Seat {
   // How many contacts in a row have failed. The count starts again when the call closes.
   pub readonly failures: Int = 0,
   pub readonly patience_ends: MonotonicTime,
-  next_contact: MonotonicTime = MonotonicTime.distant_past(),
-  // When this run last began to withdraw the request.
-  pub readonly tried_at: Moment? = none,
-  // When an earlier run last did. That only sets the order until this run has tried it too.
-  pub readonly earlier_try: Moment,
+  pub readonly next_contact: MonotonicTime = MonotonicTime.distant_past(),
+  // This is none if no run has tried to withdraw the request.
+  pub readonly last_try: Try?,
   // A worker has the site, from the start of a contact until its outcome has been saved.
   pub readonly is_busy: Bool = false,
 }
   claim if @position is some(position) { position < @record.requests.size }
   claim @is_free == @record.is_free(@period, @site.rest_minutes)
-  claim if @tried_at is none { @earlier_try == (@request()?.tried_at else never_tried) }
+  claim match @last_try {
+    none => @request()?.tried_at is none
+    some(:in_earlier_run(date)) => @request()?.tried_at == date
+    some(:in_this_run(_)) => true
+  }
   claim every method except [release] { @continues(old self) }
   claim every method except [ask] { @has_same_request(old self) }
   claim every method except [ask, hear] { @is_silent == old @is_silent }
@@ -100,7 +103,7 @@ pub fn Seat.new(
   position = record.requests.find_last_where(request => request.call == call)
   is_free = record.is_free(period, site.rest_minutes)
   turns = record.turns(call, period.start)
-  earlier_try = position.map(at => record.requests[at].tried_at else never_tried) else never_tried
+  tried_at = if position is some(at) { record.requests[at].tried_at } else { none }
   Seat {
     site,
     record,
@@ -110,7 +113,7 @@ pub fn Seat.new(
     position,
     is_inherited: position is not none,
     patience_ends,
-    earlier_try,
+    last_try: tried_at.map(date => Try.in_earlier_run(date)),
   }
 }
 
@@ -188,8 +191,7 @@ pub fn Seat.ask(edit self, id: Str, call: Str, patience_ends: MonotonicTime) {
   @is_free = false
   @is_inherited = false
   @is_silent = false
-  @tried_at = none
-  @earlier_try = never_tried
+  @last_try = none
   @patience_ends = patience_ends
   @begin_contact()
 }
@@ -214,26 +216,10 @@ pub fn Seat.due_in(self, line: Line) -> MonotonicTime? {
   if @line() == line { @due() } else { none }
 }
 
-// Says that a withdrawal could begin now, and would probably get through.
-pub fn Seat.can_be_told(self, now: Now) -> Bool { @is_due(now) and not @is_failing }
-
-pub fn Seat.is_untried(self, now: Now) -> Bool { @tried_at is none and @is_due(now) }
-
 // Says that the site has accepted, and so will cut its use unless it's told not to.
 pub fn Seat.has_accepted(self) -> Bool { @status() is some(:declining | :releasing) }
 
-// Says which of two withdrawals that this run hasn't tried goes first. The run takes up where the
-// last one left off. Ties go to sites that can be reached, and first to any that have accepted.
-pub fn Seat.is_told_before(self, other: Seat) -> Bool {
-  if @earlier_try != other.earlier_try { return @earlier_try < other.earlier_try }
-  if @is_failing or other.is_failing { return not @is_failing }
-  not other.has_accepted() and @has_accepted()
-}
-
-pub fn Seat.note_try(edit self, date: Moment) {
-  @tried_at = date
-  @earlier_try = never_tried
-}
+pub fn Seat.note_try(edit self, date: Moment) { @last_try = :in_this_run(date) }
 
 // Returns the site's record with this run's last try in it, if that left the request open.
 pub fn Seat.record_with_try(self) -> Record? {
@@ -247,7 +233,8 @@ pub fn Seat.record_with_try(self) -> Record? {
   }
 
   if not @is_unsettled() { return none }
-  @record.with_try(try @position, try @tried_at)
+  some(:in_this_run(date)) = @last_try else return none
+  @record.with_try(try @position, date)
 }
 
 pub fn Seat.begin_contact(edit self) {
