@@ -1,33 +1,11 @@
 // The rules of one call: whom to ask next, what counts, and when it's over. It uses no ports.
 import ./records { Record }
 import ./requests { Period, Reply, Request }
+import ./resuming
 import ./roster { Roster, SiteId }
 import ./seats { Line, Now, Seat }
 import ./telling
-
-const longest_default_patience = 2m
-
-// The kilowatts that a call needs. Only a release can need none.
-pub type Need = Int where it >= 0, "can't be negative"
-
-pub data Terms {
-  name: Text,
-  target_kw: Need,
-  deadline: Moment,
-  period: Period,
-  // How long a site may stay silent before another is asked in its place, if the operator said.
-  patience: Duration?,
-  // How long to keep trying to tell sites that they aren't booked, once the call has closed.
-  grace: Duration,
-  // Whether the sites that have had the fewest turns are asked first.
-  rotates: Bool = false,
-}
-
-// Returns when a site that's asked now has been silent for too long. The default wait shrinks as
-// the deadline nears, so that each round of silent sites leaves time for another.
-fn Terms.patience_ends(self, now: Now) -> MonotonicTime {
-  now.tick + (@patience else min(longest_default_patience, (@deadline - now.date) / 4))
-}
+import ./terms { Terms }
 
 // Why a call closed. From then on nobody is asked, and no acceptance counts.
 // A run that's a `release` closes before its first step.
@@ -141,58 +119,6 @@ pub proof fn no_site_is_booked_twice(call: Call) {
   }
 }
 
-// Why a call can't take up from an earlier run that had its name.
-pub type Conflict = other_period(Period) | not_on_roster(SiteId) | unknown_name | ended(Moment)
-
-Conflict is Shown {
-  fn text(self) -> LogLine {
-    match self {
-      :other_period(period) => "that name was used for a call from {period.start} to {period.end}"
-      :not_on_roster(site) => "site {site} may be booked for this call, and isn't on the roster"
-      :unknown_name => "the history has no request of that name"
-      :ended(end) => "that call's reduction ended at {end}, so there's nothing to release"
-    }
-  }
-}
-
-// Returns the period of a call that's to be released. `Call.new` checks that all its requests
-// agree.
-pub fn period_to_release(name: Str, history: Map<SiteId, Record>, now: Moment) -> Period {
-  claim if succeeds {
-    now < result.end and any _, record in history {
-      any request in record.requests { request.call == name and request.period == result }
-    }
-  }
-
-  for _, record in history {
-    request = record.requests.first_where(request => request.call == name) else continue
-    if now >= request.period.end { fail Conflict.ended(request.period.end) }
-    return request.period
-  }
-
-  fail Conflict.unknown_name
-}
-
-fn check_history(terms: Terms, roster: Roster, history: Map<SiteId, Record>) {
-  claim succeeds == every site, record in history {
-    every request in record.requests {
-      if request.call == terms.name {
-        request.period == terms.period
-          and (not request.status.holds or roster.sites.any(listed => listed.id == site))
-      }
-    }
-  }
-
-  listed = Set.of(roster.sites.map(site => site.id))
-  for site, record in history {
-    for request in record.requests {
-      if request.call != terms.name { continue }
-      if request.period != terms.period { fail Conflict.other_period(request.period) }
-      if request.status.holds and not listed.has(site) { fail Conflict.not_on_roster(site) }
-    }
-  }
-}
-
 spec fn has_saved_record(seat: Seat, history: Map<SiteId, Record>) -> Bool {
   match history.get(seat.site.id) {
     some(saved) => seat.record == saved
@@ -226,7 +152,7 @@ pub fn Call.new(
     result.ending is none and every seat in result.seats { not seat.is_silent and not seat.is_busy }
   }
 
-  check_history(terms, roster, history)
+  resuming.check_history(terms, roster, history)
 
   var seats = List<Seat>()
   for next, site in roster.sites {
@@ -273,57 +199,6 @@ pub fn Call.shortfall_kw(self) -> i128 {
   }
 
   max(i128(@terms.target_kw) - @committed_kw(), 0)
-}
-
-// Returns what's committed in these seats.
-pub spec fn Call.booked_kw(self, positions: [Size]) -> Int {
-  positions.sum(at => if at < @seats.size { @seats[at].committed_kw() } else { 0 })
-}
-
-// Says that this seat's booking, if it has one, is among the spare ones or is needed.
-spec fn Call.is_decided(self, at: Int, spare: [Size], standing_kw: Int) -> Bool {
-  @seats[at].status() is not some(:committed)
-    or spare.any(chosen => chosen == at)
-    or standing_kw - @seats[at].committed_kw() < @terms.target_kw
-}
-
-// Returns the seats whose bookings the target can do without: reserves first and then regular
-// sites, each from the bottom of the roster up.
-pub fn Call.spare_bookings(self) -> List<Size> {
-  claim result.is_empty() or @committed_kw() - @booked_kw(result) >= @terms.target_kw
-
-  // The target can't do without any booking that's kept.
-  claim every at in 0..@seats.size {
-    @is_decided(at, result, @committed_kw() - @booked_kw(result))
-  }
-
-  var spare = List<Size>(), standing_kw = @committed_kw()
-  for pass, is_reserve in [true, false] {
-    invariant standing_kw == @committed_kw() - @booked_kw(spare)
-    invariant spare.is_empty() or standing_kw >= @terms.target_kw
-    invariant every at, seat in @seats {
-      if pass > 1 or (pass == 1 and seat.site.reserve) { @is_decided(at, spare, standing_kw) }
-    }
-
-    for at, seat in reverse @seats {
-      invariant standing_kw == @committed_kw() - @booked_kw(spare)
-      invariant spare.is_empty() or standing_kw >= @terms.target_kw
-      invariant every other, passed in @seats {
-        if (other >= at and passed.site.reserve == is_reserve)
-            or (pass == 1 and passed.site.reserve) {
-          @is_decided(other, spare, standing_kw)
-        }
-      }
-
-      if seat.site.reserve != is_reserve or seat.status() is not some(:committed) { continue }
-      if standing_kw - seat.committed_kw() >= @terms.target_kw {
-        standing_kw -= seat.committed_kw()
-        spare.push(at)
-      }
-    }
-  }
-
-  spare
 }
 
 pub fn Call.has_untold_release(self) -> Bool {

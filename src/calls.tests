@@ -244,16 +244,6 @@ test "a site that's asked afresh hasn't been tried for its new request" {
   expect take_steps(edit call, 11m) == ["withdraw a", "withdraw b"]
 }
 
-test "a call isn't resumed for another period, or without a site that it holds" {
-  expect afternoon_call(100, [], afternoon_history([("a", :asked)])) fails Conflict.not_on_roster(
-    "a"
-  )
-
-  request = Request { ..noon_request(:refused), call: "afternoon" }
-  history = Map<SiteId, Record>.of_pairs([("a", record_of(request))])
-  expect afternoon_call(100, [regular("a", 1)], history) fails Conflict.other_period(_)
-}
-
 // ## Taking turns
 
 // Some time passes, a place comes free, and the contact that gets it works or fails.
@@ -363,66 +353,4 @@ test "sites are asked in order of their turns, but only if the call rotates" (
 
   var call = afternoon_call(1000, sites, history, rotates)
   expect take_steps(edit call, 0s) == model_order(pasts, rotates)
-}
-
-// ## Releasing
-
-// A site's request in an earlier run. Small sizes make ties with the target likely.
-data Earlier { kw: SmallKw, is_reserve: Bool, other_status: Status? }
-type SmallKw = Int where 1 <= it <= 5
-type SmallNeed = Int where 0 <= it <= 20
-type Earliers = List<Earlier> where it.size <= 10
-
-// Today's roster gives every site another capacity than it was asked for.
-fn call_after(earlier: [Earlier], need_kw: Need) -> Call {
-  var sites = List<Site>(), history = Map<SiteId, Record>()
-  for number, request in earlier {
-    site = Site { ..regular("site-{number}", 1000), reserve: request.is_reserve }
-    history[site.id] = afternoon_record(request.other_status else :committed, request.kw)
-    sites.push(site)
-  }
-
-  afternoon_call(need_kw, sites, history)
-}
-
-// A slow model of the choice in README.md: reserves first, from the bottom of the roster up, and
-// each goes if the others that still stand are enough.
-fn model_releases(earlier: [Earlier], need_kw: Int) -> List<Size> {
-  bookings = List
-    .filled_by(earlier.size, at => Size(at))
-    .filter(at => (earlier[at].other_status else :committed) is :committed)
-    .sorted_by(at => (not earlier[at].is_reserve, -at))
-
-  var released = List<Size>()
-  for at in bookings {
-    others = bookings.filter(other => other != at and not released.has(other))
-    if others.sum(other => earlier[other].kw) >= need_kw { released.push(at) }
-  }
-
-  released
-}
-
-test "the bookings that go are those that the rule picks, however many were released already" (
-  earlier: Earliers,
-  need_kw: SmallNeed,
-  saved_first: [Bool; 10],
-) {
-  var call = call_after(earlier, need_kw)
-  spare = call.spare_bookings()
-  expect spare == model_releases(earlier, need_kw)
-
-  // A run that's cut short leaves just the others for the next.
-  for at in spare.filter(at => saved_first[at]) { call.release(at) }
-  left = call.spare_bookings()
-  expect left == spare.filter(at => not saved_first[at])
-
-  for at in left { call.release(at) }
-  expect call.spare_bookings().is_empty()
-}
-
-test "huge bookings are released without overflow" {
-  most = Int.max_value()
-  sites = [regular("a", 1), regular("b", 1), regular("c", 1)]
-  history = Map<SiteId, Record>.of(sites, site => (site.id, afternoon_record(:committed, most)))
-  expect afternoon_call(most, sites, history).spare_bookings() == [2, 1]
 }

@@ -6,6 +6,7 @@ import ./dispatch { Service }
 import ./history { History }
 import ./places { Places }
 import ./progress { Backlog }
+import ./releasing
 import ./requests { Reply }
 import ./seats { Now }
 
@@ -68,7 +69,7 @@ fn release_spare(edit call: Call, history: History) {
   claim call.ending == old call.ending and call.terms == old call.terms
   claim call.committed_kw() >= min(call.terms.target_kw, (old call).committed_kw())
 
-  spare = call.spare_bookings()
+  spare = releasing.spare_bookings(call)
   for done, at in spare {
     invariant call.ending == old call.ending and call.terms == old call.terms
     invariant call.seats.size == old call.seats.size
@@ -76,7 +77,8 @@ fn release_spare(edit call: Call, history: History) {
       seat.committed_kw() <= (old call).seats[other].committed_kw()
     }
 
-    invariant call.committed_kw() >= (old call).committed_kw() - (old call).booked_kw(spare[..done])
+    invariant call.committed_kw()
+      >= (old call).committed_kw() - releasing.booked_kw(old call, spare[..done])
 
     save_and_release(edit call, at, history)
   }

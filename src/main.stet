@@ -7,7 +7,7 @@ import tasks
 import time { Timestamp }
 import uuid
 import web
-import ./calls { Call, Need, Terms }
+import ./calls { Call }
 import ./coordinator
 import ./dispatch { Service }
 import ./history { History }
@@ -15,7 +15,9 @@ import ./places { Places }
 import ./records { Record }
 import ./report
 import ./requests { Period }
+import ./resuming
 import ./roster { Kilowatts, Roster, SiteId }
+import ./terms { Need, Terms }
 
 // The workers' claims are about these functions, so nothing may go around them.
 claim never uses files except [files.read, History.open, History.save, History.sync]
@@ -92,7 +94,8 @@ BadRoster is Shown {
 fn Options.terms(self, history: Map<SiteId, Record>, now: Moment) -> Terms {
   (target_kw, deadline, period) = match (@release_to, @target, @deadline, @start, @end) {
     // A release asks nobody, so its deadline has long passed.
-    (some(need), _, _, _, _) => (need, Moment.epoch(), calls.period_to_release(@name, history, now))
+    (some(need), _, _, _, _) =>
+      (need, Moment.epoch(), resuming.period_to_release(@name, history, now))
     (none, some(target), some(deadline), some(start), some(end)) =>
       (target, deadline.moment(), Period { start: start.moment(), end: end.moment() })
     else => panic("the options are those of a release or of a call")

@@ -2,10 +2,11 @@
 import clock
 import time
 import ./requests { Answer, Period, Reply, Request, Status }
-import ./calls { Call, Need, Terms }
+import ./calls { Call }
 import ./records { Record }
 import ./roster { Kilowatts, Roster, Site, SiteId }
 import ./seats { Now }
+import ./terms { Need, Terms }
 
 // Returns a time such as "14:30" on the day that scenario tests begin.
 pub fn at(time_of_day: Str) -> Moment {
