@@ -1,4 +1,6 @@
 // The rules of one call: whom to ask next, what counts, and when it's over. It uses no ports.
+import ./asking { are_level, began_level, is_next_in_rotation, regular_offer_kw }
+import ./lines { is_reached }
 import ./records { Record }
 import ./requests { Period, Reply, Request }
 import ./resuming
@@ -53,7 +55,8 @@ pub type Call {
   claim every method except [next_step, hear, note_failed_save, release] {
     every at, seat in @seats { seat.record == (old @seats)[at].record }
   }
-  // Only `next_step` moves the turn, and only `hear` says whether a site's last contact worked.
+  // Only `next_step` changes which line went last, and only `hear` says whether a site's last
+  // contact worked.
   claim every method except [next_step] { @last_line == old @last_line }
   claim every method except [hear] {
     every at, seat in @seats { seat.is_failing == (old @seats)[at].is_failing }
@@ -185,12 +188,6 @@ pub fn Call.committed_kw(self) -> i128 {
   @seats.sum(seat => i128(seat.committed_kw()))
 }
 
-fn Call.expected_kw(self) -> i128 {
-  claim result == @seats.sum(seat => seat.expected_kw())
-
-  @seats.sum(seat => i128(seat.expected_kw()))
-}
-
 pub fn Call.shortfall_kw(self) -> i128 {
   claim if @committed_kw() >= @terms.target_kw {
     result == 0
@@ -222,70 +219,6 @@ pub fn Call.note_unsaved_release(edit self, seat: Size) {
   claim identical(self, Call { ..old self, unreleased: old @unreleased + [@seats[seat].site.id] })
 
   @unreleased.push(@seats[seat].site.id)
-}
-
-// Returns the first site of this kind that can be asked. Ties go by the roster's order.
-fn Call.first_to_ask(self, is_reserve: Bool) -> Size? {
-  if not @terms.rotates {
-    return @seats.find_where(seat => seat.can_be_asked_as(is_reserve))
-  }
-
-  at = try @seats.find_min_by(seat => (not seat.can_be_asked_as(is_reserve), seat.turns))
-  if @seats[at].can_be_asked_as(is_reserve) { at } else { none }
-}
-
-// Returns the site to ask now, if one is needed. Regular sites go first, however many turns they've
-// had.
-fn Call.next_to_ask(self) -> Size? {
-  if @expected_kw() >= @terms.target_kw { return none }
-
-  at = try (@first_to_ask(is_reserve: false) else @first_to_ask(is_reserve: true))
-
-  // If its last request is still being saved, it waits, so that two saves of one file never cross.
-  if @seats[at].is_busy { none } else { at }
-}
-
-// Returns the site in this line whose contact has been due the longest.
-fn Call.longest_due(self, line: Line, now: Now) -> Size? {
-  claim if result is some(at) {
-    at < @seats.size and @seats[at].line() == line and @seats[at].is_due(now)
-  } else if now.tick < MonotonicTime.distant_future() {
-    every seat in @seats { not (seat.line() == line and seat.is_due(now)) }
-  }
-
-  at = try @seats.find_min_by(seat => {
-    (seat.due_in(line) else MonotonicTime.distant_future(), telling.rank_by_earlier_try(seat))
-  })
-
-  if @seats[at].due_in(line) is some(due) and due <= now.tick { at } else { none }
-}
-
-fn Call.first_in(self, line: Line, now: Now) -> Size? {
-  match line {
-    :polls => @longest_due(:polls, now)
-    :others => @next_to_ask() else @longest_due(:others, now)
-  }
-}
-
-// The lines of an open call take turns. Polls that always went first would never end, and so keep
-// sites from being asked. If they went last, hanging contacts would hide an acceptance.
-fn Call.next_in_turn(self, now: Now) -> Size? {
-  claim if result is some(at) {
-    at < @seats.size and (@next_to_ask() == at or @seats[at].is_due(now))
-  }
-
-  claim if result is some(at)
-      and @seats[at].line() == @last_line
-      and now.tick < MonotonicTime.distant_future() {
-    every seat in @seats {
-      if seat.is_due(now) { seat.line() == @last_line }
-    }
-  }
-
-  match @last_line {
-    :polls => @first_in(:others, now) else @first_in(:polls, now)
-    :others => @first_in(:polls, now) else @first_in(:others, now)
-  }
 }
 
 // Returns the reason to close the call, if there is one.
@@ -331,55 +264,8 @@ spec fn Errand.matches(self, seats: [Seat]) -> Bool {
   @seat < seats.size and @site == seats[@seat].site.id and seats[@seat].request() == @request
 }
 
-// Returns what a regular site has given, is still thinking over, or has yet to be asked for. This
-// mustn't use `expected_kw` or `can_be_asked`, since it's a check on them.
-spec fn regular_offer_kw(seat: Seat, period: Period) -> Int {
-  if seat.site.reserve { return 0 }
-  match seat.request() {
-    none if seat.record.is_free(period, seat.site.rest_minutes) => seat.site.capacity_kw
-    some(Request { status: :committed, kw, .. }) => kw
-    some(Request { status: :asked, kw, .. }) if not seat.is_silent => kw
-    else => 0
-  }
-}
-
-// Says that the site was asked in this run, and that its last contact worked. This mustn't use
-// `Seat.line`, since it's a check on that.
-spec fn is_reached(seat: Seat) -> Bool { seat.was_asked_in_this_run() and not seat.is_failing }
-
 spec fn Step.is_poll(self, seats: [Seat]) -> Bool {
   self is :ask_again(errand) and errand.seat < seats.size and is_reached(seats[errand.seat])
-}
-
-// Says that every other site of this one's kind that can be asked has had more turns, or has had as
-// many and is lower on the roster.
-spec fn is_next_in_rotation(seats: [Seat], chosen: Size) -> Bool {
-  chosen < seats.size and every at, seat in seats {
-    if seat.site.reserve == seats[chosen].site.reserve and seat.can_be_asked() {
-      seats[chosen].turns < seat.turns or (seats[chosen].turns == seat.turns and chosen <= at)
-    }
-  }
-}
-
-// Says that the sites are all of one kind, came to the call within one turn of each other, and can
-// be asked unless they have been.
-spec fn began_level(seats: [Seat]) -> Bool {
-  every seat in seats {
-    (seat.position is none) == seat.can_be_asked() and every other in seats {
-      seat.site.reserve == other.site.reserve and seat.turns <= other.turns + 1
-    }
-  }
-}
-
-// Says that the sites will be within one turn of each other if all that have been asked accept.
-spec fn are_level(seats: [Seat]) -> Bool {
-  every seat in seats {
-    every other in seats { turns_if_booked(seat) <= turns_if_booked(other) + 1 }
-  }
-}
-
-spec fn turns_if_booked(seat: Seat) -> Int {
-  seat.turns + if seat.position is none { 0 } else { 1 }
 }
 
 // Gives a worker its next step.
@@ -434,7 +320,7 @@ pub fn Call.next_step(edit self, now: Now) -> Step {
       )
   }
 
-  claim if result is :ask(_) { (old self).expected_kw() < @terms.target_kw }
+  claim if result is :ask(_) { asking.expected_kw(old @seats) < @terms.target_kw }
   claim if result is :ask(errand) and @seats[errand.seat].site.reserve {
     every seat in old @seats { seat.site.reserve or not seat.can_be_asked() }
   }
@@ -461,9 +347,9 @@ pub fn Call.next_step(edit self, now: Now) -> Step {
     are_level(@seats)
   }
 
-  // While an open call is short, a site that can be asked is, unless a poll takes its turn or a
+  // While an open call is short, a site that can be asked is, unless a poll gets the place or a
   // worker still has such a site.
-  claim if @ending is none and (old self).expected_kw() < @terms.target_kw {
+  claim if @ending is none and asking.expected_kw(old @seats) < @terms.target_kw {
     result is :ask(_)
       or (old @last_line is :others and result.is_poll(old @seats))
       or not (old @seats).any(seat => seat.can_be_asked())
@@ -532,7 +418,11 @@ pub fn Call.next_step(edit self, now: Now) -> Step {
   @close_if_over(now)
   if @ending is not none and now.tick >= @grace_ends { return :done }
 
-  next = if @ending is none { @next_in_turn(now) } else { telling.next_to_tell(@seats, now) }
+  next = if @ending is none {
+    lines.next_to_contact(@seats, @terms, @last_line, now)
+  } else {
+    telling.next_to_tell(@seats, now)
+  }
 
   // A worker only waits if nothing is due.
   prove if next is none and now.tick < MonotonicTime.distant_future() {
@@ -547,7 +437,7 @@ pub fn Call.next_step(edit self, now: Now) -> Step {
   // The claims above only need this much of how the site was chosen.
   prove at < @seats.size and not @seats[at].is_busy and not (old @seats)[at].is_busy
   prove if @seats[at].can_be_asked() {
-    @ending is none and @next_to_ask() == at
+    @ending is none and asking.next_to_ask(@seats, @terms) == at
   } else {
     @seats[at].is_unsettled() and (old @seats)[at].is_unsettled()
   }
