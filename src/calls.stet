@@ -13,10 +13,18 @@ import ./terms { Terms }
 // A run that's a `release` closes before its first step.
 pub type Ending = target_met | deadline_passed | nobody_left | stopped | history_failed | release
 
-// A contact that a worker has to make, report with `Call.hear`, and end with `Call.finish`.
-pub data Errand { seat: Size, site: SiteId, request: Request }
+pub type Purpose = ask | ask_again | withdraw
 
-pub type Step = ask(Errand) | ask_again(Errand) | withdraw(Errand) | wait | done
+// A contact that a worker has to make, report with `Call.hear`, and end with `Call.finish`. No
+// other module can make or change one, so it reaches its worker just as `Call.next_step` gave it.
+pub type Errand {
+  pub readonly purpose: Purpose,
+  pub readonly seat: Size,
+  pub readonly site: SiteId,
+  pub readonly request: Request,
+}
+
+pub type Step = contact(Errand) | wait | done
 
 pub type Call {
   pub readonly terms: Terms,
@@ -254,9 +262,9 @@ fn Call.close_if_over(edit self, now: Now) {
   if @ending is none and @reason_to_close(now) is some(ending) { @close(ending, now) }
 }
 
-fn Call.errand(self, at: Size) -> Errand {
+fn Call.errand(self, purpose: Purpose, at: Size) -> Errand {
   request = @seats[at].request() else panic("only a site that has a request is contacted")
-  Errand { seat: at, site: @seats[at].site.id, request }
+  Errand { purpose, seat: at, site: @seats[at].site.id, request }
 }
 
 // Says that an errand is for its seat's own site, and carries the request in that site's record.
@@ -265,24 +273,32 @@ spec fn Errand.matches(self, seats: [Seat]) -> Bool {
 }
 
 spec fn Step.is_poll(self, seats: [Seat]) -> Bool {
-  self is :ask_again(errand) and errand.seat < seats.size and is_reached(seats[errand.seat])
+  self is :contact(errand)
+    and errand.purpose is :ask_again
+    and errand.seat < seats.size
+    and is_reached(seats[errand.seat])
 }
 
 // Gives a worker its next step.
 pub fn Call.next_step(edit self, now: Now) -> Step {
   claim same_bookings(@seats, old @seats)
-  claim if result is :ask(_) | :ask_again(_) { @ending is none and now.date <= @terms.deadline }
+  claim if result is :contact(errand) and errand.purpose is :ask | :ask_again {
+    @ending is none and now.date <= @terms.deadline
+  }
 
   // A retry or a withdrawal carries the request that was first sent, and only while that's open.
-  claim if result is :ask(errand) { errand.matches(@seats) }
-  claim if result is :ask_again(errand) | :withdraw(errand) {
+  claim if result is :contact(errand) and errand.purpose is :ask { errand.matches(@seats) }
+  claim if result is :contact(errand) and errand.purpose is :ask_again | :withdraw {
     errand.matches(old @seats) and errand.request.status is :asked | :declining | :releasing
   }
 
   // A site is asked once in a run, and an earlier run's request is never sent again.
-  claim if result is :ask_again(errand) { (old @seats)[errand.seat].was_asked_in_this_run() }
+  claim if result is :contact(errand) and errand.purpose is :ask_again {
+    (old @seats)[errand.seat].was_asked_in_this_run()
+  }
+
   claim every at, seat in @seats {
-    if result is :ask(errand) and errand.seat == at {
+    if result is :contact(errand) and errand.purpose is :ask and errand.seat == at {
       seat.was_asked_in_this_run() and not (old @seats)[at].was_asked_in_this_run()
     } else {
       seat.has_same_request((old @seats)[at]) and seat.record == (old @seats)[at].record
@@ -290,7 +306,7 @@ pub fn Call.next_step(edit self, now: Now) -> Step {
   }
 
   // A site is asked for its whole capacity, and its request records the rest that it's owed.
-  claim if result is :ask(errand) {
+  claim if result is :contact(errand) and errand.purpose is :ask {
     errand.request == Request {
       id: @run_id,
       call: @terms.name,
@@ -303,7 +319,7 @@ pub fn Call.next_step(edit self, now: Now) -> Step {
 
   // A site is never given to a worker while another has it.
   claim every at, seat in @seats {
-    if result is :ask(errand) | :ask_again(errand) | :withdraw(errand) and errand.seat == at {
+    if result is :contact(errand) and errand.seat == at {
       seat.is_busy and not (old @seats)[at].is_busy
     } else {
       seat.is_busy == (old @seats)[at].is_busy
@@ -311,7 +327,7 @@ pub fn Call.next_step(edit self, now: Now) -> Step {
   }
 
   // A site is only asked if it's rested and needed, and a reserve only if no regular site is left.
-  claim if result is :ask(errand) {
+  claim if result is :contact(errand) and errand.purpose is :ask {
     errand.seat < @seats.size
       and errand.site == (old @seats)[errand.seat].site.id
       and (old @seats)[errand.seat].record.is_free(
@@ -320,17 +336,24 @@ pub fn Call.next_step(edit self, now: Now) -> Step {
       )
   }
 
-  claim if result is :ask(_) { asking.expected_kw(old @seats) < @terms.target_kw }
-  claim if result is :ask(errand) and @seats[errand.seat].site.reserve {
+  claim if result is :contact(errand) and errand.purpose is :ask {
+    asking.expected_kw(old @seats) < @terms.target_kw
+  }
+
+  claim if result is :contact(errand)
+      and errand.purpose is :ask
+      and @seats[errand.seat].site.reserve {
     every seat in old @seats { seat.site.reserve or not seat.can_be_asked() }
   }
 
-  claim if result is :ask(errand) and @seats[errand.seat].site.reserve {
+  claim if result is :contact(errand)
+      and errand.purpose is :ask
+      and @seats[errand.seat].site.reserve {
     (old @seats).sum(seat => regular_offer_kw(seat, @terms.period)) < @terms.target_kw
   }
 
   // Each kind of site is asked in the roster's order, unless the call rotates.
-  claim if result is :ask(errand) and not @terms.rotates {
+  claim if result is :contact(errand) and errand.purpose is :ask and not @terms.rotates {
     every at in 0..errand.seat {
       @seats[at].site.reserve != @seats[errand.seat].site.reserve
         or not (old @seats)[at].can_be_asked()
@@ -338,7 +361,7 @@ pub fn Call.next_step(edit self, now: Now) -> Step {
   }
 
   // If it does, the fewest turns go first, and only ties go by the roster.
-  claim if result is :ask(errand) and @terms.rotates {
+  claim if result is :contact(errand) and errand.purpose is :ask and @terms.rotates {
     is_next_in_rotation(old @seats, errand.seat)
   }
 
@@ -350,7 +373,7 @@ pub fn Call.next_step(edit self, now: Now) -> Step {
   // While an open call is short, a site that can be asked is, unless a poll gets the place or a
   // worker still has such a site.
   claim if @ending is none and asking.expected_kw(old @seats) < @terms.target_kw {
-    result is :ask(_)
+    (result is :contact(errand) and errand.purpose is :ask)
       or (old @last_line is :others and result.is_poll(old @seats))
       or not (old @seats).any(seat => seat.can_be_asked())
       or (old @seats).any(seat => seat.can_be_asked() and seat.is_busy)
@@ -381,7 +404,7 @@ pub fn Call.next_step(edit self, now: Now) -> Step {
   // quarter of the time then left, or two minutes if that's less.
   spec patience = (old @terms).patience else min(((old @terms).deadline - now.date) / 4, 2m)
   claim every at, seat in @seats {
-    if result is :ask(errand) and errand.seat == at {
+    if result is :contact(errand) and errand.purpose is :ask and errand.seat == at {
       not seat.is_silent and seat.patience_ends == now.tick + patience
     } else {
       seat.is_silent == (old @seats)[at].is_silent
@@ -404,7 +427,8 @@ pub fn Call.next_step(edit self, now: Now) -> Step {
 
   // From the close until a worker has been sent to tell a site, none idles while it could be told.
   claim every at in 0..@seats.size {
-    (result is :withdraw(errand) and errand.seat == at) or @hurries(at, old self)
+    (result is :contact(errand) and errand.purpose is :withdraw and errand.seat == at)
+      or @hurries(at, old self)
   }
 
   claim if result is :wait and now.tick < MonotonicTime.distant_future() {
@@ -413,7 +437,9 @@ pub fn Call.next_step(edit self, now: Now) -> Step {
     }
   }
 
-  claim if result is :withdraw(errand) { @ending is not none or @seats[errand.seat].is_inherited }
+  claim if result is :contact(errand) and errand.purpose is :withdraw {
+    @ending is not none or @seats[errand.seat].is_inherited
+  }
 
   @close_if_over(now)
   if @ending is not none and now.tick >= @grace_ends { return :done }
@@ -453,20 +479,20 @@ pub fn Call.next_step(edit self, now: Now) -> Step {
   @last_line = @seats[at].line()
   if @seats[at].can_be_asked() {
     @seats[at].ask(@run_id, @terms.name, @terms.patience_ends(now))
-    return :ask(@errand(at))
+    return :contact(@errand(:ask, at))
   }
 
   @seats[at].begin_contact()
   prove every other, seat in @seats { seat.is_busy == (other == at or (old @seats)[other].is_busy) }
 
   // An earlier run's withdrawal may still be on its way, so its open requests can never count.
-  if @ending is none and not @seats[at].is_inherited { return :ask_again(@errand(at)) }
+  if @ending is none and not @seats[at].is_inherited { return :contact(@errand(:ask_again, at)) }
 
   // Tries keep their order, even if the clock has been set back.
   date = if @newest_try_date is some(newest) { max(now.date, newest + 1us) } else { now.date }
   @newest_try_date = date
   @seats[at].note_try(date)
-  :withdraw(@errand(at))
+  :contact(@errand(:withdraw, at))
 }
 
 // Takes in how an errand ended. `reply` is none if the contact failed.

@@ -100,7 +100,8 @@ test "an earlier run's open request is withdrawn and saved before the site is as
   expect call.next_step(after(2s)) is :wait
 
   call.finish(0)
-  expect call.next_step(after(2s)) is :ask(errand)
+  expect call.next_step(after(2s)) is :contact(errand)
+    and errand.purpose is :ask
     and errand.site == "a"
     and errand.request.id == "run"
 }

@@ -1,7 +1,7 @@
 // Carries a call out. A pool takes steps from the call, and a worker does each and says how it
 // went.
 import tasks
-import ./calls { Call, Errand, Step }
+import ./calls { Call, Errand }
 import ./dispatch { Service }
 import ./history { History }
 import ./places { Places }
@@ -113,11 +113,7 @@ pub fn carry_out(take call: Call, service: Service, history: History, places: Pl
     }
 
     tasks.cancel_when(
-      () => tasks.uncanceled(forever, () => {
-        progress.show_during(
-          () => tasks.workers(max_tasks: most, take_step, step => worker.run(step))
-        )
-      }),
+      () => tasks.uncanceled(forever, () => { progress.show_during(() => run_pool(worker, most)) }),
       close_when_canceled,
     )
 
@@ -133,16 +129,40 @@ fn close_when_canceled() {
   Board.close(:stopped, now())
 }
 
+// Starts a worker for each of the call's contacts, until the call is done.
+fn run_pool(worker: Worker, place_count: Int) {
+  // What's sent is what the call said to send.
+  claim before Service.ask(_, site, request, _) {
+    any Board.next_step returned :contact(errand) {
+      errand.purpose is :ask | :ask_again and site == errand.site and request == errand.request
+    }
+  }
+
+  claim before Service.withdraw(_, site, request) {
+    any Board.next_step returned :contact(errand) {
+      errand.purpose is :withdraw and site == errand.site and request == errand.request
+    }
+  }
+
+  tasks.workers(max_tasks: place_count, take_step, errand => {
+    // Each errand that the pool hands over is run once, and no earlier one in its place.
+    claim Worker.run.calls.size == 1
+    claim before Worker.run(_, given) { given == errand }
+
+    worker.run(errand)
+  })
+}
+
 // A step looks through the whole roster, so the pool only takes one at a time, however many places
 // are free.
-fn take_step() -> tasks.Next<Step> {
+fn take_step() -> tasks.Next<Errand> {
   // Each step goes by the time at which it's taken.
   claim before Board.next_step(time) { last now returned latest and time == latest }
 
   // Each step goes to a worker, and they're taken until the call says that it's done.
   claim Board.next_step.calls.size == 1
   claim last Board.next_step returned step and match step {
-    :ask(_) | :ask_again(_) | :withdraw(_) => result is :ok(given) and given == step
+    :contact(errand) => result is :ok(given) and given == errand
     :wait => result is :not_yet
     :done => result is :done
   }
@@ -152,16 +172,16 @@ fn take_step() -> tasks.Next<Step> {
   _ = tasks.sleep(0s)
   _ = draft_ended.wait_until(forever, () => Drafts.has_room())
   match Board.next_step(now()) {
+    :contact(errand) => :ok(errand)
     :wait => {
       _ = errand_ended.wait(idle_time)
       :not_yet
     }
     :done => :done
-    step => :ok(step)
   }
 }
 
-fn Worker.run(self, step: Step) {
+fn Worker.run(self, errand: Errand) {
   // A print that nobody reads would stop every worker. The service's client is quiet (see main).
   claim never uses Log except [Service.ask, Service.withdraw]
   claim never uses Stdout
@@ -169,16 +189,23 @@ fn Worker.run(self, step: Step) {
   // A worker sends just what the call told it to.
   claim Board.next_step never called
   claim before Service.ask(_, site, request, _) {
-    step is :ask(errand) | :ask_again(errand) and site == errand.site and request == errand.request
+    errand.purpose is :ask | :ask_again and site == errand.site and request == errand.request
   }
 
   claim before Service.withdraw(_, site, request) {
-    step is :withdraw(errand) and site == errand.site and request == errand.request
+    errand.purpose is :withdraw and site == errand.site and request == errand.request
+  }
+
+  // It doesn't skip its contact either, unless that's a new request that couldn't be saved.
+  claim match errand.purpose {
+    :ask => Service.ask called or Board.note_failed_save called
+    :ask_again => Service.ask called
+    :withdraw => Service.withdraw called
   }
 
   // A new request only goes out once its site's file has been saved.
   claim before Service.ask(_, site, _, _) {
-    if step is :ask(_) {
+    if errand.purpose is :ask {
       last History.save(_, saved_site, _) returned _ and saved_site == site
     }
   }
@@ -186,12 +213,11 @@ fn Worker.run(self, step: Step) {
   // What's saved in a site's file is the record that the call has for the errand's seat. A
   // withdrawal that leaves the request open adds its date.
   claim before History.save(_, site, record) {
-    step is :ask(errand) | :ask_again(errand) | :withdraw(errand)
-      and site == errand.site
+    site == errand.site
       and last Board.seat(at) returned seat
       and at == errand.seat
       and record
-        == if step is :withdraw(_) and seat.is_unsettled() {
+        == if errand.purpose is :withdraw and seat.is_unsettled() {
           seat.record_with_try()
         } else {
           some(seat.record)
@@ -199,33 +225,18 @@ fn Worker.run(self, step: Step) {
   }
 
   // A worker gives back the site that it's given, and no other.
-  claim if step is :ask(errand) | :ask_again(errand) | :withdraw(errand) {
-    Board.finish(errand.seat) called
-  }
+  claim Board.finish(errand.seat) called
+  claim before Board.finish(seat) { seat == errand.seat }
 
-  claim before Board.finish(seat) {
-    step is :ask(errand) | :ask_again(errand) | :withdraw(errand) and seat == errand.seat
-  }
-
-  match step {
-    :ask(errand) => {
-      @save_and_ask(errand)
-      finish(errand)
-    }
-    :ask_again(errand) => {
-      @ask(errand)
-      finish(errand)
-    }
-    :withdraw(errand) => {
+  match errand.purpose {
+    :ask => @save_and_ask(errand)
+    :ask_again => @ask(errand)
+    :withdraw => {
       @withdraw(errand)
       @save_try(errand)
-      finish(errand)
     }
-    :wait | :done => panic("a worker is only started for a contact")
   }
-}
 
-fn finish(errand: Errand) {
   Board.finish(errand.seat)
   errand_ended.wake_all()
 }

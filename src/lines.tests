@@ -21,7 +21,7 @@ test "polls of sites that can be reached alternate with all other contacts" (ope
     polls = due.filter(id => id != "a" and reached.has(id))
     others = unasked + due.filter(id => not polls.has(id))
 
-    :ask(errand) | :ask_again(errand) | :withdraw(errand) = call.next_step(after(elapsed)) else {
+    :contact(errand) = call.next_step(after(elapsed)) else {
       expect polls.is_empty() and others.is_empty()
       continue
     }

@@ -22,6 +22,7 @@ import ./terms { Need, Terms }
 // The workers' claims are about these functions, so nothing may go around them.
 claim never uses files except [files.read, History.open, History.save, History.sync]
 claim never uses Http except [Service.ask, Service.withdraw]
+claim never uses coordinator.Worker.run except [coordinator.run_pool]
 claim never uses Service.ask except [coordinator.Worker.run]
 claim never uses Service.withdraw except [coordinator.Worker.run]
 claim never uses History.save except [coordinator.Worker.run, coordinator.save_and_release]

@@ -89,12 +89,12 @@ pub fn afternoon_call(
 pub fn take_steps(edit call: Call, elapsed: Duration) -> List<Text> {
   var steps = List<Text>()
   loop {
-    match call.next_step(after(elapsed)) {
-      :ask(errand) => steps.push("ask {errand.site}")
-      :ask_again(errand) => steps.push("ask {errand.site} again")
-      :withdraw(errand) => steps.push("withdraw {errand.site}")
-      :wait | :done => return steps
-    }
+    :contact(errand) = call.next_step(after(elapsed)) else return steps
+    steps.push(match errand.purpose {
+      :ask => "ask {errand.site}"
+      :ask_again => "ask {errand.site} again"
+      :withdraw => "withdraw {errand.site}"
+    })
   }
 }
 
