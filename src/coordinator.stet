@@ -15,24 +15,32 @@ const errand_ended = tasks.Notify.new()
 
 // A request that's being saved goes out even if the call closes meanwhile. More than about this
 // many would only queue for the disk, and so hold the call up.
-const max_drafts = 64
-const draft_ended = tasks.Notify.new()
+const max_new_saves = 64
+const save_ended = tasks.Notify.new()
 
 shared port Board = Call { next_step, hear, note_failed_save, finish, close, seat, snapshot }
 
-// The new requests that are being saved.
-shared port Drafts = DraftCount { begin, end, has_room }
+// The saves of new requests that are under way.
+shared port NewSaves = SaveCount { begin, end, has_room }
 
-type DraftCount { count: Int = 0 }
+type SaveCount { count: Int = 0 }
 
-fn DraftCount.begin(edit self) { @count += 1 }
+fn SaveCount.begin(edit self) { @count += 1 }
 
-fn DraftCount.end(edit self) {
+fn SaveCount.end(edit self) {
   @count -= 1
-  draft_ended.wake_all()
+  save_ended.wake_all()
 }
 
-fn DraftCount.has_room(self) -> Bool { @count < max_drafts }
+fn SaveCount.has_room(self) -> Bool { @count < max_new_saves }
+
+// Counts a new request as being saved, until this is dropped.
+unique type SaveUnderWay {} cleanup NewSaves.end()
+
+fn SaveUnderWay.new() -> SaveUnderWay {
+  NewSaves.begin()
+  SaveUnderWay {}
+}
 
 data Worker { service: read Service, history: read History, deadline: Moment }
 
@@ -104,24 +112,26 @@ fn save_and_release(edit call: Call, at: Size, history: History) {
 // Returns the call once it has closed and wound down. Canceling this closes the call, and doesn't
 // cut the winding down short.
 pub fn carry_out(take call: Call, service: Service, history: History, places: Places) -> Call {
-  most = min(places.wanted, places.supported)
-  is_cut = most < min(places.wanted, call.sites_to_contact(now()))
+  is_limited = places.is_limited_for(call.sites_to_contact(now()))
   worker = Worker { service, history, deadline: call.terms.deadline }
-  with Board = take call, Drafts = DraftCount {}, Backlog = progress.new_backlog() {
-    if is_cut {
-      progress.note("places in use: {most}, as the limit on open files is too low for --parallel")
+  with Board = take call, NewSaves = SaveCount {}, Backlog = progress.new_backlog() {
+    if is_limited {
+      progress.note(
+        "places in use: {places.usable()}, as the limit on open files is too low for --parallel"
+      )
     }
 
-    tasks.cancel_when(
-      () => tasks.uncanceled(forever, () => { progress.show_during(() => run_pool(worker, most)) }),
-      close_when_canceled,
-    )
+    tasks.cancel_when(() => run_to_the_end(worker, places), close_when_canceled)
 
     // The pool outlasts a worker's panic, which may have left an answer unsaved.
     closed = Board.snapshot()
-    if closed.seats.any(seat => seat.is_busy) { panic("every worker finishes its step") }
+    if closed.seats.any(seat => seat.is_busy) { panic("every worker finishes its errand") }
     closed
   }
+}
+
+fn run_to_the_end(worker: Worker, places: Places) {
+  tasks.uncanceled(forever, () => progress.show_during(() => run_pool(worker, places.usable())))
 }
 
 fn close_when_canceled() {
@@ -170,7 +180,7 @@ fn take_step() -> tasks.Next<Errand> {
   // The contacts that are under way go first, so that a long run of steps can't time them out. So
   // does a signal, which may have come before the first step.
   _ = tasks.sleep(0s)
-  _ = draft_ended.wait_until(forever, () => Drafts.has_room())
+  _ = save_ended.wait_until(forever, () => NewSaves.has_room())
   match Board.next_step(now()) {
     :contact(errand) => :ok(errand)
     :wait => {
@@ -252,15 +262,14 @@ fn Worker.save_and_ask(self, errand: Errand) {
     seat == errand.seat and (Service.ask never called or Board.hear called)
   }
 
-  Drafts.begin()
-  @history.save(errand.site, Board.seat(errand.seat).record) catch e {
-    Drafts.end()
-    return note_failed_save(errand, "{e}")
-  }
-
-  Drafts.end()
+  @save_new_request(errand) catch e { return note_failed_save(errand, "{e}") }
   progress.note("{errand.site}: asking for {errand.request.kw} kW")
   @ask(errand)
+}
+
+fn Worker.save_new_request(self, errand: Errand) {
+  _save = SaveUnderWay.new()
+  @history.save(errand.site, Board.seat(errand.seat).record)
 }
 
 fn Worker.ask(self, errand: Errand) {

@@ -2,7 +2,7 @@
 import io
 import unix { Process }
 
-// A place may have a connection, and a save's folder and draft, open all at once.
+// A place may have a connection, and a save's folder and temporary file, open all at once.
 const files_per_place = 3
 
 // These are for the history folder, its lock and the log, and files that are only open for a
@@ -49,4 +49,12 @@ pub fn Places.new(wanted: Int) -> Places {
   // A system that can't give a limit has none.
   limit = if Process.resource_limit(:files) is :ok(soft, _) { soft } else { unix.unlimited }
   Places { wanted, supported: supported_by(limit, open_file_count()) }
+}
+
+// Returns the most contacts that the run has under way at once.
+pub fn Places.usable(self) -> Int { min(@wanted, @supported) }
+
+// Says that the limit on open files costs the run a place that it could use for this many sites.
+pub fn Places.is_limited_for(self, site_count: Size) -> Bool {
+  @supported < min(@wanted, site_count)
 }
