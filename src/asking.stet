@@ -25,8 +25,8 @@ fn first_to_ask(seats: [Seat], is_reserve: Bool, rotates: Bool) -> Size? {
 pub fn next_to_ask(seats: [Seat], terms: Terms) -> Size? {
   if expected_kw(seats) >= terms.target_kw { return none }
 
-  at = try (first_to_ask(seats, is_reserve: false, terms.rotates)
-    else first_to_ask(seats, is_reserve: true, terms.rotates))
+  at = try (first_to_ask(seats, is_reserve: false, terms.rotates())
+    else first_to_ask(seats, is_reserve: true, terms.rotates()))
 
   // If its last request is still being saved, it waits, so that two saves of one file never cross.
   if seats[at].is_busy { none } else { at }

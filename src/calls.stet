@@ -13,7 +13,8 @@ import ./terms { Terms }
 // A run that's a `release` closes before its first step.
 pub type Ending = target_met | deadline_passed | nobody_left | stopped | history_failed | release
 
-pub type Purpose = ask | ask_again | withdraw
+// A site that's asked is given the call's deadline.
+pub type Purpose = ask(answer_by: Moment) | ask_again(answer_by: Moment) | withdraw
 
 // A contact that a worker has to make, report with `Call.hear`, and end with `Call.finish`. No
 // other module can make or change one, so it reaches its worker just as `Call.next_step` gave it.
@@ -102,14 +103,15 @@ spec fn Call.times_grace(self, earlier: Call, now: Now) -> Bool {
 // true.
 spec fn Call.closes_when_over(self, earlier: Call, now: Now) -> Bool {
   is_met = earlier.committed_kw() >= @terms.target_kw
-  is_late = now.date > @terms.deadline
+  is_late = @terms.search is some(search) and now.date > search.deadline
   has_hope = earlier.seats.any(seat => seat.is_unsettled() or seat.can_be_asked())
   earlier.ending is not none or match @ending {
-    none => not is_met and not is_late and has_hope
+    none => @terms.search is not none and not is_met and not is_late and has_hope
     some(:target_met) => is_met
     some(:deadline_passed) => not is_met and is_late
     some(:nobody_left) => not is_met and not has_hope
-    some(:stopped | :history_failed | :release) => false
+    some(:release) => @terms.search is none
+    some(:stopped | :history_failed) => false
   }
 }
 
@@ -165,6 +167,9 @@ pub fn Call.new(
 
   resuming.check_history(terms, roster, history)
 
+  // An earlier run's open requests are awaited as if they were made now, but not by a release.
+  patience_ends = if terms.search is some(search) { search.patience_ends(now) } else { now.tick }
+
   var seats = List<Seat>()
   for next, site in roster.sites {
     invariant seats.size == next
@@ -179,7 +184,7 @@ pub fn Call.new(
     }
 
     record = history.swap_remove(site.id) else Record.new()
-    seats.push(Seat.new(site, record, terms.name, terms.period, terms.patience_ends(now)))
+    seats.push(Seat.new(site, record, terms.name, terms.period, patience_ends))
   }
 
   newest_try_date = seats.filter_map(seat => seat.request()?.tried_at).max()
@@ -231,8 +236,9 @@ pub fn Call.note_unsaved_release(edit self, seat: Size) {
 
 // Returns the reason to close the call, if there is one.
 fn Call.reason_to_close(self, now: Now) -> Ending? {
+  search = @terms.search else return :release
   if @shortfall_kw() == 0 { return :target_met }
-  if now.date > @terms.deadline { return :deadline_passed }
+  if now.date > search.deadline { return :deadline_passed }
   if @seats.any(seat => seat.is_unsettled() or seat.can_be_asked()) { return none }
   :nobody_left
 }
@@ -274,7 +280,7 @@ spec fn Errand.matches(self, seats: [Seat]) -> Bool {
 
 spec fn Step.is_poll(self, seats: [Seat]) -> Bool {
   self is :contact(errand)
-    and errand.purpose is :ask_again
+    and errand.purpose is :ask_again(_)
     and errand.seat < seats.size
     and is_reached(seats[errand.seat])
 }
@@ -282,23 +288,24 @@ spec fn Step.is_poll(self, seats: [Seat]) -> Bool {
 // Gives a worker its next step.
 pub fn Call.next_step(edit self, now: Now) -> Step {
   claim same_bookings(@seats, old @seats)
-  claim if result is :contact(errand) and errand.purpose is :ask | :ask_again {
-    @ending is none and now.date <= @terms.deadline
+  claim if result is :contact(errand)
+      and errand.purpose is :ask(answer_by) | :ask_again(answer_by) {
+    @ending is none and @terms.search?.deadline == answer_by and now.date <= answer_by
   }
 
   // A retry or a withdrawal carries the request that was first sent, and only while that's open.
-  claim if result is :contact(errand) and errand.purpose is :ask { errand.matches(@seats) }
-  claim if result is :contact(errand) and errand.purpose is :ask_again | :withdraw {
+  claim if result is :contact(errand) and errand.purpose is :ask(_) { errand.matches(@seats) }
+  claim if result is :contact(errand) and errand.purpose is :ask_again(_) | :withdraw {
     errand.matches(old @seats) and errand.request.status is :asked | :declining | :releasing
   }
 
   // A site is asked once in a run, and an earlier run's request is never sent again.
-  claim if result is :contact(errand) and errand.purpose is :ask_again {
+  claim if result is :contact(errand) and errand.purpose is :ask_again(_) {
     (old @seats)[errand.seat].was_asked_in_this_run()
   }
 
   claim every at, seat in @seats {
-    if result is :contact(errand) and errand.purpose is :ask and errand.seat == at {
+    if result is :contact(errand) and errand.purpose is :ask(_) and errand.seat == at {
       seat.was_asked_in_this_run() and not (old @seats)[at].was_asked_in_this_run()
     } else {
       seat.has_same_request((old @seats)[at]) and seat.record == (old @seats)[at].record
@@ -306,7 +313,7 @@ pub fn Call.next_step(edit self, now: Now) -> Step {
   }
 
   // A site is asked for its whole capacity, and its request records the rest that it's owed.
-  claim if result is :contact(errand) and errand.purpose is :ask {
+  claim if result is :contact(errand) and errand.purpose is :ask(_) {
     errand.request == Request {
       id: @run_id,
       call: @terms.name,
@@ -327,7 +334,7 @@ pub fn Call.next_step(edit self, now: Now) -> Step {
   }
 
   // A site is only asked if it's rested and needed, and a reserve only if no regular site is left.
-  claim if result is :contact(errand) and errand.purpose is :ask {
+  claim if result is :contact(errand) and errand.purpose is :ask(_) {
     errand.seat < @seats.size
       and errand.site == (old @seats)[errand.seat].site.id
       and (old @seats)[errand.seat].record.is_free(
@@ -336,24 +343,24 @@ pub fn Call.next_step(edit self, now: Now) -> Step {
       )
   }
 
-  claim if result is :contact(errand) and errand.purpose is :ask {
+  claim if result is :contact(errand) and errand.purpose is :ask(_) {
     asking.expected_kw(old @seats) < @terms.target_kw
   }
 
   claim if result is :contact(errand)
-      and errand.purpose is :ask
+      and errand.purpose is :ask(_)
       and @seats[errand.seat].site.reserve {
     every seat in old @seats { seat.site.reserve or not seat.can_be_asked() }
   }
 
   claim if result is :contact(errand)
-      and errand.purpose is :ask
+      and errand.purpose is :ask(_)
       and @seats[errand.seat].site.reserve {
     (old @seats).sum(seat => regular_offer_kw(seat, @terms.period)) < @terms.target_kw
   }
 
   // Each kind of site is asked in the roster's order, unless the call rotates.
-  claim if result is :contact(errand) and errand.purpose is :ask and not @terms.rotates {
+  claim if result is :contact(errand) and errand.purpose is :ask(_) and not @terms.rotates() {
     every at in 0..errand.seat {
       @seats[at].site.reserve != @seats[errand.seat].site.reserve
         or not (old @seats)[at].can_be_asked()
@@ -361,19 +368,19 @@ pub fn Call.next_step(edit self, now: Now) -> Step {
   }
 
   // If it does, the fewest turns go first, and only ties go by the roster.
-  claim if result is :contact(errand) and errand.purpose is :ask and @terms.rotates {
+  claim if result is :contact(errand) and errand.purpose is :ask(_) and @terms.rotates() {
     is_next_in_rotation(old @seats, errand.seat)
   }
 
   // Among rested sites of one kind that began within one turn, rotating never puts one two ahead.
-  claim if @terms.rotates and began_level(old @seats) and are_level(old @seats) {
+  claim if @terms.rotates() and began_level(old @seats) and are_level(old @seats) {
     are_level(@seats)
   }
 
   // While an open call is short, a site that can be asked is, unless a poll gets the place or a
   // worker still has such a site.
   claim if @ending is none and asking.expected_kw(old @seats) < @terms.target_kw {
-    (result is :contact(errand) and errand.purpose is :ask)
+    (result is :contact(errand) and errand.purpose is :ask(_))
       or (old @last_line is :others and result.is_poll(old @seats))
       or not (old @seats).any(seat => seat.can_be_asked())
       or (old @seats).any(seat => seat.can_be_asked() and seat.is_busy)
@@ -402,10 +409,12 @@ pub fn Call.next_step(edit self, now: Now) -> Step {
 
   // A site gets all of its patience, from when it's asked. Unless the operator gave one, that's a
   // quarter of the time then left, or two minutes if that's less.
-  spec patience = (old @terms).patience else min(((old @terms).deadline - now.date) / 4, 2m)
   claim every at, seat in @seats {
-    if result is :contact(errand) and errand.purpose is :ask and errand.seat == at {
-      not seat.is_silent and seat.patience_ends == now.tick + patience
+    if result is :contact(errand) and errand.purpose is :ask(_) and errand.seat == at {
+      not seat.is_silent
+        and @terms.search is some(search)
+        and seat.patience_ends
+          == now.tick + (search.patience else min((search.deadline - now.date) / 4, 2m))
     } else {
       seat.is_silent == (old @seats)[at].is_silent
     }
@@ -477,16 +486,19 @@ pub fn Call.next_step(edit self, now: Now) -> Step {
   }
 
   @last_line = @seats[at].line()
-  if @seats[at].can_be_asked() {
-    @seats[at].ask(@run_id, @terms.name, @terms.patience_ends(now))
-    return :contact(@errand(:ask, at))
+  open_search = if @ending is none { @terms.search } else { none }
+  if open_search is some(search) and @seats[at].can_be_asked() {
+    @seats[at].ask(@run_id, @terms.name, search.patience_ends(now))
+    return :contact(@errand(:ask(search.deadline), at))
   }
 
   @seats[at].begin_contact()
   prove every other, seat in @seats { seat.is_busy == (other == at or (old @seats)[other].is_busy) }
 
   // An earlier run's withdrawal may still be on its way, so its open requests can never count.
-  if @ending is none and not @seats[at].is_inherited { return :contact(@errand(:ask_again, at)) }
+  if open_search is some(search) and not @seats[at].is_inherited {
+    return :contact(@errand(:ask_again(search.deadline), at))
+  }
 
   // Tries keep their order, even if the clock has been set back.
   date = if @newest_try_date is some(newest) { max(now.date, newest + 1us) } else { now.date }
@@ -498,7 +510,8 @@ pub fn Call.next_step(edit self, now: Now) -> Step {
 // Takes in how an errand ended. `reply` is none if the contact failed.
 pub fn Call.hear(edit self, seat: Size, reply: Reply?, now: Now) {
   require seat < @seats.size
-  claim if now.date > @terms.deadline { same_bookings(@seats, old @seats) }
+  spec is_in_time = (old @terms).search is some(search) and now.date <= search.deadline
+  claim if not is_in_time { same_bookings(@seats, old @seats) }
 
   claim @closes_when_over(old self, now) and @times_grace(old self, now)
 
@@ -529,7 +542,7 @@ pub fn Call.hear(edit self, seat: Size, reply: Reply?, now: Now) {
   }
 
   // A timely acceptance counts, if it's still needed.
-  claim if old @ending is none and now.date <= @terms.deadline and (old self).shortfall_kw() > 0 {
+  claim if old @ending is none and is_in_time and (old self).shortfall_kw() > 0 {
     if (old @seats)[seat].status() is some(:asked) and not (old @seats)[seat].is_inherited {
       if reply is some(Reply { answer: :accepted, withdrawn: false }) {
         @seats[seat].status() is some(:committed)

@@ -101,7 +101,7 @@ test "an earlier run's open request is withdrawn and saved before the site is as
 
   call.finish(0)
   expect call.next_step(after(2s)) is :contact(errand)
-    and errand.purpose is :ask
+    and errand.purpose is :ask(_)
     and errand.site == "a"
     and errand.request.id == "run"
 }

@@ -42,7 +42,7 @@ fn SaveUnderWay.new() -> SaveUnderWay {
   SaveUnderWay {}
 }
 
-data Worker { service: read Service, history: read History, deadline: Moment }
+data Worker { service: read Service, history: read History }
 
 pub fn now() -> Now { Now { date: Clock.now(), tick: Clock.monotonic() } }
 
@@ -113,7 +113,7 @@ fn save_and_release(edit call: Call, at: Size, history: History) {
 // cut the winding down short.
 pub fn carry_out(take call: Call, service: Service, history: History, places: Places) -> Call {
   is_limited = places.is_limited_for(call.sites_to_contact(now()))
-  worker = Worker { service, history, deadline: call.terms.deadline }
+  worker = Worker { service, history }
   with Board = take call, NewSaves = SaveCount {}, Backlog = progress.new_backlog() {
     if is_limited {
       progress.note(
@@ -142,9 +142,12 @@ fn close_when_canceled() {
 // Starts a worker for each of the call's contacts, until the call is done.
 fn run_pool(worker: Worker, place_count: Int) {
   // What's sent is what the call said to send.
-  claim before Service.ask(_, site, request, _) {
+  claim before Service.ask(_, site, request, deadline) {
     any Board.next_step returned :contact(errand) {
-      errand.purpose is :ask | :ask_again and site == errand.site and request == errand.request
+      errand.purpose is :ask(answer_by) | :ask_again(answer_by)
+        and site == errand.site
+        and request == errand.request
+        and deadline == answer_by
     }
   }
 
@@ -198,8 +201,11 @@ fn Worker.run(self, errand: Errand) {
 
   // A worker sends just what the call told it to.
   claim Board.next_step never called
-  claim before Service.ask(_, site, request, _) {
-    errand.purpose is :ask | :ask_again and site == errand.site and request == errand.request
+  claim before Service.ask(_, site, request, deadline) {
+    errand.purpose is :ask(answer_by) | :ask_again(answer_by)
+      and site == errand.site
+      and request == errand.request
+      and deadline == answer_by
   }
 
   claim before Service.withdraw(_, site, request) {
@@ -208,14 +214,14 @@ fn Worker.run(self, errand: Errand) {
 
   // It doesn't skip its contact either, unless that's a new request that couldn't be saved.
   claim match errand.purpose {
-    :ask => Service.ask called or Board.note_failed_save called
-    :ask_again => Service.ask called
+    :ask(_) => Service.ask called or Board.note_failed_save called
+    :ask_again(_) => Service.ask called
     :withdraw => Service.withdraw called
   }
 
   // A new request only goes out once its site's file has been saved.
   claim before Service.ask(_, site, _, _) {
-    if errand.purpose is :ask {
+    if errand.purpose is :ask(_) {
       last History.save(_, saved_site, _) returned _ and saved_site == site
     }
   }
@@ -239,8 +245,8 @@ fn Worker.run(self, errand: Errand) {
   claim before Board.finish(seat) { seat == errand.seat }
 
   match errand.purpose {
-    :ask => @save_and_ask(errand)
-    :ask_again => @ask(errand)
+    :ask(answer_by) => @save_and_ask(errand, answer_by)
+    :ask_again(answer_by) => @ask(errand, answer_by)
     :withdraw => {
       @withdraw(errand)
       @save_try(errand)
@@ -252,8 +258,8 @@ fn Worker.run(self, errand: Errand) {
 }
 
 // The request is saved first, so the site's rest is protected even if this run is killed.
-fn Worker.save_and_ask(self, errand: Errand) {
-  claim before Worker.ask(_, _) { History.save returned _ }
+fn Worker.save_and_ask(self, errand: Errand, answer_by: Moment) {
+  claim before Worker.ask(_, _, _) { History.save returned _ }
   claim Service.ask called or Board.note_failed_save called
 
   // A request that's noted as unsent frees its site, so it mustn't go out after all.
@@ -264,7 +270,7 @@ fn Worker.save_and_ask(self, errand: Errand) {
 
   @save_new_request(errand) catch e { return note_failed_save(errand, "{e}") }
   progress.note("{errand.site}: asking for {errand.request.kw} kW")
-  @ask(errand)
+  @ask(errand, answer_by)
 }
 
 fn Worker.save_new_request(self, errand: Errand) {
@@ -272,7 +278,7 @@ fn Worker.save_new_request(self, errand: Errand) {
   @history.save(errand.site, Board.seat(errand.seat).record)
 }
 
-fn Worker.ask(self, errand: Errand) {
+fn Worker.ask(self, errand: Errand, answer_by: Moment) {
   claim Board.hear.calls.size == 1
   claim before Board.hear(seat, heard, _) {
     seat == errand.seat
@@ -283,7 +289,7 @@ fn Worker.ask(self, errand: Errand) {
       }
   }
 
-  reply = @service.ask(errand.site, errand.request, @deadline) catch e {
+  reply = @service.ask(errand.site, errand.request, answer_by) catch e {
     return note_failure(errand, "can't ask: {e}")
   }
 

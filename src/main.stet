@@ -17,7 +17,7 @@ import ./report
 import ./requests { Period }
 import ./resuming
 import ./roster { Kilowatts, Roster, SiteId }
-import ./terms { Need, Terms }
+import ./terms { Need, Search, Terms }
 
 // The workers' claims are about these functions, so nothing may go around them.
 claim never uses files except [files.read, History.open, History.save, History.sync]
@@ -54,19 +54,6 @@ data Options {
   grace: Wait = 30s,  // how long to keep trying to tell sites that the call is over
   parallel: Count = 16,  // how many sites to contact at once
 }
-  where release_to is not none or target is not none, "--target is needed",
-    release_to is not none or deadline is not none, "--deadline is needed",
-    release_to is not none or start is not none, "--start is needed",
-    release_to is not none or end is not none, "--end is needed",
-    release_to is none
-      or (target, deadline, start, end, patience) is (none, none, none, none, none),
-    "--release-to can't be given with --target, --deadline, --start, --end or --patience",
-    release_to is none or not rotate,
-    "--rotate can't be given with --release-to, since a release asks nobody",
-    if (deadline, start) is (some(last), some(first)) { last <= first },
-    "--deadline is after --start",
-    if (start, end) is (some(first), some(last)) { first.moment() < last.moment() },
-    "--end isn't after --start"
 
 type Name = Text
   where not it.is_blank() and not it.chars.any(c => c.is_unsafe_to_print()), "must be printable"
@@ -86,30 +73,83 @@ Options is cli.Cli {
   grace as "--grace WAIT"
 }
 
+// The two forms of the command, each with the options that only it takes.
+type Form = call(target_kw: Kilowatts, period: Period, search: Search) | release(need_kw: Need)
+
+fn misuse(problem: LogLine) -> cli.Error { cli.invalid("drcall", problem) }
+
+// Fails unless the options are those of just one form.
+fn Options.form(self) -> Form {
+  claim if succeeds { result.is_given_by(self) }
+
+  if @release_to is some(need_kw) {
+    if (@target, @deadline, @start, @end, @patience) is not (none, none, none, none, none) {
+      fail misuse(
+        "--release-to can't be given with --target, --deadline, --start, --end or --patience"
+      )
+    }
+
+    if @rotate {
+      fail misuse("--rotate can't be given with --release-to, since a release asks nobody")
+    }
+
+    return :release(need_kw)
+  }
+
+  target_kw = @target else fail misuse("--target is needed")
+  deadline = @deadline else fail misuse("--deadline is needed")
+  start = @start else fail misuse("--start is needed")
+  end = @end else fail misuse("--end is needed")
+  if deadline > start { fail misuse("--deadline is after --start") }
+  if end.moment() <= start.moment() { fail misuse("--end isn't after --start") }
+
+  period = Period { start: start.moment(), end: end.moment() }
+  :call(target_kw, period, Search {
+    deadline: deadline.moment(),
+    patience: @patience,
+    rotates: @rotate,
+  })
+}
+
+spec fn Form.is_given_by(self, options: Options) -> Bool {
+  match self {
+    :call(target_kw, period, search) => options.release_to is none
+      and options.target == target_kw
+      and options.start?.moment() == period.start
+      and options.end?.moment() == period.end
+      and options.deadline?.moment() == search.deadline
+      and options.patience == search.patience
+      and options.rotate == search.rotates
+      and search.deadline <= period.start
+    :release(need_kw) => options.release_to == need_kw
+      and (options.target, options.deadline, options.start, options.end, options.patience)
+        is (none, none, none, none, none)
+      and not options.rotate
+  }
+}
+
 data BadRoster { problem: LogLine }
 
 BadRoster is Shown {
   fn text(self) -> LogLine { "can't use the roster: {@problem}" }
 }
 
-fn Options.terms(self, history: Map<SiteId, Record>, now: Moment) -> Terms {
-  (target_kw, deadline, period) = match (@release_to, @target, @deadline, @start, @end) {
-    // A release asks nobody, so its deadline has long passed.
-    (some(need), _, _, _, _) =>
-      (need, Moment.epoch(), resuming.period_to_release(@name, history, now))
-    (none, some(target), some(deadline), some(start), some(end)) =>
-      (target, deadline.moment(), Period { start: start.moment(), end: end.moment() })
-    else => panic("the options are those of a release or of a call")
-  }
-
-  Terms {
-    name: @name,
-    target_kw,
-    deadline,
-    period,
-    patience: @patience,
-    grace: @grace,
-    rotates: @rotate,
+fn Options.terms(self, form: Form, records: Map<SiteId, Record>, now: Moment) -> Terms {
+  match form {
+    :call(target_kw, period, search) => Terms {
+      name: @name,
+      target_kw,
+      period,
+      grace: @grace,
+      search,
+    }
+    :release(need_kw) => Terms {
+      name: @name,
+      target_kw: need_kw,
+      period: resuming.period_to_release(@name, records, now),
+      grace: @grace,
+      search: none,
+    }
   }
 }
 
@@ -132,21 +172,16 @@ fn print_report(call: Call) -> u8 {
   report.exit_code(call)
 }
 
-fn run(options: Options) -> u8 {
+fn run(options: Options, form: Form) -> u8 {
+  proved require form.is_given_by(options)
+
   // The call is the one that the operator asked for, with all of the history.
   claim before Call.new(terms, _, _, _, _) {
-    terms.name == options.name
-      and terms.grace == options.grace
-      and terms.patience == options.patience
-      and terms.rotates == options.rotate
-      and if options.release_to is some(need) {
-        terms.target_kw == need
-      } else {
-        options.target == terms.target_kw
-          and options.deadline?.moment() == terms.deadline
-          and options.start?.moment() == terms.period.start
-          and options.end?.moment() == terms.period.end
-      }
+    terms.name == options.name and terms.grace == options.grace and match form {
+      :call(target_kw, period, search) =>
+        terms.target_kw == target_kw and terms.period == period and terms.search == search
+      :release(need_kw) => terms.target_kw == need_kw and terms.search is none
+    }
   }
 
   claim before Call.new(_, _, _, records, _) {
@@ -158,14 +193,14 @@ fn run(options: Options) -> u8 {
   }
 
   claim before coordinator.release(call, _) {
-    options.release_to is not none and last Call.new returned fresh and identical(call, fresh)
+    form is :release(_) and last Call.new returned fresh and identical(call, fresh)
   }
 
   claim before coordinator.carry_out(call, _, _, given) {
     last Places.new returned fitted
       and given == fitted
       and given.wanted == options.parallel
-      and if options.release_to is none {
+      and if form is :call(_, _, _) {
         last Call.new returned fresh and identical(call, fresh)
       } else {
         last coordinator.release returned lowered and identical(call, lowered)
@@ -190,12 +225,11 @@ fn run(options: Options) -> u8 {
   sites = read_roster(options.roster.path())
 
   // A run that's been stopped still needs all of the history, to find its open requests.
-  (places, history, call) = tasks.uncanceled(forever, () => prepare(options, sites))
-  closed = if options.release_to is none {
-    coordinator.carry_out(call, service, history, places)
-  } else {
+  (places, history, call) = tasks.uncanceled(forever, () => prepare(options, form, sites))
+  closed = match form {
+    :call(_, _, _) => coordinator.carry_out(call, service, history, places)
     // All of a release is winding down, so a signal has nothing to stop.
-    tasks.uncanceled(forever, () => {
+    :release(_) => tasks.uncanceled(forever, () => {
       coordinator.carry_out(coordinator.release(call, history), service, history, places)
     })
   }
@@ -203,13 +237,13 @@ fn run(options: Options) -> u8 {
   tasks.uncanceled(forever, () => print_report(closed))
 }
 
-fn prepare(options: Options, sites: Roster) -> (Places, History, Call) {
+fn prepare(options: Options, form: Form, sites: Roster) -> (Places, History, Call) {
   places = Places.new(options.parallel)
   history = History.open(options.history.path())
   run_id = "{uuid.v4(Random.bytes(16))}"
   records = history.load()
   now = coordinator.now()
-  call = Call.new(options.terms(records, now.date), run_id, sites, records, now)
+  call = Call.new(options.terms(form, records, now.date), run_id, sites, records, now)
 
   // A power cut mustn't bring a booking back once its site has been told of an earlier run's
   // release.
@@ -224,13 +258,14 @@ fn main() -> u8 {
   claim before History.open(_) { Signals.catch called }
 
   options = cli.read<Options>("drcall") catch e { return cli.report(e) }
+  form = options.form() catch e { return cli.report(e) }
 
   // The workers log failed contacts themselves.
   with Http = client.new_pool(quiet: true) {
     // Winding down has its own time limit, so a signal needs none. A failure is caught inside, or
     // the signal would take the place of its exit code.
     (exit_code, _) = sockets.until_signal([:int, :term, :hup], forever, () => {
-      run(options) catch e { io.report(2, "drcall: {e}") }
+      run(options, form) catch e { io.report(2, "drcall: {e}") }
     })
 
     exit_code

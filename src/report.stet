@@ -21,16 +21,14 @@ table Outcome       | label: Str {
 }
 
 fn heading(name: Str, ending: Ending) -> Text {
-  reason = match ending {
-    :target_met => "the target was met"
-    :deadline_passed => "the deadline passed"
-    :nobody_left => "there was nobody left to ask"
-    :stopped => "it was stopped"
-    :history_failed => "the history couldn't be saved"
-    :release => return "Release for call {name}."
+  match ending {
+    :target_met => "Call {name} closed because the target was met."
+    :deadline_passed => "Call {name} closed because the deadline passed."
+    :nobody_left => "Call {name} closed because there was nobody left to ask."
+    :stopped => "Call {name} closed because it was stopped."
+    :history_failed => "Call {name} closed because the history couldn't be saved."
+    :release => "Release for call {name}."
   }
-
-  "Call {name} closed because {reason}."
 }
 
 // What has to be so for the report to say this of a site.

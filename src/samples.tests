@@ -6,7 +6,7 @@ import ./calls { Call }
 import ./records { Record }
 import ./roster { Kilowatts, Roster, Site, SiteId }
 import ./seats { Now }
-import ./terms { Need, Terms }
+import ./terms { Need, Search, Terms }
 
 // Returns a time such as "14:30" on the day that scenario tests begin.
 pub fn at(time_of_day: Str) -> Moment {
@@ -75,11 +75,9 @@ pub fn afternoon_call(
   terms = Terms {
     name: "afternoon",
     target_kw,
-    deadline: at("09:10"),
     period: period("14:00", "15:00"),
-    patience: 1m,
     grace: 30s,
-    rotates,
+    search: Search { deadline: at("09:10"), patience: 1m, rotates },
   }
 
   Call.new(terms, "run", Roster.new(sites), history, after(0s))
@@ -91,8 +89,8 @@ pub fn take_steps(edit call: Call, elapsed: Duration) -> List<Text> {
   loop {
     :contact(errand) = call.next_step(after(elapsed)) else return steps
     steps.push(match errand.purpose {
-      :ask => "ask {errand.site}"
-      :ask_again => "ask {errand.site} again"
+      :ask(_) => "ask {errand.site}"
+      :ask_again(_) => "ask {errand.site} again"
       :withdraw => "withdraw {errand.site}"
     })
   }

@@ -29,7 +29,7 @@ test "withdrawals that no run has tried go first, in the usual order, and then t
 
   var call =
     afternoon_call(500, [regular("new", 100)] + earlier.map(row => regular(row.0, 100)), history)
-  expect call.next_step(after(0s)) is :contact(errand) and errand.purpose is :ask
+  expect call.next_step(after(0s)) is :contact(errand) and errand.purpose is :ask(_)
 
   hear_from(edit call, "new", none, 0s)
   (is_closed, order) =

@@ -10,18 +10,26 @@ pub type Need = Int where it >= 0, "can't be negative"
 pub data Terms {
   name: Text,
   target_kw: Need,
-  deadline: Moment,
   period: Period,
-  // How long a site may stay silent before another is asked in its place, if the operator said.
-  patience: Duration?,
   // How long to keep trying to tell sites that they aren't booked, once the call has closed.
   grace: Duration,
-  // Whether the sites that have had the fewest turns are asked first.
-  rotates: Bool = false,
+  // A release asks nobody, so it has none.
+  search: Search?,
 }
+
+// How a call looks for sites to book.
+pub data Search {
+  deadline: Moment,
+  // How long a site may stay silent before another is asked in its place, if the operator said.
+  patience: Duration?,
+  // Whether the sites that have had the fewest turns are asked first.
+  rotates: Bool,
+}
+
+pub fn Terms.rotates(self) -> Bool { @search is some(search) and search.rotates }
 
 // Returns when a site that's asked now has been silent for too long. The default wait shrinks as
 // the deadline nears, so that each round of silent sites leaves time for another.
-pub fn Terms.patience_ends(self, now: Now) -> MonotonicTime {
+pub fn Search.patience_ends(self, now: Now) -> MonotonicTime {
   now.tick + (@patience else min(longest_default_patience, (@deadline - now.date) / 4))
 }
