@@ -1,4 +1,7 @@
-// The rules of one call: whom to ask next, what counts, and when it's over. It uses no ports.
+// The state of one call: what counts, and when it's over. It uses no ports. steps.stet has what the
+// call does next.
+part steps
+
 import ./asking { are_level, began_level, is_next_in_rotation, regular_offer_kw }
 import ./lines { is_reached }
 import ./records { Record }
@@ -12,20 +15,6 @@ import ./terms { Terms }
 // Why a call closed. From then on nobody is asked, and no acceptance counts.
 // A run that's a `release` closes before its first step.
 pub type Ending = target_met | deadline_passed | nobody_left | stopped | history_failed | release
-
-// A site that's asked is given the call's deadline.
-pub type Purpose = ask(answer_by: Moment) | ask_again(answer_by: Moment) | withdraw
-
-// A contact that a worker has to make, report with `Call.hear`, and end with `Call.finish`. No
-// other module can make or change one, so it reaches its worker just as `Call.next_step` gave it.
-pub type Errand {
-  pub readonly purpose: Purpose,
-  pub readonly seat: Size,
-  pub readonly site: SiteId,
-  pub readonly request: Request,
-}
-
-pub type Step = contact(Errand) | wait | done
 
 pub type Call {
   pub readonly terms: Terms,
@@ -266,245 +255,6 @@ fn Call.close_if_over(edit self, now: Now) {
   claim if @ending is none { identical(self, old self) }
 
   if @ending is none and @reason_to_close(now) is some(ending) { @close(ending, now) }
-}
-
-fn Call.errand(self, purpose: Purpose, at: Size) -> Errand {
-  request = @seats[at].request() else panic("only a site that has a request is contacted")
-  Errand { purpose, seat: at, site: @seats[at].site.id, request }
-}
-
-// Says that an errand is for its seat's own site, and carries the request in that site's record.
-spec fn Errand.matches(self, seats: [Seat]) -> Bool {
-  @seat < seats.size and @site == seats[@seat].site.id and seats[@seat].request() == @request
-}
-
-spec fn Step.is_poll(self, seats: [Seat]) -> Bool {
-  self is :contact(errand)
-    and errand.purpose is :ask_again(_)
-    and errand.seat < seats.size
-    and is_reached(seats[errand.seat])
-}
-
-// Gives a worker its next step.
-pub fn Call.next_step(edit self, now: Now) -> Step {
-  claim same_bookings(@seats, old @seats)
-  claim if result is :contact(errand)
-      and errand.purpose is :ask(answer_by) | :ask_again(answer_by) {
-    @ending is none and @terms.search?.deadline == answer_by and now.date <= answer_by
-  }
-
-  // A retry or a withdrawal carries the request that was first sent, and only while that's open.
-  claim if result is :contact(errand) and errand.purpose is :ask(_) { errand.matches(@seats) }
-  claim if result is :contact(errand) and errand.purpose is :ask_again(_) | :withdraw {
-    errand.matches(old @seats) and errand.request.status is :asked | :declining | :releasing
-  }
-
-  // A site is asked once in a run, and an earlier run's request is never sent again.
-  claim if result is :contact(errand) and errand.purpose is :ask_again(_) {
-    (old @seats)[errand.seat].was_asked_in_this_run()
-  }
-
-  claim every at, seat in @seats {
-    if result is :contact(errand) and errand.purpose is :ask(_) and errand.seat == at {
-      seat.was_asked_in_this_run() and not (old @seats)[at].was_asked_in_this_run()
-    } else {
-      seat.has_same_request((old @seats)[at]) and seat.record == (old @seats)[at].record
-    }
-  }
-
-  // A site is asked for its whole capacity, and its request records the rest that it's owed.
-  claim if result is :contact(errand) and errand.purpose is :ask(_) {
-    errand.request == Request {
-      id: @run_id,
-      call: @terms.name,
-      period: @terms.period,
-      kw: @seats[errand.seat].site.capacity_kw,
-      rest_minutes: @seats[errand.seat].site.rest_minutes,
-      status: :asked,
-    }
-  }
-
-  // A site is never given to a worker while another has it.
-  claim every at, seat in @seats {
-    if result is :contact(errand) and errand.seat == at {
-      seat.is_busy and not (old @seats)[at].is_busy
-    } else {
-      seat.is_busy == (old @seats)[at].is_busy
-    }
-  }
-
-  // A site is only asked if it's rested and needed, and a reserve only if no regular site is left.
-  claim if result is :contact(errand) and errand.purpose is :ask(_) {
-    errand.seat < @seats.size
-      and errand.site == (old @seats)[errand.seat].site.id
-      and (old @seats)[errand.seat].record.is_free(
-        errand.request.period,
-        (old @seats)[errand.seat].site.rest_minutes,
-      )
-  }
-
-  claim if result is :contact(errand) and errand.purpose is :ask(_) {
-    asking.expected_kw(old @seats) < @terms.target_kw
-  }
-
-  claim if result is :contact(errand)
-      and errand.purpose is :ask(_)
-      and @seats[errand.seat].site.reserve {
-    every seat in old @seats { seat.site.reserve or not seat.can_be_asked() }
-  }
-
-  claim if result is :contact(errand)
-      and errand.purpose is :ask(_)
-      and @seats[errand.seat].site.reserve {
-    (old @seats).sum(seat => regular_offer_kw(seat, @terms.period)) < @terms.target_kw
-  }
-
-  // Each kind of site is asked in the roster's order, unless the call rotates.
-  claim if result is :contact(errand) and errand.purpose is :ask(_) and not @terms.rotates() {
-    every at in 0..errand.seat {
-      @seats[at].site.reserve != @seats[errand.seat].site.reserve
-        or not (old @seats)[at].can_be_asked()
-    }
-  }
-
-  // If it does, the fewest turns go first, and only ties go by the roster.
-  claim if result is :contact(errand) and errand.purpose is :ask(_) and @terms.rotates() {
-    is_next_in_rotation(old @seats, errand.seat)
-  }
-
-  // Among rested sites of one kind that began within one turn, rotating never puts one two ahead.
-  claim if @terms.rotates() and began_level(old @seats) and are_level(old @seats) {
-    are_level(@seats)
-  }
-
-  // While an open call is short, a site that can be asked is, unless a poll gets the place or a
-  // worker still has such a site.
-  claim if @ending is none and asking.expected_kw(old @seats) < @terms.target_kw {
-    (result is :contact(errand) and errand.purpose is :ask(_))
-      or (old @last_line is :others and result.is_poll(old @seats))
-      or not (old @seats).any(seat => seat.can_be_asked())
-      or (old @seats).any(seat => seat.can_be_asked() and seat.is_busy)
-  }
-
-  // While the call is open, neither line gets two places in a row if the other is waiting. The
-  // claim above covers new requests.
-  claim if @ending is none {
-    @last_line
-      == if result is :wait {
-        old @last_line
-      } else if result.is_poll(old @seats) {
-        :polls
-      } else {
-        :others
-      }
-  }
-
-  claim if @ending is none
-      and @last_line == old @last_line
-      and now.tick < MonotonicTime.distant_future() {
-    every seat in old @seats {
-      if seat.is_due(now) { is_reached(seat) == (@last_line is :polls) }
-    }
-  }
-
-  // A site gets all of its patience, from when it's asked. Unless the operator gave one, that's a
-  // quarter of the time then left, or two minutes if that's less.
-  claim every at, seat in @seats {
-    if result is :contact(errand) and errand.purpose is :ask(_) and errand.seat == at {
-      not seat.is_silent
-        and @terms.search is some(search)
-        and seat.patience_ends
-          == now.tick + (search.patience else min((search.deadline - now.date) / 4, 2m))
-    } else {
-      seat.is_silent == (old @seats)[at].is_silent
-    }
-  }
-
-  // Winding down goes on until no request is open, or the whole grace period has passed.
-  claim @closes_when_over(old self, now) and @times_grace(old self, now)
-  claim (result is :done)
-    == (@ending is not none
-      and (now.tick >= @grace_ends or every seat in @seats { not seat.is_unsettled() }))
-
-  // No worker idles while a contact is due, and none withdraws a request that could still count.
-  // The steady clock's last tick stands for "never", and is 18,000 years away.
-  claim if result is :wait and now.tick < MonotonicTime.distant_future() {
-    every seat in @seats {
-      if seat.due() is some(due) { due > now.tick }
-    }
-  }
-
-  // From the close until a worker has been sent to tell a site, none idles while it could be told.
-  claim every at in 0..@seats.size {
-    (result is :contact(errand) and errand.purpose is :withdraw and errand.seat == at)
-      or @hurries(at, old self)
-  }
-
-  claim if result is :wait and now.tick < MonotonicTime.distant_future() {
-    every seat in @seats {
-      not seat.is_hurried() or seat.is_busy or not seat.is_unsettled()
-    }
-  }
-
-  claim if result is :contact(errand) and errand.purpose is :withdraw {
-    @ending is not none or @seats[errand.seat].is_inherited
-  }
-
-  @close_if_over(now)
-  if @ending is not none and now.tick >= @grace_ends { return :done }
-
-  next = if @ending is none {
-    lines.next_to_contact(@seats, @terms, @last_line, now)
-  } else {
-    telling.next_to_tell(@seats, now)
-  }
-
-  // A worker only waits if nothing is due.
-  prove if next is none and now.tick < MonotonicTime.distant_future() {
-    every seat in @seats { not seat.is_due(now) }
-  }
-
-  at = next else {
-    is_wound_down = @ending is not none and not @seats.any(seat => seat.is_unsettled())
-    return if is_wound_down { :done } else { :wait }
-  }
-
-  // The claims above only need this much of how the site was chosen.
-  prove at < @seats.size and not @seats[at].is_busy and not (old @seats)[at].is_busy
-  prove if @seats[at].can_be_asked() {
-    @ending is none and asking.next_to_ask(@seats, @terms) == at
-  } else {
-    @seats[at].is_unsettled() and (old @seats)[at].is_unsettled()
-  }
-
-  prove if @ending is none
-      and @seats[at].line() == @last_line
-      and now.tick < MonotonicTime.distant_future() {
-    every seat in old @seats {
-      if seat.is_due(now) { is_reached(seat) == (@last_line is :polls) }
-    }
-  }
-
-  @last_line = @seats[at].line()
-  open_search = if @ending is none { @terms.search } else { none }
-  if open_search is some(search) and @seats[at].can_be_asked() {
-    @seats[at].ask(@run_id, @terms.name, search.patience_ends(now))
-    return :contact(@errand(:ask(search.deadline), at))
-  }
-
-  @seats[at].begin_contact()
-  prove every other, seat in @seats { seat.is_busy == (other == at or (old @seats)[other].is_busy) }
-
-  // An earlier run's withdrawal may still be on its way, so its open requests can never count.
-  if open_search is some(search) and not @seats[at].is_inherited {
-    return :contact(@errand(:ask_again(search.deadline), at))
-  }
-
-  // Tries keep their order, even if the clock has been set back.
-  date = if @newest_try_date is some(newest) { max(now.date, newest + 1us) } else { now.date }
-  @newest_try_date = date
-  @seats[at].note_try(date)
-  :contact(@errand(:withdraw, at))
 }
 
 // Takes in how an errand ended. `reply` is none if the contact failed.

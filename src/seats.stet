@@ -198,7 +198,7 @@ pub fn Seat.ask(edit self, id: Str, call: Str, patience_ends: MonotonicTime) {
 
 // Returns when the site should next be contacted, or none if there's nothing to wait for.
 pub fn Seat.due(self) -> MonotonicTime? {
-  claim (result is none) == (@is_busy or not @is_unsettled())
+  claim if @is_busy or not @is_unsettled() { result is none } else { result == @next_contact }
 
   if @is_unsettled() and not @is_busy { @next_contact } else { none }
 }
