@@ -1,5 +1,5 @@
-// Carries a call out. A pool takes steps from the call, and a worker does each and says how it
-// went.
+// Carries a call out. A pool takes errands from the call while it has a free place, and starts a
+// worker for each. A worker makes that one contact, says how it went, and ends.
 import tasks
 import ./calls { Call, Errand }
 import ./dispatch { Service }
@@ -172,7 +172,7 @@ fn take_step() -> tasks.Next<Errand> {
   // Each step goes by the time at which it's taken.
   claim before Board.next_step(time) { last now returned latest and time == latest }
 
-  // Each step goes to a worker, and they're taken until the call says that it's done.
+  // Each errand goes to the pool, and steps are taken until the call says that it's done.
   claim Board.next_step.calls.size == 1
   claim last Board.next_step returned step and match step {
     :contact(errand) => result is :ok(given) and given == errand

@@ -8,7 +8,7 @@ pub type Service { api: web.Client }
 
 data Offer is Json { call: Text, kw: Int, start: Moment, end: Moment, answer_by: Moment }
 
-// The client doesn't retry. The call does, so that a failing site doesn't tie up a worker.
+// The client doesn't retry. The call does, so that a failing site doesn't keep its place.
 pub fn Service.from_env() -> Service {
   api = web.from_env(url: "DISPATCH_URL", bearer: "DISPATCH_TOKEN")
   Service { api: web.Client { ..api, timeout: 5s } }

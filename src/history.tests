@@ -20,26 +20,26 @@ test "what's saved is loaded, and other files are passed over" {
 }
 
 // Each id is a prefix of the next, in case a file were matched by part of its name.
-table Place | id: SiteId {
-  mill      | "mill"
+table Mill  | id: SiteId {
+  first     | "mill"
   second    | "mill-2"
   twentieth | "mill-20"
 }
 
 test "each site gets back the last record that was saved for it, to the microsecond" (
-  saves: List<(Place, Request, u32)>,
+  saves: List<(Mill, Request, u32)>,
 ) {
   history = new_history()
   var records = Map<SiteId, Record>()
-  for (place, request, micros) in saves {
+  for (mill, request, micros) in saves {
     // Generated times could be outside the years 0 to 9999, which the command line refuses.
     start = at("12:00") + 1us * micros
     told_at = request.told_at.map(_ => start + 1us * micros)
     tried_at = request.tried_at.map(_ => start - 1us * micros)
     dated = Request { ..request, period: Period { start, end: start + 1h }, told_at, tried_at }
-    edit record = records.get_or_insert(place.id, Record.new())
+    edit record = records.get_or_insert(mill.id, Record.new())
     if record.is_free(dated.period, dated.rest_minutes) { _ = record.add(dated) }
-    history.save(place.id, record)
+    history.save(mill.id, record)
   }
 
   expect history.load() == records

@@ -68,32 +68,31 @@ fn outcome_of(seat: Seat) -> Outcome {
   }
 }
 
-data Line { site: Text, kw: Int, outcome: Outcome }
+data Row { site: Text, kw: Int, outcome: Outcome }
 
-fn line_of(seat: Seat) -> Line {
+fn row_of(seat: Seat) -> Row {
   claim result.site == seat.site.id and is_true_of(result.outcome, seat)
   claim result.kw == (seat.request()?.kw else seat.site.capacity_kw)
 
-  Line {
+  Row {
     site: seat.site.id,
     kw: seat.request()?.kw else seat.site.capacity_kw,
     outcome: outcome_of(seat),
   }
 }
 
-fn lines_of(call: Call) -> List<Line> {
-  // Each site has one line, and the committed ones add up to the total that the report gives.
-  claim is_permutation(result, call.seats.map(seat => line_of(seat)))
-  claim result.sum(line => if line.outcome is :committed { line.kw } else { 0 })
-    == call.committed_kw()
+fn rows_of(call: Call) -> List<Row> {
+  // Each site has one row, and the committed ones add up to the total that the report gives.
+  claim is_permutation(result, call.seats.map(seat => row_of(seat)))
+  claim result.sum(row => if row.outcome is :committed { row.kw } else { 0 }) == call.committed_kw()
 
-  lines = call.seats.map(seat => line_of(seat))
-  lines.sorted_by(line => Int(line.outcome))
+  rows = call.seats.map(seat => row_of(seat))
+  rows.sorted_by(row => Int(row.outcome))
 }
 
 fn untold_count(call: Call) -> Int {
-  claim result == lines_of(call)
-    .count(line => line.outcome is :untold_released | :untold_unanswered | :untold_declined)
+  claim result == rows_of(call)
+    .count(row => row.outcome is :untold_released | :untold_unanswered | :untold_declined)
 
   call.seats.count(seat => seat.is_unsettled())
 }
@@ -105,9 +104,9 @@ fn unanswered_kw(call: Call) -> i128 {
   })
 
   call.seats
-    .map(seat => line_of(seat))
-    .filter(line => line.outcome is :unanswered | :untold_unanswered)
-    .sum(line => i128(line.kw))
+    .map(seat => row_of(seat))
+    .filter(row => row.outcome is :unanswered | :untold_unanswered)
+    .sum(row => i128(row.kw))
 }
 
 fn released_kw(call: Call) -> i128 {
@@ -117,9 +116,9 @@ fn released_kw(call: Call) -> i128 {
   })
 
   call.seats
-    .map(seat => line_of(seat))
-    .filter(line => line.outcome is :untold_released | :released | :released_too_late)
-    .sum(line => i128(line.kw))
+    .map(seat => row_of(seat))
+    .filter(row => row.outcome is :untold_released | :released | :released_too_late)
+    .sum(row => i128(row.kw))
 }
 
 pub fn text(call: Call) -> Text {
@@ -134,7 +133,7 @@ pub fn text(call: Call) -> Text {
     )
 
   ending = call.ending else panic("a call is only reported once it has closed")
-  lines = lines_of(call)
+  rows = rows_of(call)
 
   var report = "{heading(call.terms.name, ending)}\n"
   report += "Target: {call.terms.target_kw} kW\n"
@@ -143,8 +142,10 @@ pub fn text(call: Call) -> Text {
   report += "Shortfall: {call.shortfall_kw()} kW\n"
   if ending is :release { report += "Released: {released_kw(call)} kW\n" }
 
-  rows: List<List<Text>> = lines.map(line => [line.site, "{line.kw} kW", line.outcome.label])
-  if not rows.is_empty() { report += "\n" + unicode.format_table(rows, [:left, :right]) }
+  cells: List<List<Text>> = rows.map(row => [row.site, "{row.kw} kW", row.outcome.label])
+  if not cells.is_empty() {
+    report += "\n" + unicode.format_table(cells, [:left, :right])
+  }
 
   if untold_count(call) > 0 {
     report += "\n{untold_count(call).with_noun("site", "sites")} couldn't be told, and may still cut.\n"

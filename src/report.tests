@@ -98,7 +98,7 @@ test "released sites come straight after committed ones, and an untold one exits
   expect exit_code(call) == 3
 }
 
-test "a release has its own heading and advice, and adds up every released line" {
+test "a release has its own heading and advice, and adds up every released row" {
   history = afternoon_history([("a", :released_after_start), ("b", :released), ("c", :committed)])
   var call = afternoon_call(0, history.keys().map(id => regular(id, 7)), history)
   call.release(2)

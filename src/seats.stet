@@ -10,7 +10,7 @@ const longest_retry_delay = 8s
 // Deadlines go by the date. Waits go by the steady clock, which nobody can set.
 pub data Now { date: Moment, tick: MonotonicTime }
 
-// While a call is open, contacts wait for a worker in two lines. `polls` is for the polls of sites
+// While a call is open, contacts wait for a place in two lines. `polls` is for the polls of sites
 // whose last contact worked, and `others` is for new requests, retries and withdrawals.
 pub type Line = polls | others
 
@@ -32,7 +32,7 @@ pub type Seat {
   pub readonly is_inherited: Bool = false,
   // A silent site may still accept, but others are asked in its place.
   pub readonly is_silent: Bool = false,
-  // The last contact got no reply, so the next is likely to hold a worker up.
+  // The last contact got no reply, so the next is likely to hold its place for long.
   pub readonly is_failing: Bool = false,
   // How many contacts in a row have failed. The count starts again when the call closes.
   pub readonly failures: Int = 0,
@@ -76,7 +76,7 @@ pub spec fn Seat.has_same_request(self, earlier: Seat) -> Bool {
 
 pub spec fn Seat.was_asked_in_this_run(self) -> Bool { @position is not none and not @is_inherited }
 
-// Says that the site's next contact waits for nothing but a worker, and the end of any that's under
+// Says that the site's next contact waits for nothing but a place, and the end of any that's under
 // way.
 pub spec fn Seat.is_hurried(self) -> Bool { @next_contact == MonotonicTime.distant_past() }
 
@@ -248,7 +248,7 @@ pub fn Seat.end_contact(edit self) { @is_busy = false }
 pub fn Seat.hear(edit self, reply: Reply?, now: Now, is_call_open: Bool) {
   position = @position else panic("only a site that has a request is contacted")
 
-  // Silence is judged here, so that a site isn't blamed for waiting its turn to be polled.
+  // Silence is judged here, so that a site isn't blamed while its poll waits for a place.
   @is_silent = now.tick >= @patience_ends
   @is_failing = reply is none
 
@@ -269,7 +269,7 @@ fn Seat.contact_by(edit self, due: MonotonicTime) { @next_contact = min(@next_co
 
 // Drops a request before anything was sent.
 pub fn Seat.abandon(edit self) {
-  @record.mark_unsent(@position else panic("only a site that has a request is contacted"))
+  @record.mark_unsent(@position else panic("only a request that has been made is dropped"))
   @is_free = @record.is_free(@period, @site.rest_minutes)
 }
 

@@ -18,7 +18,7 @@ test "asks, polls and withdrawals together use --parallel contacts at once, and 
     write_slow_roster(20, 500ms)
     for number in 0..20 { Peers.set_habit("slow-{number}", :ignores) }
 
-    // One worker needs 20 s, since half its contacts are polls.
+    // One place needs 20 s, since half its contacts are polls.
     wait(at("09:01") - 22s - Clock.now())
 
     expect Command { target: 200, options }.run().exit_code == 1

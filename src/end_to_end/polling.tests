@@ -6,12 +6,12 @@ import /src/main { with_service }
 import /src/samples { at, regular }
 import ./helpers/checks { reported }
 import ./helpers/commands { Command }
-import ./helpers/drawn { Workers }
+import ./helpers/drawn { PlaceCount }
 import ./helpers/scenes { slow_sites }
 
 with scenarios, Peers = FakeService.new()
 
-test "a site that's slow to answer, or whose contacts time out, doesn't keep the only worker" {
+test "a site that's slow to answer, or whose contacts time out, doesn't keep the only place" {
   with_service(() => {
     Peers.set_habit("mill", :ignores)
     Peers.set_lag("mill", each(0s, 6s))
@@ -40,7 +40,7 @@ type AnswerSeconds = Int where 0 <= it <= 30
 
 test "sites whose contacts hang never cost the call one that accepts in good time" (
   hanging_count: HangingCount,
-  workers: Workers,
+  places: PlaceCount,
   answer_seconds: AnswerSeconds,
 ) {
   set_time_limit(120s)
@@ -50,7 +50,7 @@ test "sites whose contacts hang never cost the call one that accepts in good tim
 
     // That's time for its poll to fall due, and then to wait for one contact that hangs.
     wait(at("09:01") - 1s * answer_seconds - 7s - Clock.now())
-    run = Command { options: "--parallel {workers} --grace 1s" }.run()
+    run = Command { options: "--parallel {places} --grace 1s" }.run()
     expect reported(run.stdout, "committed") == ["mill"]
   })
 }

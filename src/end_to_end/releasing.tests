@@ -122,7 +122,7 @@ test "a release is retried, keeps to --parallel, and isn't cut short by a signal
   })
 }
 
-test "a release stands even if the grace period ends before its site's turn" {
+test "a release stands even if the grace period ends before its site gets a place" {
   with_heat(() => {
     Peers.set_lag("quarry", 6s)
     run = release_to(0, options: "--parallel 1 --grace 1s").run()

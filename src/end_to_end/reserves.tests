@@ -137,7 +137,7 @@ test "a site is found silent when a contact ends, which is at most 13 s after it
 }
 
 // README.md gives this limit, and these figures.
-test "a reserve waits for a worker behind every regular site, so it needs time or more workers" {
+test "a reserve waits for a place behind every regular site, so it needs time or more places" {
   set_time_limit(120s)
   with_service(() => {
     (time_left, option, committed_kw) =

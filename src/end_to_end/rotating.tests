@@ -5,7 +5,7 @@ import /src/fake_service { FakeService, Habit }
 import /src/samples { at }
 import ./helpers/checks { reported, run_idle }
 import ./helpers/commands { Command, release_to }
-import ./helpers/drawn { SiteCount, Target, Workers }
+import ./helpers/drawn { PlaceCount, SiteCount, Target }
 import ./helpers/scenes { numbered_ids, with_sites, write_equal_roster }
 
 with scenarios, Peers = FakeService.new()
@@ -224,9 +224,9 @@ type Percent = Int where 1 <= it <= 100
 test "identical sites stay within one turn of each other through 30 days of rotating calls" (
   site_count: SiteCount,
   percents_needed: [Percent; 31],
-  workers: Workers,
+  places: PlaceCount,
 ) {
   set_time_limit(120s)
   targets: List<Int> = percents_needed.map(percent => percent * site_count)
-  expect_fair_shares(site_count, targets, "--rotate --parallel {workers}")
+  expect_fair_shares(site_count, targets, "--rotate --parallel {places}")
 }

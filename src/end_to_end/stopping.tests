@@ -10,7 +10,7 @@ import /src/main { with_service }
 import /src/samples { at, regular }
 import ./helpers/checks { reported }
 import ./helpers/commands { Command, from_now, release_to }
-import ./helpers/drawn { Conduct, Seconds, Target, Workers }
+import ./helpers/drawn { Conduct, PlaceCount, Seconds, Target }
 import ./helpers/scenes { with_sites, write_equal_roster, write_slow_roster }
 
 with scenarios, Peers = FakeService.new()
@@ -61,7 +61,7 @@ test "if the service is down, winding down gives up in time and says who wasn't 
 
 // ## Withdrawals behind slow contacts
 
-test "a withdrawal gets its turn behind slow ones, or else the report says that it didn't" {
+test "a withdrawal gets a place behind slow ones, or else the report says that it didn't" {
   with_service(() => {
     (grace, is_told) = each(("10s", false), ("30s", true))
     write_slow_roster(4, 0s, [regular("mill", 300)])
@@ -95,7 +95,7 @@ type Links = List<Link> where it.size <= 8
 
 test "sites whose contacts hang never keep one that can be reached from being told" (
   links: Links,
-  workers: Workers,
+  places: PlaceCount,
   stop_after: Seconds,
 ) {
   set_time_limit(120s)
@@ -108,7 +108,7 @@ test "sites whose contacts hang never keep one that can be reached from being to
     }
 
     // That's time for a contact that's under way to hang, and then for eight that don't.
-    process = Command { options: "--parallel {workers} --grace 8s" }.launch()
+    process = Command { options: "--parallel {places} --grace 8s" }.launch()
     wait(1s * stop_after + 100ms)
     process.signal(:term)
     _ = process.wait_for_exit(14s)

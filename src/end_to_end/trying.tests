@@ -7,7 +7,7 @@ import /src/roster { SiteId }
 import /src/samples { at, noon_request, record_of }
 import ./helpers/checks { reported, run_idle }
 import ./helpers/commands { Command, from_now, release_to }
-import ./helpers/drawn { SiteCount, Workers }
+import ./helpers/drawn { PlaceCount, SiteCount }
 import ./helpers/scenes { numbered_ids, with_sites }
 
 with scenarios, Peers = FakeService.new()
@@ -170,7 +170,7 @@ test "a run tries each site once before it retries any, starting with those trie
 test "running a command again sooner or later tells every site that can be reached" (
   hangs: [Bool; 5],
   is_released: Bool,
-  workers: Workers,
+  places: PlaceCount,
   reruns: [Rerun; 5],
 ) {
   set_time_limit(120s)
@@ -184,7 +184,7 @@ test "running a command again sooner or later tells every site that can be reach
 
     var report = ""
     for rerun in reruns {
-      report = rerun.prepare("--parallel {workers} --grace 1s").run().stdout
+      report = rerun.prepare("--parallel {places} --grace 1s").run().stdout
     }
 
     for number, site in ids {

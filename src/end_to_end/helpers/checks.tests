@@ -6,10 +6,10 @@ import ./commands { Command }
 
 with scenarios, Peers = FakeService.new()
 
-// Returns the sites whose line in the report has these words.
+// Returns the sites whose row in the report has these words.
 pub fn reported(report: Str, words: Str) -> List<Text> {
-  lines = report.lines().filter(line => line.contains(" kW  ") and line.contains(words))
-  lines.map(line => Text(line.cut(' ').0)).sorted()
+  rows = report.lines().filter(row => row.contains(" kW  ") and row.contains(words))
+  rows.map(row => Text(row.cut(' ').0)).sorted()
 }
 
 pub fn has_totals(report: Str, committed: Int, shortfall: Int, released: Int) -> Bool {

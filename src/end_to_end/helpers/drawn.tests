@@ -2,7 +2,7 @@
 import /src/fake_service { Habit }
 
 pub type SiteCount = Int where 1 <= it <= 6
-pub type Workers = Int where 1 <= it <= 3
+pub type PlaceCount = Int where 1 <= it <= 3
 pub type Seconds = Int where 0 <= it <= 70
 pub type Target = Int where 1 <= it <= 900
 pub type Conduct = accepts(Seconds) | refuses(Seconds) | ignores
