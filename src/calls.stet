@@ -27,7 +27,7 @@ pub type Call {
   // The sites that stay booked because their releases couldn't be saved.
   pub readonly unreleased: List<SiteId> = [],
   grace_ends: MonotonicTime = MonotonicTime.distant_future(),
-  // The line that was last given a worker.
+  // The line that was last given a place.
   last_line: Line = :others,
   // No try of this call has a later date, in this run or an earlier one. It's none until the first.
   newest_try_date: Moment?,

@@ -44,7 +44,7 @@ pub fn rank_by_earlier_try(seat: Seat) -> (Bool, Moment) {
   }
 }
 
-// Says that no earlier run saved a try of this seat's request after its last try of the other's.
+// Says that this seat's request has no saved try, or that the other's has one that's no earlier.
 // This mustn't use `Seat.last_try`, since it's a check on that.
 spec fn was_tried_no_later(seat: Seat, other: Seat) -> Bool {
   if seat.request()?.tried_at is some(date) {
