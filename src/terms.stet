@@ -26,7 +26,12 @@ pub data Search {
   rotates: Bool,
 }
 
-pub fn Terms.rotates(self) -> Bool { @search is some(search) and search.rotates }
+pub fn Terms.rotates(self) -> Bool {
+  // The claims on the order of asking are worded through this, so a slip mustn't go unnoticed.
+  claim result == (@search is some(Search { rotates: true, .. }))
+
+  @search is some(search) and search.rotates
+}
 
 // Returns when a site that's asked now has been silent for too long. The default wait shrinks as
 // the deadline nears, so that each round of silent sites leaves time for another.
