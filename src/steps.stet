@@ -248,6 +248,11 @@ pub fn Call.next_step(edit self, now: Now) -> Step {
     }
   }
 
+  // With no regular site left to ask, all that they offer is already expected.
+  prove if @seats[at].can_be_asked() and @seats[at].site.reserve {
+    every seat in old @seats { regular_offer_kw(seat, @terms.period) <= seat.expected_kw() }
+  }
+
   @last_line = @seats[at].line()
   open_search = if @ending is none { @terms.search } else { none }
   if open_search is some(search) and @seats[at].can_be_asked() {
